@@ -1,0 +1,23 @@
+# Notes
+
+## Open questions about the spec
+SPEC.md is silent on these. Each says what the program does for now.
+
+- **What is "the cheaper class" compared with, and over what time?** With every class that has a
+  higher storage price, over the billed month alone. So an object can be named in the month of its
+  move, for a move fee that later months will repay. The bill gives the cause, so that this shows.
+- **How long is the month in "per GB-month"?** A fixed number of hours from the price table, 730
+  unless it says otherwise. A byte-hour then costs the same in February as in January.
+- **Does a class move count as a removal?** Yes. It ends the stay in the old class, which may be
+  charged as early, and starts a new minimum stay in the new one.
+- **Does a class move pay for retrieval?** Only a move to a class with a higher storage price.
+  Otherwise moving an object out of an archive would be a way to read it for free.
+
+## Rules that must always hold
+1. Each version of my object is in exactly one class at a time, from its upload to its deletion.
+2. My byte-hours are counted without rounding, and none is billed in two months.
+3. An early removal charge covers only the part of the minimum stay that I didn't serve.
+4. An old version that I retain is billed until it's deleted, and no longer.
+5. Each byte that I transfer is billed in exactly one tier.
+6. My total is the sum of the lines that I see, and each is within half a cent of its exact price.
+7. An object is named as costing more in the cheaper class only if it really did.
