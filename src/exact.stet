@@ -1,0 +1,63 @@
+// Exact arithmetic. Bytes times microseconds times a price outgrows every fixed-size integer, so
+// quantities and amounts are big integers, and nothing on a bill can overflow.
+import big { Nat }
+
+pub fn whole(number: i128) -> Nat {
+  require number >= 0
+  claim result.value() == number
+
+  big.Integer.from_i128(number).magnitude
+}
+
+pub fn product(a: i128, b: i128) -> Nat {
+  require a >= 0, b >= 0
+  claim result.value() == a * b
+
+  whole(a).mul(whole(b))
+}
+
+pub data Fraction { numerator: Nat, denominator: Nat } where not denominator.is_zero()
+
+// Returns the nearest number of steps, where `steps` of them make 1. A tie goes up.
+pub fn Fraction.nearest(self, steps: Nat) -> Nat {
+  // The result is at most half a step too high, and less than half a step too low.
+  spec error = result.value() * @denominator.value() - @numerator.value() * steps.value()
+  claim -@denominator.value() < 2 * error <= @denominator.value()
+
+  division = @numerator.mul(steps).div_rem(@denominator) else panic("a denominator isn't zero")
+  is_below_half = division.remainder.add(division.remainder).compare(@denominator) < 0
+  if is_below_half { division.quotient } else { division.quotient.add(whole(1)) }
+}
+
+// Rounds to a number of decimal places, for display.
+pub fn Fraction.to_fixed(self, places: Size) -> Text {
+  with_point(@nearest(whole(10).pow(places)), places)
+}
+
+// Writes the exact value in lowest terms, as in "12", "1/3" or "12 1/3".
+pub fn Fraction.mixed(self) -> Text {
+  division = @numerator.div_rem(@denominator) else panic("a denominator isn't zero")
+  if division.remainder.is_zero() { return "{division.quotient}" }
+
+  common = division.remainder.gcd(@denominator)
+  top = division.remainder.div_rem(common) else panic("a common divisor isn't zero")
+  bottom = @denominator.div_rem(common) else panic("a common divisor isn't zero")
+  part = "{top.quotient}/{bottom.quotient}"
+  if division.quotient.is_zero() { part } else { "{division.quotient} {part}" }
+}
+
+// An amount that can be paid, in hundredths of the currency.
+pub data Money { cents: Nat }
+
+pub Money is Shown {
+  fn text(self) -> Text { with_point(@cents, 2) }
+}
+
+pub fn Fraction.to_money(self) -> Money { Money { cents: @nearest(whole(100)) } }
+
+fn with_point(units: Nat, places: Size) -> Text {
+  if places == 0 { return units.decimal() }
+  digits = units.decimal().pad_start(places + 1, '0')
+  point = digits.size - places
+  "{digits[..point]}.{digits[point..]}"
+}

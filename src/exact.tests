@@ -1,0 +1,28 @@
+fn over(numerator: i128, denominator: i128) -> Fraction {
+  Fraction { numerator: whole(numerator), denominator: whole(denominator) }
+}
+
+test "money is rounded to the nearest cent, and a tie goes up" {
+  expect "{over(0, 7).to_money()}" == "0.00"
+  expect "{over(4_999, 1_000_000).to_money()}" == "0.00"
+  expect "{over(5, 1_000).to_money()}" == "0.01"
+  expect "{over(25, 1_000).to_money()}" == "0.03"
+  expect "{over(99_995, 1_000).to_money()}" == "100.00"
+}
+
+test "a fraction is shown to a number of places" {
+  expect over(2, 3).to_fixed(6) == "0.666667"
+  expect over(25, 2).to_fixed(1) == "12.5"
+  expect over(25, 2).to_fixed(0) == "13"
+}
+
+test "a fraction is shown exactly, in lowest terms" {
+  expect over(0, 3_600).mixed() == "0"
+  expect over(7_200, 3_600).mixed() == "2"
+  expect over(1_200, 3_600).mixed() == "1/3"
+  expect over(45_000, 3_600).mixed() == "12 1/2"
+}
+
+test "a product can be wider than any fixed-size integer" {
+  expect "{product(i128.max_value(), 10)}" == "1701411834604692317316873037158841057270"
+}
