@@ -1,0 +1,44 @@
+// What a customer did with their objects.
+import json { Json }
+import ./prices { Count, Positive }
+
+pub data History { objects: List<Object> }
+
+pub data Object {
+  key: Text,
+  keeps_versions: Bool = false,  // Whether an overwrite or a plain delete leaves an old version.
+  events: List<Event>,           // From the object's first upload, oldest first.
+}
+
+pub type Event = put(Put) | move(Move) | read(Read) | delete(Delete)
+
+// An object's versions are numbered from 1, in the order of its puts. An event that gives no number
+// is about the current version.
+pub type VersionNumber = Positive
+
+pub data Put { at: Moment, bytes: Count, class: Text }
+pub data Move { at: Moment, class: Text, version: VersionNumber? = none }
+pub data Delete { at: Moment, version: VersionNumber? = none }
+
+pub data Read {
+  at: Moment,
+  version: VersionNumber? = none,
+  bytes: Count? = none,  // The size of each read, if it's less than the whole version.
+  count: Positive = 1,
+  internal: Bool = false,  // The data stays in the provider's network, so it isn't transfer.
+}
+
+pub Event is Json { tag = :member("op") }
+pub History is Json
+
+// Unknown fields are refused, since a misspelled one would change the bill without a word.
+pub fn History.from_json(source: [u8]) -> History { json.decode_strict<History>(source) }
+
+pub fn Event.at(self) -> Moment {
+  match self {
+    :put(put) => put.at
+    :move(move) => move.at
+    :read(read) => read.at
+    :delete(delete) => delete.at
+  }
+}

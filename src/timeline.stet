@@ -1,0 +1,132 @@
+// Replays an object's events, to find the versions that it had and the requests that it took.
+import ./history { Event, Object, VersionNumber }
+import ./prices { ClassId, Count, Positive, PriceTable }
+import ./versions { Version }
+
+pub type Request =
+  | write(class: ClassId)
+  | move(from: ClassId, to: ClassId, bytes: Count)
+  | read(class: ClassId, count: Positive, bytes_each: Count, is_internal: Bool)
+  | delete(class: ClassId)
+
+pub type Timeline {
+  pub readonly keeps_versions: Bool,
+  pub readonly versions: List<Version> = [],
+  pub readonly requests: List<(Moment, Request)> = [],
+}
+
+// Why an event can't have happened.
+pub type Mistake =
+  | out_of_order
+  | unknown_class(Text)
+  | no_current_version
+  | no_such_version(VersionNumber)
+  | deleted_version(VersionNumber)
+  | read_too_large(size: Count)
+
+pub Mistake is Shown {
+  fn text(self) -> Text {
+    match self {
+      :out_of_order => "it's earlier than the event before it"
+      :unknown_class(name) => "the price table has no class \"{name}\""
+      :no_current_version => "the object has no current version"
+      :no_such_version(number) => "version {number} hasn't been put"
+      :deleted_version(number) => "version {number} has been deleted"
+      :read_too_large(size) => "it reads more than the version's {size} bytes"
+    }
+  }
+}
+
+// Events are numbered from 1.
+pub data BadEvent { key: Text, number: Int, mistake: Mistake }
+
+pub BadEvent is Shown {
+  fn text(self) -> Text { "object \"{@key}\", event {@number}: {@mistake}" }
+}
+
+pub fn replay(object: Object, table: PriceTable) -> Timeline {
+  var timeline = Timeline { keeps_versions: object.keeps_versions }
+  for index, event in object.events {
+    {
+      if index > 0 and event.at() < object.events[index - 1].at() { fail Mistake.out_of_order }
+      timeline.apply(event, table)
+    } catch mistake {
+      fail BadEvent { key: object.key, number: index + 1, mistake }
+    }
+  }
+
+  timeline
+}
+
+fn Timeline.apply(edit self, event: Event, table: PriceTable) {
+  // No version is forgotten or changes its size. If the object keeps versions, nothing ends one but
+  // a delete that gives its number.
+  claim @versions.size >= (old @versions).size
+  claim every i, before in old @versions { @versions[i].size == before.size }
+  claim if succeeds and @keeps_versions {
+    every i, before in old @versions {
+      @versions[i].deleted()
+        == if event is :delete(delete) and delete.version == i + 1 {
+          some(delete.at)
+        } else {
+          before.deleted()
+        }
+    }
+  }
+
+  match event {
+    :put(put) => {
+      class = class_named(table, put.class)
+      if @current() is some(index) { @displace(index, put.at) }
+      @versions.push(Version.new(put.bytes, class, put.at))
+      @requests.push((put.at, :write(class)))
+    }
+    :move(move) => {
+      to = class_named(table, move.class)
+      index = @find(move.version)
+      from = @versions[index].latest.class
+      if to == from { return }  // It mustn't restart the minimum stay.
+      @versions[index].move_to(to, move.at)
+      @requests.push((move.at, :move(from, to, @versions[index].size)))
+    }
+    :read(read) => {
+      version = @versions[@find(read.version)]
+      bytes = read.bytes else version.size
+      if bytes > version.size { fail Mistake.read_too_large(version.size) }
+      @requests.push((read.at, :read(version.latest.class, read.count, bytes, read.internal)))
+    }
+    :delete(delete) => {
+      index = @find(delete.version)
+      if delete.version is none {
+        @displace(index, delete.at)
+      } else {
+        @versions[index].delete(delete.at)
+      }
+
+      @requests.push((delete.at, :delete(@versions[index].latest.class)))
+    }
+  }
+}
+
+fn class_named(table: PriceTable, name: Str) -> ClassId {
+  table.find_class(name) else fail Mistake.unknown_class(name)
+}
+
+// Only the newest version can be current. An old one never becomes current again.
+fn Timeline.current(self) -> Size? {
+  newest = try @versions.last()
+  if newest.retired is none and newest.deleted() is none { @versions.size - 1 } else { none }
+}
+
+// Returns the position of the version that an event is about, which has to exist still.
+fn Timeline.find(self, version: VersionNumber?) -> Size {
+  number = version else return @current() else fail Mistake.no_current_version
+  found = @versions.get(number - 1) else fail Mistake.no_such_version(number)
+  if found.deleted() is not none { fail Mistake.deleted_version(number) }
+  number - 1
+}
+
+// Does to the current version what an overwrite or a plain delete does.
+fn Timeline.displace(edit self, index: Size, at: Moment) {
+  if @keeps_versions { @versions[index].retire(at) } else { @versions[index].delete(at) }
+}
