@@ -1,0 +1,74 @@
+// Measures what one stay in a class is billed for. Everything is counted in byte-microseconds,
+// which are whole numbers, so byte-hours never have to be rounded.
+import big { Nat }
+import ./exact
+import ./prices { Count, StorageClass }
+import ./versions { Period, Stay, Version, overlap }
+
+pub const micros_per_hour = 3_600_000_000
+
+pub data StayUsage {
+  current: Nat,   // The version's own bytes, while it was current.
+  retained: Nat,  // The same, while it was an old version.
+  padding: Nat,   // The bytes that bring it up to the class's minimum size.
+  unserved: Nat,  // The padded size, for the rest of a minimum stay that ended in the period.
+}
+
+pub fn measure(version: Version, stay: Stay, class: StorageClass, period: Period) -> StayUsage {
+  spec present = overlap(stay.from, stay.until, period)
+  spec billable_size = max(version.size, class.minimum_bytes)
+
+  // Every byte is counted for every microsecond, whether the version is current or old.
+  claim result.current.value() + result.retained.value() == version.size * present
+  claim version.size * present + result.padding.value() == billable_size * present
+
+  // Only the period in which a stay ends has an early removal charge.
+  claim result.unserved.value()
+    == if stay.until is some(end) and period.from <= end < period.until {
+      billable_size * max(0, minimum_micros(class) - (end.micros() - stay.from.micros()))
+    } else {
+      0
+    }
+
+  present_micros = stay.micros_in(period)
+  retired = min(max(version.retired else period.until, period.from), period.until)
+  current_micros = stay.micros_in(Period { from: period.from, until: retired })
+  padded_size = max(version.size, class.minimum_bytes)
+  StayUsage {
+    current: exact.product(version.size, current_micros),
+    retained: exact.product(version.size, present_micros - current_micros),
+    padding: exact.product(padded_size - version.size, present_micros),
+    unserved: exact.product(padded_size, unserved_micros(stay, class.minimum_days, period)),
+  }
+}
+
+fn unserved_micros(stay: Stay, minimum_days: Count, period: Period) -> i128 {
+  end = stay.until else return 0
+  if not period.has(end) { return 0 }
+  served = end.micros() - stay.from.micros()
+  max(i128(minimum_days) * 24 * micros_per_hour - served, 0)
+}
+
+spec fn minimum_micros(class: StorageClass) -> Int { class.minimum_days * 86_400 * 1_000_000 }
+
+spec fn StayUsage.total(self) -> Int {
+  @current.value() + @retained.value() + @padding.value() + @unserved.value()
+}
+
+// Two periods in a row are billed for just what they would be as one. So nothing is lost or billed
+// twice where one month meets the next.
+pub proof fn periods_add_up(v: Version, stay: Stay, class: StorageClass, a: Period, b: Period) {
+  require a.until == b.from
+  claim measure(v, stay, class, a).total() + measure(v, stay, class, b).total()
+    == measure(v, stay, class, Period { from: a.from, until: b.until }).total()
+}
+
+// Over its whole length, a stay is billed for the time it took or the minimum, whichever is longer.
+// So leaving early never costs more than staying until the minimum is served.
+pub proof fn no_time_is_billed_twice(v: Version, stay: Stay, class: StorageClass, all: Period) {
+  claim if stay.until is some(end) and all.from <= stay.from and end < all.until {
+    measure(v, stay, class, all).total()
+      == max(v.size, class.minimum_bytes)
+        * max(end.micros() - stay.from.micros(), minimum_micros(class))
+  }
+}
