@@ -1,0 +1,89 @@
+// Adds up what is billed in a period, before any price is put on it.
+import big { Nat }
+import ./exact
+import ./prices { ClassId, Price, PriceTable, StorageClass }
+import ./storage
+import ./timeline { Request, Timeline }
+import ./versions { Period }
+
+pub type Unit = byte_microseconds | bytes | requests
+
+// What a class charges for, in the order of a bill.
+pub table Charge | label: Str             | unit: Unit {
+  storage        | "storage"              | :byte_microseconds
+  old_versions   | "old versions"         | :byte_microseconds
+  padding        | "small-object padding" | :byte_microseconds
+  early_removal  | "early removal"        | :byte_microseconds
+  writes         | "writes"               | :requests
+  reads          | "reads"                | :requests
+  moves_in       | "moves in"             | :requests
+  deletes        | "deletes"              | :requests
+  retrieval      | "retrieval"            | :bytes
+}
+
+pub fn Charge.price_in(self, class: StorageClass) -> Price {
+  match self {
+    :storage | :old_versions | :padding | :early_removal => class.per_gb_month
+    :writes => class.per_1000_writes
+    :reads => class.per_1000_reads
+    :moves_in => class.per_1000_moves_in
+    :deletes => class.per_1000_deletes
+    :retrieval => class.per_gb_retrieved
+  }
+}
+
+pub type Usage {
+  pub readonly quantities: Map<(ClassId, Charge), Nat> = Map(),  // Zeros are left out.
+  pub readonly transferred_bytes: Nat = Nat.zero(),
+}
+
+pub fn Usage.empty() -> Usage { Usage {} }
+
+pub fn Usage.of(timeline: Timeline, table: PriceTable, period: Period) -> Usage {
+  var usage = Usage {}
+  for version in timeline.versions {
+    for stay in version.stays() {
+      measured = storage.measure(version, stay, table.classes[stay.class], period)
+      usage.add(stay.class, :storage, measured.current)
+      usage.add(stay.class, :old_versions, measured.retained)
+      usage.add(stay.class, :padding, measured.padding)
+      usage.add(stay.class, :early_removal, measured.unserved)
+    }
+  }
+
+  for (at, request) in timeline.requests {
+    if period.has(at) { usage.add_request(request, table) }
+  }
+
+  usage
+}
+
+pub fn Usage.add_all(edit self, other: Usage) {
+  for (class, charge), quantity in other.quantities { @add(class, charge, quantity) }
+  @transferred_bytes = @transferred_bytes.add(other.transferred_bytes)
+}
+
+fn Usage.add_request(edit self, request: Request, table: PriceTable) {
+  match request {
+    :write(class) => @add(class, :writes, exact.whole(1))
+    :delete(class) => @add(class, :deletes, exact.whole(1))
+    :move(from, to, bytes) => {
+      @add(to, :moves_in, exact.whole(1))
+
+      // Without this, a move out of an archive would be a way to read from it for free.
+      if table.is_cheaper(from, than: to) { @add(from, :retrieval, exact.whole(bytes)) }
+    }
+    :read(class, count, bytes_each, is_internal) => {
+      bytes = exact.product(count, bytes_each)
+      @add(class, :reads, exact.whole(count))
+      @add(class, :retrieval, bytes)
+      if not is_internal { @transferred_bytes = @transferred_bytes.add(bytes) }
+    }
+  }
+}
+
+fn Usage.add(edit self, class: ClassId, charge: Charge, quantity: Nat) {
+  if quantity.is_zero() { return }
+  edit total = @quantities.get_or_insert((class, charge), Nat.zero())
+  total = total.add(quantity)
+}
