@@ -2,7 +2,11 @@
 import json { Json }
 import ./prices { Count, Positive }
 
-pub data History { objects: List<Object> }
+pub data History { objects: Objects }
+
+// An object that was listed twice would be billed twice.
+pub type Objects = List<Object>
+  where Set.of(it.map(object => object.key)).size == it.size, "must have different keys"
 
 pub data Object {
   key: Text,
