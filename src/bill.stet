@@ -1,6 +1,7 @@
 // The library's entry point: `Bill.new` prices a month of a customer's history.
 import big { Nat }
 import time { YearMonth }
+import ./costlier { Costlier }
 import ./exact { Money }
 import ./history { History }
 import ./prices { Count, Price, PriceTable }
@@ -46,20 +47,24 @@ pub type Bill {
   pub readonly currency: Text,
   pub readonly lines: List<Line>,
   pub readonly total: Money,
+  pub readonly costlier: List<Costlier>,  // The largest extra cost comes first.
 }
   claim @total.cents.value() == @lines.sum(line => line.amount.cents.value())
 
 // Fails with a `timeline.BadEvent` if any event is impossible, even one outside the month.
 pub fn Bill.new(table: PriceTable, history: History, month: YearMonth) -> Bill {
   period = period_of(month)
-  var used = Usage.empty()
+  var used = Usage.empty(), named = List<Costlier>()
   for object in history.objects {
-    used.add_all(Usage.of(timeline.replay(object, table), table, period))
+    own = Usage.of(timeline.replay(object, table), table, period)
+    used.add_all(own)
+    if costlier.check(object, own, table, period) is some(found) { named.push(found) }
   }
 
+  named.sort_with((a, b) => b.extra.is_less(a.extra))
   lines = class_lines(used, table) + transfer_lines(used, table)
   total = total_of(lines)
-  Bill { month, currency: table.currency, lines, total }
+  Bill { month, currency: table.currency, lines, total, costlier: named }
 }
 
 // Months are in UTC.

@@ -16,7 +16,33 @@ pub fn product(a: i128, b: i128) -> Nat {
   whole(a).mul(whole(b))
 }
 
+// It isn't kept in lowest terms, so `==` can tell two fractions of the same value apart.
 pub data Fraction { numerator: Nat, denominator: Nat } where not denominator.is_zero()
+
+pub fn Fraction.zero() -> Fraction { Fraction { numerator: Nat.zero(), denominator: whole(1) } }
+
+pub fn Fraction.add(take self, other: Fraction) -> Fraction {
+  if @denominator == other.denominator {
+    return Fraction { numerator: @numerator.add(other.numerator), denominator: @denominator }
+  }
+
+  Fraction {
+    numerator: @numerator.mul(other.denominator).add(other.numerator.mul(@denominator)),
+    denominator: @denominator.mul(other.denominator),
+  }
+}
+
+// Returns none if `other` is larger.
+pub fn Fraction.checked_sub(self, other: Fraction) -> Fraction? {
+  Fraction {
+    numerator: try @numerator.mul(other.denominator).checked_sub(other.numerator.mul(@denominator)),
+    denominator: @denominator.mul(other.denominator),
+  }
+}
+
+pub fn Fraction.is_less(self, other: Fraction) -> Bool {
+  @numerator.mul(other.denominator).compare(other.numerator.mul(@denominator)) < 0
+}
 
 // Returns the nearest number of steps, where `steps` of them make 1. A tie goes up.
 pub fn Fraction.nearest(self, steps: Nat) -> Nat {

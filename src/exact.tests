@@ -26,3 +26,10 @@ test "a fraction is shown exactly, in lowest terms" {
 test "a product can be wider than any fixed-size integer" {
   expect "{product(i128.max_value(), 10)}" == "1701411834604692317316873037158841057270"
 }
+
+test "fractions are added, subtracted and compared" {
+  expect over(1, 3).add(over(1, 3)).add(over(1, 2)).mixed() == "1 1/6"
+  expect over(1, 2).checked_sub(over(1, 3))?.mixed() == "1/6"
+  expect over(1, 3).checked_sub(over(1, 2)) is none
+  expect over(1, 3).is_less(over(1, 2)) and not over(1, 2).is_less(over(2, 4))
+}

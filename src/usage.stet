@@ -58,6 +58,10 @@ pub fn Usage.of(timeline: Timeline, table: PriceTable, period: Period) -> Usage 
   usage
 }
 
+pub fn Usage.has_class(self, class: ClassId) -> Bool {
+  @quantities.any(((id, _), _) => id == class)
+}
+
 pub fn Usage.add_all(edit self, other: Usage) {
   for (class, charge), quantity in other.quantities { @add(class, charge, quantity) }
   @transferred_bytes = @transferred_bytes.add(other.transferred_bytes)

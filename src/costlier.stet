@@ -1,0 +1,93 @@
+// Finds the objects that a cheaper class made more expensive, by pricing each one's history again
+// as if it had used a class with a higher storage price.
+import ./exact { Fraction }
+import ./history { Object }
+import ./prices { ClassId, PriceTable }
+import ./rates
+import ./timeline { Timeline }
+import ./usage { Charge, Usage }
+import ./versions { Period }
+
+// Costs are exact, for the billed month. They leave out transfer, which is the same in any class.
+pub type Costlier {
+  pub readonly key: Text,
+  pub readonly used_classes: List<Text>,  // The cheaper classes that it was billed for.
+  pub readonly cost: Fraction,
+  pub readonly better_class: Text,
+  pub readonly better_cost: Fraction,
+  pub readonly extra: Fraction,       // The difference.
+  pub readonly causes: List<Charge>,  // The charges that would have been lower.
+}
+  claim @better_cost.numerator.value() * @cost.denominator.value()
+    < @cost.numerator.value() * @better_cost.denominator.value()
+
+data Alternative { class: ClassId, used: Usage, cost: Fraction }
+
+// `used` is the object's real usage in the period. If several classes would have cost less, the
+// result has the best, and the first in the table if they tie.
+pub fn check(object: Object, used: Usage, table: PriceTable, period: Period) -> Costlier? {
+  var best: Alternative? = none
+  for class in 0..table.classes.size {
+    if classes_below(class, used, table).is_empty() { continue }
+    other = Usage.of(replay_in(class, copy object, table), table, period)
+    cost = cost_of(other, table, _ => true)
+    if best is some(found) and not cost.is_less(found.cost) { continue }
+    best = Alternative { class, used: other, cost }
+  }
+
+  better = try best
+  cost = cost_of(used, table, _ => true)
+  if not better.cost.is_less(cost) { return none }
+
+  Costlier {
+    key: object.key,
+    used_classes: classes_below(better.class, used, table),
+    cost,
+    better_class: table.classes[better.class].name,
+    better_cost: better.cost,
+    extra: cost.checked_sub(better.cost) else panic("the better cost is the lower one"),
+    causes: Charge.all.filter(charge => {
+      cost_of(better.used, table, each => each == charge)
+        .is_less(cost_of(used, table, each => each == charge))
+    }),
+  }
+}
+
+// Returns the names of the used classes that are cheaper than `class`.
+fn classes_below(class: ClassId, used: Usage, table: PriceTable) -> List<Text> {
+  var names = List<Text>()
+  for id, other in table.classes {
+    if table.is_cheaper(id, than: class) and used.has_class(id) { names.push(other.name) }
+  }
+
+  names
+}
+
+// Replays the history with `class` in place of every cheaper one.
+fn replay_in(class: ClassId, take object: Object, table: PriceTable) -> Timeline {
+  for edit event in object.events {
+    match edit event {
+      :put(put) => raise(edit put.class, class, table)
+      :move(move) => raise(edit move.class, class, table)
+      :read(_) | :delete(_) => {}
+    }
+  }
+
+  timeline.replay(object, table) catch _ { panic("a valid history is valid in any class") }
+}
+
+fn raise(edit name: Text, class: ClassId, table: PriceTable) {
+  named = table.find_class(name) else panic("the history has already been replayed")
+  if table.is_cheaper(named, than: class) { name = table.classes[class].name }
+}
+
+fn cost_of(used: Usage, table: PriceTable, is_counted: fn(Charge) -> Bool) -> Fraction {
+  var sum = Fraction.zero()
+  for (class, charge), quantity in used.quantities {
+    if not is_counted(charge) { continue }
+    per = rates.units_per_price(charge.unit, table)
+    sum = sum.add(rates.cost(quantity, charge.price_in(table.classes[class]), per))
+  }
+
+  sum
+}
