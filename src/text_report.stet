@@ -1,0 +1,54 @@
+// Writes a bill for a person to read.
+import unicode
+import ./bill { Bill, Item, Line }
+import ./costlier { Costlier }
+import ./exact { Fraction }
+
+pub fn render(bill: Bill) -> Text {
+  var rows: List<List<Text>> = [["Class", "Charge", "Quantity", "Unit", "Price", "Amount"]]
+  for line in bill.lines { rows.push(line_row(line)) }
+  rows.push(["Total", "", "", "", "", "{bill.total}"])
+
+  var text = unicode.format_table([["Storage bill for {bill.month}, in {bill.currency}"]], [])
+  text.add("\n" + unicode.format_table(rows, [:left, :left, :right, :left, :left, :right]))
+  if not bill.costlier.is_empty() { text.add("\n" + costlier_section(bill.costlier)) }
+  text
+}
+
+fn line_row(line: Line) -> List<Text> {
+  priced_units = Fraction { numerator: line.quantity, denominator: line.per }.to_fixed(6)
+  price = line.price.text().without_trailing_zeros()
+  measures: List<Text> = match line.item.unit() {
+    :byte_microseconds => [priced_units, "GB-months", "{price} each"]
+    :bytes => [priced_units, "GB", "{price} each"]
+    :requests => ["{line.quantity}", "requests", "{price} per 1,000"]
+  }
+
+  description(line.item) + measures + ["{line.amount}"]
+}
+
+fn description(item: Item) -> List<Text> {
+  match item {
+    :class(name, charge) => [name, charge.label]
+    :transfer(from_gb, some(up_to_gb)) => ["", "transfer, {from_gb} to {up_to_gb} GB"]
+    :transfer(from_gb, none) => ["", "transfer, over {from_gb} GB"]
+  }
+}
+
+fn costlier_section(named: [Costlier]) -> Text {
+  var rows: List<List<Text>> = [["Object", "In", "Cost", "Better in", "Cost", "Because of"]]
+  for found in named {
+    // A small object's costs are far below a cent.
+    rows.push([
+      found.key,
+      found.used_classes.join(", "),
+      found.cost.to_fixed(8),
+      found.better_class,
+      found.better_cost.to_fixed(8),
+      found.causes.map(cause => cause.label).join(", "),
+    ])
+  }
+
+  "Objects that cost more in a cheaper class this month, apart from transfer\n\n"
+    + unicode.format_table(rows, [:left, :left, :right, :left, :right, :left])
+}
