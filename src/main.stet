@@ -1,4 +1,4 @@
-// storage-bill PRICES HISTORY --month YYYY-MM
+// storage-bill PRICES HISTORY --month YYYY-MM [--json]
 //
 // A small command that drives the library. It's the only module that reads or writes anything.
 import cli
@@ -7,6 +7,7 @@ import system
 import time
 import ./bill { Bill }
 import ./history { History }
+import ./json_report
 import ./prices { PriceTable }
 import ./text_report
 
@@ -15,6 +16,7 @@ data Options {
   prices: cli.File,       // the price table, as JSON
   history: cli.File,      // the objects' histories, as JSON
   month: time.YearMonth,  // the month to bill, in UTC
+  json: Bool,             // print JSON, with exact quantities
 }
 
 Options is cli.Cli {
@@ -44,7 +46,7 @@ fn run(options: Options) {
   history = History.from_json(history_json) catch e { fail invalid("history", "{e}") }
   bill = Bill(table, history, options.month) catch e { fail invalid("history", "{e}") }
 
-  output = text_report.render(bill)
+  output = if options.json { json_report.render(bill) } else { text_report.render(bill) }
   io.with_stdout(print => print(output)) catch e {
     fail Failure { trouble: :write_failed, message: "the output is incomplete: {e}" }
   }

@@ -1,4 +1,5 @@
 // These tests run the real main on a simulated machine.
+import json
 import server/scenarios { CommandResult, run_command, write_file }
 
 const example_prices: Str = embed "../examples/prices.json"
@@ -22,6 +23,12 @@ fn refused(exit_code: u8, message: Str) -> CommandResult {
 test "the example's bill" with scenarios {
   with_examples(() => {
     expect run_command(november) == CommandResult { stdout: example_bill }
+  })
+}
+
+test "--json prints the same bill as JSON" with scenarios {
+  with_examples(() => {
+    expect json.parse(run_command("{november} --json").stdout).at("total").text() == "118.79"
   })
 }
 

@@ -1,0 +1,85 @@
+// Writes a bill for a program to read. Quantities and amounts are strings, since they can have more
+// digits than many readers of JSON keep.
+import json { Json }
+import time
+import ./bill { Bill, Line }
+import ./costlier { Costlier }
+import ./exact { Fraction }
+import ./storage
+
+data BillJson is Json {
+  month: time.YearMonth,
+  currency: Text,
+  lines: List<LineJson>,
+  total: Text,
+  costlier: List<CostlierJson>,
+}
+
+data LineJson {
+  class: Text? = none,
+  charge: Text,
+  from_gb: Int? = none,
+  up_to_gb: Int? = none,
+  quantity: Text,
+  unit: Text,
+  price: Text,
+  per: Text,
+  amount: Text,
+}
+
+data CostlierJson {
+  key: Text,
+  used_classes: List<Text>,
+  cost: Text,
+  better_class: Text,
+  better_cost: Text,
+  extra: Text,
+  causes: List<Text>,
+}
+
+pub fn render(bill: Bill) -> Text {
+  document = BillJson {
+    month: bill.month,
+    currency: bill.currency,
+    lines: bill.lines.map(line_json),
+    total: "{bill.total}",
+    costlier: bill.costlier.map(costlier_json),
+  }
+
+  json.encode(document) + "\n"
+}
+
+fn line_json(line: Line) -> LineJson {
+  (unit, unit_size) = match line.item.unit() {
+    :byte_microseconds => ("byte_hours", storage.micros_per_hour)
+    :bytes => ("bytes", 1)
+    :requests => ("requests", 1)
+  }
+
+  denominator = exact.whole(unit_size)
+  shown = LineJson {
+    charge: "transfer",
+    quantity: Fraction { numerator: line.quantity, denominator }.mixed(),
+    unit,
+    price: line.price.text().without_trailing_zeros(),
+    per: Fraction { numerator: line.per, denominator }.mixed(),
+    amount: "{line.amount}",
+  }
+
+  match line.item {
+    :class(name, charge) => LineJson { ..shown, class: name, charge: charge.name }
+    :transfer(from_gb, up_to_gb) => LineJson { ..shown, from_gb, up_to_gb }
+  }
+}
+
+fn costlier_json(found: Costlier) -> CostlierJson {
+  CostlierJson {
+    key: found.key,
+    used_classes: found.used_classes,
+    cost: found.cost.to_fixed(12),
+    better_class: found.better_class,
+    better_cost: found.better_cost.to_fixed(12),
+    extra: found.extra.to_fixed(12),
+    causes: found.causes.map(cause => Text(cause.name)),
+  }
+}

@@ -1,0 +1,28 @@
+import ./history { History, Put }
+import ./samples { day, gb, get, june, plain, put, sample_table }
+
+fn report(take events: List<history.Event>) -> json.Doc {
+  json.parse(render(Bill(sample_table(), History { objects: [plain(events)] }, june)))
+}
+
+test "byte-hours are written without rounding" {
+  line = report([:put(Put { at: day(30) - 80m, bytes: 10, class: "hot" })]).at("lines").item(0)
+  expect line.json()
+    == `{"class":"hot","charge":"storage","quantity":"13 1/3","unit":"byte_hours",`
+      + `"price":"0.02","per":"720000000000","amount":"0.00"}`
+}
+
+test "a line of transfer gives its tier" {
+  bill = report([put(-9, 2_000 * gb, "hot"), get(1)])
+  expect bill.at("lines").item(4).json()
+    == `{"charge":"transfer","from_gb":100,"up_to_gb":1000,"quantity":"900000000000",`
+      + `"unit":"bytes","price":"0.09","per":"1000000000","amount":"81.00"}`
+  expect not bill.at("lines").item(5).at("up_to_gb").has_value()
+  expect bill.at("total").text() == "171.00" and bill.at("month").text() == "2026-06"
+}
+
+test "a costlier object has both costs and their difference" {
+  expect report([put(-9, 1_000, "cool")]).at("costlier").json()
+    == `[{"key":"a","used_classes":["cool"],"cost":"0.000001280000","better_class":"hot",`
+      + `"better_cost":"0.000000020000","extra":"0.000001260000","causes":["padding"]}]`
+}
