@@ -1,0 +1,37 @@
+#!/bin/sh
+# Bills many objects, and one object with many versions. The first argument sets how many.
+set -eu
+prices=$(dirname "$0")/../examples/prices.json
+count=${1:-146000}
+
+expect_total() {
+  "$PROGRAM" "$prices" history.json --month 2026-11 > bill
+  total=$(awk '$1 == "Total" { print $2 }' bill)
+  expected=$(awk "BEGIN { printf \"%.2f\", $1 }")
+  [ "$total" = "$expected" ] || { echo "expected a total of $expected, but got $total"; exit 1; }
+}
+
+# Each object is 1 GB, and is read three times inside the provider's network.
+awk -v count="$count" 'BEGIN {
+  print "{\"objects\": ["
+  for (i = 0; i < count; i++) {
+    printf "%s{\"key\": \"object-%d\", \"events\": [", i ? "," : "", i
+    print "{\"op\": \"put\", \"at\": \"2026-01-01T00:00:00Z\", \"bytes\": 1073741824, \"class\": \"standard\"},"
+    print "{\"op\": \"move\", \"at\": \"2026-02-01T00:00:00Z\", \"class\": \"archive\"},"
+    print "{\"op\": \"read\", \"at\": \"2026-11-05T00:00:00Z\", \"count\": 3, \"internal\": true}]}"
+  }
+  print "]}"
+}' > history.json
+expect_total "$count * (0.004 * 720 / 730 + 3 * 0.03 + 3 * 0.01 / 1000)"
+named=$(grep -c '^object-' bill)
+[ "$named" = "$count" ] || { echo "expected $count objects to be named, but got $named"; exit 1; }
+
+awk -v count="$count" 'BEGIN {
+  print "{\"objects\": [{\"key\": \"one\", \"keeps_versions\": true, \"events\": ["
+  for (i = 0; i < count; i++) {
+    printf "%s{\"op\": \"put\", \"at\": \"2026-01-01T00:00:00Z\", ", i ? "," : ""
+    print "\"bytes\": 1073741824, \"class\": \"archive\"}"
+  }
+  print "]}]}"
+}' > history.json
+expect_total "$count * 0.004 * 720 / 730"
