@@ -56,16 +56,22 @@ type World {
   sent: Int = 0,
 }
 
-fn terms(class: Class) -> StorageClass { sample_table().classes[Int(class)] }
+const price_table = sample_table()
+
+fn terms(class: Class) -> read StorageClass { price_table.classes[Int(class)] }
+
+fn World.is_june(self) -> Bool { 0 <= @today < 30 }
 
 fn World.bill(edit self, class: Class, charge: Str, quantity: Int) {
-  if 0 <= @today < 30 and quantity > 0 { @billed.get_or_insert((class, charge), 0) += quantity }
+  if @is_june() and quantity > 0 { @billed.get_or_insert((class, charge), 0) += quantity }
 }
 
 fn World.pass_a_day(edit self) {
-  for each in copy @stored {
-    @bill(each.class, if each.is_old { "old_versions" } else { "storage" }, each.size)
-    @bill(each.class, "padding", terms(each.class).minimum_bytes - each.size)
+  if @is_june() {
+    for each in copy @stored {
+      @bill(each.class, if each.is_old { "old_versions" } else { "storage" }, each.size)
+      @bill(each.class, "padding", terms(each.class).minimum_bytes - each.size)
+    }
   }
 
   for edit each in @stored { each.days_in_class += 1 }
@@ -73,9 +79,9 @@ fn World.pass_a_day(edit self) {
 }
 
 fn World.leave_class(edit self, leaving: Stored) {
-  for _ in leaving.days_in_class..terms(leaving.class).minimum_days {
-    @bill(leaving.class, "early_removal", max(leaving.size, terms(leaving.class).minimum_bytes))
-  }
+  days_left = terms(leaving.class).minimum_days - leaving.days_in_class
+  size = max(leaving.size, terms(leaving.class).minimum_bytes)
+  @bill(leaving.class, "early_removal", days_left * size)
 }
 
 fn World.remove(edit self, index: Int, may_keep: Bool) {
@@ -129,7 +135,7 @@ fn World.act(edit self, action: Action) {
       @events.push(:read(Read { at: day(@today), version: target.number(), count: 2, internal }))
       @bill(wanted.class, "reads", 2)
       @bill(wanted.class, "retrieval", 2 * wanted.size)
-      if 0 <= @today < 30 and not internal { @sent += 2 * wanted.size }
+      if @is_june() and not internal { @sent += 2 * wanted.size }
     }
     :delete(target) => {
       index = @find(target) else return
@@ -185,7 +191,7 @@ fn expected_lines(worlds: [World]) -> Map<Text, i128> {
   }
 
   var left = worlds.sum(world => world.sent)
-  for tier in sample_table().transfer.reversed() {
+  for tier in price_table.transfer.reversed() {
     above = left - tier.from_gb * gb
     if above <= 0 { continue }
     parts["transfer {tier.from_gb}"] = i128(above) * tier.per_gb.units * 30
@@ -217,7 +223,7 @@ test "a bill agrees with the model" (a: Script, b: Script) {
     Object { key: "{i}", keeps_versions: worlds[i].keeps_versions, events: worlds[i].events }
   })
 
-  bill = Bill(sample_table(), History { objects }, june)
+  bill = Bill(price_table, History { objects }, june)
 
   var lines = Map<Text, i128>()
   for line in bill.lines {
