@@ -51,8 +51,10 @@ pub type Bill {
 }
   claim @total.cents.value() == @lines.sum(line => line.amount.cents.value())
 
-// Fails with a `timeline.BadEvent` if any event is impossible, even one outside the month.
+// Fails with a `history.RepeatedKey`, or with a `timeline.BadEvent` if any event is impossible,
+// even one outside the month.
 pub fn Bill.new(table: PriceTable, history: History, month: YearMonth) -> Bill {
+  history.check_keys()
   period = period_of(month)
   var used = Usage.empty(), named = List<Costlier>()
   for object in history.objects {

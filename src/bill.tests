@@ -1,4 +1,4 @@
-import ./history { Object, Read }
+import ./history { Object, Read, RepeatedKey }
 import ./samples { day, delete, gb, get, june, move, plain, put, sample_table, versioned }
 
 fn amounts(take objects: List<Object>, month: YearMonth = june) -> Text {
@@ -69,7 +69,5 @@ test "an impossible event is refused even if it's in another month" {
 }
 
 test "an object can't be listed twice" {
-  expect History.from_json(
-    `{"objects": [{"key": "a", "events": []}, {"key": "a", "events": []}]}`
-  ) fails _
+  expect amounts([plain([]), plain([])]) fails RepeatedKey { key: "a" }
 }

@@ -2,11 +2,7 @@
 import json { Json }
 import ./prices { Count, Positive }
 
-pub data History { objects: Objects }
-
-// An object that was listed twice would be billed twice.
-pub type Objects = List<Object>
-  where Set.of(it.map(object => object.key)).size == it.size, "must have different keys"
+pub data History { objects: List<Object> }
 
 pub data Object {
   key: Text,
@@ -44,5 +40,20 @@ pub fn Event.at(self) -> Moment {
     :move(move) => move.at
     :read(read) => read.at
     :delete(delete) => delete.at
+  }
+}
+
+// An object that was listed twice would be billed twice.
+pub data RepeatedKey { key: Text }
+
+pub RepeatedKey is Shown {
+  fn text(self) -> Text { "object \"{@key}\" is listed twice" }
+}
+
+pub fn History.check_keys(self) {
+  var seen = Set<Text>()
+  for object in @objects {
+    if seen.has(object.key) { fail RepeatedKey { key: object.key } }
+    seen.add(object.key)
   }
 }

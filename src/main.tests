@@ -51,6 +51,9 @@ test "invalid input exits with 1, and prints no bill" with scenarios {
     expect run_command(november)
       == refused(1, `history: "objects[4].events[0].bytes": must be at least 0`)
 
+    write_file("history", example_history.replace("icons/logo.svg", "records/2019.tar"))
+    expect run_command(november) == refused(1, `history: object "records/2019.tar" is listed twice`)
+
     write_file("prices", example_prices.replace("0.023", "-0.023"))
     expect run_command(november)
       == refused(1, `prices: "classes[0].per_gb_month": can't be negative`)
