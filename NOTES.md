@@ -21,3 +21,23 @@ SPEC.md is silent on these. Each says what the program does for now.
 5. Each byte that I transfer is billed in exactly one tier.
 6. My total is the sum of the lines that I see, and each is within half a cent of its exact price.
 7. An object is named as costing more in the cheaper class only if it really did.
+
+## Other rules that a user would notice
+- Months are in UTC. An event at midnight between two months belongs to the later one.
+- Time is counted in microseconds. Finer digits of a timestamp are dropped when it's read.
+- Events at the same time happen in the order listed.
+- Amounts have two decimal places in every currency. Each line is rounded once, and half a cent
+  goes up.
+- Everything that was used has a line, even if it's free or rounds to 0.00.
+- Padding applies to storage and early removal, but not to retrieval or transfer.
+- An early removal is billed in the month of the removal, at the class's storage price.
+- Becoming an old version neither ends nor restarts a minimum stay.
+- An overwrite is a write request, and not a delete request too.
+- A move to the class that a version is already in does nothing, and is free.
+- An old version never becomes current again, even if the newer one is deleted by its number.
+- An object is compared with its own history, with a more expensive class in place of every class
+  that's cheaper than that one. All of its versions count together. A tie isn't named. If several
+  classes would have cost less, the bill gives the best. The largest extra cost is listed first.
+- There's no bill if a file has an unknown field, a key is listed twice, or an event is impossible,
+  even in another month. That means one that's out of order, names an unknown class, is about a
+  version that isn't there, or reads more bytes than the version has.
