@@ -10,6 +10,7 @@ fn main() {
     classes: [StorageClass { name: "archive", per_gb_month: 0.004, minimum_days: 90 }],
     transfer: [Tier { from_gb: 0, per_gb: 0.09 }],
   }
+
   month = time.YearMonth { year: 2026, month: 11 }
   start = month.first_day().start_of_day()
   backup = Object {
