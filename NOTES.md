@@ -37,7 +37,8 @@ SPEC.md is silent on these. Each says what the program does for now.
 - An old version never becomes current again, even if the newer one is deleted by its number.
 - An object is compared with its own history, with a more expensive class in place of every class
   that's cheaper than that one. All of its versions count together. A tie isn't named. If several
-  classes would have cost less, the bill gives the best. The largest extra cost is listed first.
+  classes would have cost less, the bill gives the best, and the first in the table if they tie.
+  The largest extra cost is listed first.
 - There's no bill if a file has an unknown field, a key is listed twice, or an event is impossible,
   even in another month. That means one that's out of order, names an unknown class, is about a
   version that isn't there, or reads more bytes than the version has.

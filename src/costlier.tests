@@ -1,9 +1,11 @@
 import ./bill { Bill }
 import ./history { History }
-import ./samples { delete, gb, get, june, move, plain, put, sample_table, versioned }
+import ./samples {
+  delete, gb, get, june, move, plain, put, sample_table, unordered_table, versioned,
+}
 
-fn named(take objects: List<Object>) -> List<Text> {
-  Bill(sample_table(), History { objects }, june).costlier.map(found => {
+fn named(take objects: List<Object>, table: PriceTable = sample_table()) -> List<Text> {
+  Bill(table, History { objects }, june).costlier.map(found => {
     "{found.key}: {found.used_classes.join("+")} {found.cost.to_fixed(6)}, "
       + "{found.better_class} {found.better_cost.to_fixed(6)}, "
       + "for {found.causes.map(cause => cause.name).join("+")}"
@@ -38,6 +40,21 @@ test "the better class needn't be the most expensive one" {
   expect named([plain([put(-170, 100 * gb, "archive"), delete(15)])]).is_empty()
   expect named([plain([put(-40, 100 * gb, "archive"), delete(15)])])
     == ["a: archive 0.953333, cool 0.500000, for early_removal+deletes"]
+}
+
+test "of two better classes that tie, the first in the table is given" {
+  objects = [plain([put(-9, gb, "vault"), get(1)])]
+  table = unordered_table()
+  expect named(objects, table) == ["a: vault 0.052000, east 0.020000, for retrieval"]
+  expect named(objects, PriceTable { ..table, classes: table.classes.reversed() })
+    == ["a: vault 0.052000, west 0.020000, for retrieval"]
+}
+
+test "a class with the same storage price isn't a cheaper one" {
+  var classes = copy unordered_table().classes
+  classes[2].per_gb_retrieved = 0
+  table = PriceTable { ..unordered_table(), classes }
+  expect named([plain([put(-9, gb, "east"), get(1)])], table).is_empty()
 }
 
 test "an old version counts toward its object" {

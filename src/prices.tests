@@ -1,3 +1,5 @@
+import ./samples
+
 const small_table = `
   {"currency": "USD",
   "classes": [{"name": "hot", "per_gb_month": 0.023}, {"name": "cold", "per_gb_month": 0.00099}],
@@ -18,6 +20,12 @@ test "a table is read with its defaults" {
   expect table.find_class("Cold") is none
   expect table.is_cheaper(1, than: 0)
   expect not table.is_cheaper(0, than: 1) and not table.is_cheaper(0, than: 0)
+}
+
+test "classes are ranked by their storage price, wherever they are in the table" {
+  table = samples.unordered_table()
+  cheaper_than = List.filled_by(4, than => [0, 1, 2, 3].filter(id => table.is_cheaper(id, than)))
+  expect cheaper_than == [[1], [], [1], [0, 1, 2]]
 }
 
 test "a mistake in a table is refused, with its place" {

@@ -45,6 +45,19 @@ pub fn sample_table() -> PriceTable {
   }
 }
 
+// Its classes aren't in order of price, and "east" and "west" have the same terms.
+pub fn unordered_table() -> PriceTable {
+  PriceTable {
+    ..sample_table(),
+    classes: [
+      StorageClass { name: "east", per_gb_month: 0.01, per_gb_retrieved: 0.01 },
+      StorageClass { name: "vault", per_gb_month: 0.002, per_gb_retrieved: 0.05 },
+      StorageClass { name: "west", per_gb_month: 0.01, per_gb_retrieved: 0.01 },
+      StorageClass { name: "fast", per_gb_month: 0.04 },
+    ],
+  }
+}
+
 pub const june = time.YearMonth { year: 2026, month: 6 }
 
 // Day 0 is the start of June, and day 30 is the start of July.

@@ -1,5 +1,7 @@
 import ./history { Object, Read }
-import ./samples { archive, cool, day, delete, get, hot, move, plain, put, sample_table, versioned }
+import ./samples {
+  archive, cool, day, delete, get, hot, move, plain, put, sample_table, unordered_table, versioned,
+}
 import ./timeline { replay }
 
 const micros_per_day = 24 * storage.micros_per_hour
@@ -39,6 +41,17 @@ test "only a move to a more expensive class is a retrieval" {
   usage = june_usage(plain([put(0, 100, "cool"), move(1, "archive"), move(2, "hot")]))
   expect usage.has(cool, :retrieval, 0) and usage.has(archive, :retrieval, 100)
   expect usage.transferred_bytes.is_zero()
+}
+
+test "a move is a retrieval by the classes' prices, and not if they're the same" {
+  table = unordered_table()
+  classes = table.classes.map(class => class.name)
+  from = each(0..4)
+  to = each(0..4)
+  object = plain([put(0, 100, classes[from]), move(1, classes[to])])
+  usage = Usage.of(replay(object, table), table, Period { from: day(0), until: day(30) })
+  is_retrieval = (classes[from] == "vault" or classes[to] == "fast") and from != to
+  expect usage.has(from, :retrieval, if is_retrieval { 100 } else { 0 })
 }
 
 test "an overwrite is an early removal, unless the old version is kept" {
