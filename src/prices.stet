@@ -53,5 +53,12 @@ pub fn PriceTable.find_class(self, name: Str) -> ClassId? {
 
 // Classes are ranked by their storage price alone.
 pub fn PriceTable.is_cheaper(self, class: ClassId, than: ClassId) -> Bool {
+  claim result == (@storage_price(class) < @storage_price(than))
+
   @classes[class].per_gb_month < @classes[than].per_gb_month
+}
+
+// A class's terms, for claims. A class that isn't in the table has none.
+pub spec fn PriceTable.storage_price(self, class: ClassId) -> Int {
+  if @classes.get(class) is some(terms) { terms.per_gb_month.units } else { 0 }
 }

@@ -20,6 +20,7 @@ pub fn measure(version: Version, stay: Stay, class: StorageClass, period: Period
 
   // Every byte is counted for every microsecond, whether the version is current or old.
   claim result.current.value() + result.retained.value() == version.size * present
+  claim result.retained.value() == version.size * time_as_old(version.retired, stay, period)
   claim version.size * present + result.padding.value() == billable_size * present
 
   // Only the period in which a stay ends has an early removal charge.
@@ -49,7 +50,13 @@ fn unserved_micros(stay: Stay, minimum_days: Count, period: Period) -> i128 {
   max(i128(minimum_days) * 24 * micros_per_hour - served, 0)
 }
 
-spec fn minimum_micros(class: StorageClass) -> Int { class.minimum_days * 86_400 * 1_000_000 }
+// The microseconds of the period in which the version was both in the stay and old.
+pub spec fn time_as_old(retired: Moment?, stay: Stay, period: Period) -> Int {
+  since = retired else return 0
+  max(0, overlap(max(since, stay.from), stay.until, period))
+}
+
+pub spec fn minimum_micros(class: StorageClass) -> Int { class.minimum_days * 86_400 * 1_000_000 }
 
 spec fn StayUsage.total(self) -> Int {
   @current.value() + @retained.value() + @padding.value() + @unserved.value()
@@ -70,5 +77,9 @@ pub proof fn no_time_is_billed_twice(v: Version, stay: Stay, class: StorageClass
     measure(v, stay, class, all).total()
       == max(v.size, class.minimum_bytes)
         * max(end.micros() - stay.from.micros(), minimum_micros(class))
+  }
+
+  prove if stay.until is some(end) and all.from <= stay.from and end < all.until {
+    overlap(stay.from, stay.until, all) == end.micros() - stay.from.micros()
   }
 }

@@ -1,10 +1,11 @@
 // Adds up what is billed in a period, before any price is put on it.
 import big { Nat }
 import ./exact
+import ./meters { Meter }
 import ./prices { ClassId, Price, PriceTable, StorageClass }
 import ./storage
 import ./timeline { Request, Timeline }
-import ./versions { Period }
+import ./versions { Period, Version }
 
 pub type Unit = byte_microseconds | bytes | requests
 
@@ -33,25 +34,42 @@ pub fn Charge.price_in(self, class: StorageClass) -> Price {
 }
 
 pub type Usage {
-  pub readonly quantities: Map<(ClassId, Charge), Nat> = Map(),  // Zeros are left out.
+  pub readonly quantities: Map<(ClassId, Charge), Nat> = Map(),
   pub readonly transferred_bytes: Nat = Nat.zero(),
+}
+  // Zeros are left out.
+  claim every _, quantity in @quantities { quantity.value() > 0 }
+
+pub spec fn Usage.on(self, meter: Meter) -> Int {
+  match meter {
+    :class(class, charge) => @quantities.get((class, charge))?.value() else 0
+    :transfer => @transferred_bytes.value()
+  }
 }
 
 pub fn Usage.empty() -> Usage { Usage {} }
 
 pub fn Usage.of(timeline: Timeline, table: PriceTable, period: Period) -> Usage {
-  var usage = Usage {}
-  for version in timeline.versions {
-    for stay in version.stays() {
-      measured = storage.measure(version, stay, table.classes[stay.class], period)
-      usage.add(stay.class, :storage, measured.current)
-      usage.add(stay.class, :old_versions, measured.retained)
-      usage.add(stay.class, :padding, measured.padding)
-      usage.add(stay.class, :early_removal, measured.unserved)
-    }
+  claim every meter: Meter {
+    result.on(meter) == meter.of_timeline(timeline, table, period)
   }
 
-  for (at, request) in timeline.requests {
+  var usage = Usage {}
+  for done, version in timeline.versions {
+    invariant every meter: Meter {
+      usage.on(meter) == meter.of_versions(timeline.versions[..done], table, period)
+    }
+
+    usage.add_version(version, table, period)
+  }
+
+  for done, (at, request) in timeline.requests {
+    invariant every meter: Meter {
+      usage.on(meter)
+        == meter.of_versions(timeline.versions, table, period)
+          + meter.of_requests(timeline.requests[..done], table, period)
+    }
+
     if period.has(at) { usage.add_request(request, table) }
   }
 
@@ -63,11 +81,46 @@ pub fn Usage.has_class(self, class: ClassId) -> Bool {
 }
 
 pub fn Usage.add_all(edit self, other: Usage) {
-  for (class, charge), quantity in other.quantities { @add(class, charge, quantity) }
+  claim every meter: Meter { @on(meter) == (old self).on(meter) + other.on(meter) }
+
+  for (class, charge), quantity in other.quantities {
+    invariant every meter: Meter {
+      is_done = meter is :class(id, each) and not _rest.has((id, each))
+      @on(meter) == (old self).on(meter) + if is_done { other.on(meter) } else { 0 }
+    }
+
+    @add(class, charge, quantity)
+  }
+
   @transferred_bytes = @transferred_bytes.add(other.transferred_bytes)
 }
 
+fn Usage.add_version(edit self, version: Version, table: PriceTable, period: Period) {
+  claim every meter: Meter {
+    @on(meter) == (old self).on(meter) + meter.of_version(version, table, period)
+  }
+
+  stays = version.stays()
+  for done, stay in stays {
+    invariant every meter: Meter {
+      @on(meter)
+        == (old self).on(meter)
+          + meter.of_stays(stays[..done], version.size, version.retired, table, period)
+    }
+
+    measured = storage.measure(version, stay, table.classes[stay.class], period)
+    @add(stay.class, :storage, measured.current)
+    @add(stay.class, :old_versions, measured.retained)
+    @add(stay.class, :padding, measured.padding)
+    @add(stay.class, :early_removal, measured.unserved)
+  }
+}
+
 fn Usage.add_request(edit self, request: Request, table: PriceTable) {
+  claim every meter: Meter {
+    @on(meter) == (old self).on(meter) + meter.of_request(request, table)
+  }
+
   match request {
     :write(class) => @add(class, :writes, exact.whole(1))
     :delete(class) => @add(class, :deletes, exact.whole(1))
@@ -87,6 +140,10 @@ fn Usage.add_request(edit self, request: Request, table: PriceTable) {
 }
 
 fn Usage.add(edit self, class: ClassId, charge: Charge, quantity: Nat) {
+  claim every meter: Meter {
+    @on(meter) == (old self).on(meter) + meter.share(class, charge, quantity.value())
+  }
+
   if quantity.is_zero() { return }
   edit total = @quantities.get_or_insert((class, charge), Nat.zero())
   total = total.add(quantity)
