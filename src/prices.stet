@@ -48,6 +48,12 @@ pub PriceTable is Json
 pub fn PriceTable.from_json(source: [u8]) -> PriceTable { json.decode_strict<PriceTable>(source) }
 
 pub fn PriceTable.find_class(self, name: Str) -> ClassId? {
+  claim if result is some(id) {
+    @classes[id].name == name
+  } else {
+    every class in @classes { class.name != name }
+  }
+
   @classes.find_where(class => class.name == name)
 }
 

@@ -1,6 +1,7 @@
 // Replays an object's events, to find the versions that it had and the requests that it took.
 import ./history { Event, Object, VersionNumber }
 import ./prices { ClassId, Count, Positive, PriceTable }
+import ./rules { Held }
 import ./versions { Version }
 
 pub type Request =
@@ -14,6 +15,7 @@ pub type Timeline {
   pub readonly versions: List<Version> = [],
   pub readonly requests: List<(Moment, Request)> = [],
 }
+  claim @keeps_versions or every version in @versions { version.retired is none }
 
 // Why an event can't have happened.
 pub type Mistake =
@@ -45,8 +47,14 @@ pub BadEvent is Shown {
 }
 
 pub fn replay(object: Object, table: PriceTable) -> Timeline {
+  claim succeeds == rules.is_possible(object.events, object.keeps_versions, table)
+
   var timeline = Timeline { keeps_versions: object.keeps_versions }
   for index, event in object.events {
+    invariant timeline.keeps_versions == object.keeps_versions
+    invariant timeline.held() == rules.held(object.events[..index], object.keeps_versions, table)
+    invariant rules.is_possible(object.events[..index], object.keeps_versions, table)
+
     {
       if index > 0 and event.at() < object.events[index - 1].at() { fail Mistake.out_of_order }
       timeline.apply(event, table)
@@ -72,6 +80,12 @@ fn Timeline.apply(edit self, event: Event, table: PriceTable) {
           before.deleted()
         }
     }
+  }
+
+  claim @keeps_versions == old @keeps_versions
+  claim succeeds == rules.can_happen(event, (old self).held(), table)
+  claim if succeeds {
+    @held() == rules.after(event, (old self).held(), @keeps_versions, table)
   }
 
   match event {
@@ -129,4 +143,18 @@ fn Timeline.find(self, version: VersionNumber?) -> Size {
 // Does to the current version what an overwrite or a plain delete does.
 fn Timeline.displace(edit self, index: Size, at: Moment) {
   if @keeps_versions { @versions[index].retire(at) } else { @versions[index].delete(at) }
+}
+
+spec fn Timeline.held(self) -> [Held] { @versions.map(version => as_held(version)) }
+
+spec fn as_held(version: Version) -> Held {
+  status: rules.Status = if version.latest.until is not none {
+    :deleted
+  } else if version.retired is not none {
+    :retained
+  } else {
+    :current
+  }
+
+  Held { size: version.size, class: version.latest.class, since: version.latest.from, status }
 }
