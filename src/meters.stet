@@ -44,7 +44,9 @@ pub spec fn Meter.of_stay(
   table: PriceTable,
   period: Period,
 ) -> Int {
-  terms = table.classes.get(stay.class) else return 0
+  :class(class, charge) = self else return 0
+  if class != stay.class { return 0 }
+  terms = table.classes.get(class) else return 0
   present = overlap(stay.from, stay.until, period)
   as_old = storage.time_as_old(retired, stay, period)
   padded = max(size, terms.minimum_bytes)
@@ -54,10 +56,13 @@ pub spec fn Meter.of_stay(
     0
   }
 
-  @share(stay.class, :storage, size * (present - as_old))
-    + @share(stay.class, :old_versions, size * as_old)
-    + @share(stay.class, :padding, (padded - size) * present)
-    + @share(stay.class, :early_removal, padded * unserved)
+  match charge {
+    :storage => size * (present - as_old)
+    :old_versions => size * as_old
+    :padding => (padded - size) * present
+    :early_removal => padded * unserved
+    else => 0
+  }
 }
 
 pub spec fn Meter.of_requests(

@@ -102,12 +102,14 @@ pub spec fn bytes_billed(meter: Meter, versions: [Held], table: PriceTable) -> I
 }
 
 pub spec fn bytes_of(meter: Meter, version: Held, table: PriceTable) -> Int {
-  terms = table.classes.get(version.class) else return 0
-  padding = meter.share(version.class, :padding, max(0, terms.minimum_bytes - version.size))
-  match version.status {
-    :current => meter.share(version.class, :storage, version.size) + padding
-    :retained => meter.share(version.class, :old_versions, version.size) + padding
-    :deleted => 0
+  :class(class, charge) = meter else return 0
+  if class != version.class or version.status is :deleted { return 0 }
+  terms = table.classes.get(class) else return 0
+  match charge {
+    :storage if version.status is :current => version.size
+    :old_versions if version.status is :retained => version.size
+    :padding => max(0, terms.minimum_bytes - version.size)
+    else => 0
   }
 }
 
@@ -151,12 +153,16 @@ pub spec fn removal_fee(
   table: PriceTable,
 ) -> Int {
   version = subject(event, before) else return 0
-  unserved(meter, version, changed_by(event, version, keeps, table), event.at(), table)
+  if not leaves(version, changed_by(event, version, keeps, table)) { return 0 }
+  unserved(meter, version, event.at(), table)
+}
+
+pub spec fn leaves(was: Held, now: Held) -> Bool {
+  now.class != was.class or now.status is :deleted
 }
 
 // A version that leaves its class pays for the rest of the minimum stay, at its padded size.
-pub spec fn unserved(meter: Meter, was: Held, now: Held, at: Moment, table: PriceTable) -> Int {
-  if now.class == was.class and now.status is not :deleted { return 0 }
+pub spec fn unserved(meter: Meter, was: Held, at: Moment, table: PriceTable) -> Int {
   terms = table.classes.get(was.class) else return 0
   rest = max(0, storage.minimum_micros(terms) - (at.micros() - was.since.micros()))
   meter.share(was.class, :early_removal, max(was.size, terms.minimum_bytes) * rest)
@@ -177,4 +183,18 @@ pub spec fn can_happen(event: Event, before: [Held], table: PriceTable) -> Bool 
     :read(read) => subject(event, before) is some(version) and (read.bytes else 0) <= version.size
     :delete(_) => subject(event, before) is not none
   }
+}
+
+// What's billed for ever is what's billed up to a time, and then what's still held.
+pub proof fn cut_short(
+  meter: Meter,
+  events: [Event],
+  at: Moment,
+  keeps: Bool,
+  table: PriceTable,
+  period: Period,
+) {
+  claim due_until(meter, events, none, keeps, table, period)
+    == due_until(meter, events, at, keeps, table, period)
+      + bytes_billed(meter, held(events, keeps, table), table) * overlap(at, none, period)
 }

@@ -1,8 +1,12 @@
 // Replays an object's events, to find the versions that it had and the requests that it took.
+part proofs/timeline
+
 import ./history { Event, Object, VersionNumber }
+import ./meters { Meter }
 import ./prices { ClassId, Count, Positive, PriceTable }
 import ./rules { Held }
-import ./versions { Version }
+import ./storage
+import ./versions { Period, Stay, Version, overlap }
 
 pub type Request =
   | write(class: ClassId)
@@ -48,25 +52,40 @@ pub BadEvent is Shown {
 
 pub fn replay(object: Object, table: PriceTable) -> Timeline {
   claim succeeds == rules.is_possible(object.events, object.keeps_versions, table)
+  claim if succeeds {
+    every period: Period {
+      every meter: Meter {
+        meter.of_timeline(result, table, period) == rules.due(meter, object, table, period)
+      }
+    }
+  }
 
   var timeline = Timeline { keeps_versions: object.keeps_versions }
   for index, event in object.events {
     invariant timeline.keeps_versions == object.keeps_versions
     invariant timeline.held() == rules.held(object.events[..index], object.keeps_versions, table)
     invariant rules.is_possible(object.events[..index], object.keeps_versions, table)
+    invariant index == 0 or timeline.is_settled(object.events[index - 1].at())
+    invariant index > 0 or timeline.versions.is_empty()
+    invariant is_billed_as(timeline, object.events[..index], table)
 
+    spec before = timeline
     {
       if index > 0 and event.at() < object.events[index - 1].at() { fail Mistake.out_of_order }
       timeline.apply(event, table)
     } catch mistake {
       fail BadEvent { key: object.key, number: index + 1, mistake }
     }
+
+    proof one_more_event(before, timeline, object.events[..index + 1], table)
   }
 
   timeline
 }
 
 fn Timeline.apply(edit self, event: Event, table: PriceTable) {
+  proved require @is_settled(event.at())
+
   // No version is forgotten or changes its size. If the object keeps versions, nothing ends one but
   // a delete that gives its number.
   claim @versions.size >= (old @versions).size
@@ -87,6 +106,10 @@ fn Timeline.apply(edit self, event: Event, table: PriceTable) {
   claim if succeeds {
     @held() == rules.after(event, (old self).held(), @keeps_versions, table)
   }
+
+  claim if succeeds { @is_settled(event.at()) }
+  claim if succeeds { has_requests_of(event, old self, self, table) }
+  claim if succeeds { has_stays_of(event, old self, self) }
 
   match event {
     :put(put) => {
@@ -143,18 +166,4 @@ fn Timeline.find(self, version: VersionNumber?) -> Size {
 // Does to the current version what an overwrite or a plain delete does.
 fn Timeline.displace(edit self, index: Size, at: Moment) {
   if @keeps_versions { @versions[index].retire(at) } else { @versions[index].delete(at) }
-}
-
-spec fn Timeline.held(self) -> [Held] { @versions.map(version => as_held(version)) }
-
-spec fn as_held(version: Version) -> Held {
-  status: rules.Status = if version.latest.until is not none {
-    :deleted
-  } else if version.retired is not none {
-    :retained
-  } else {
-    :current
-  }
-
-  Held { size: version.size, class: version.latest.class, since: version.latest.from, status }
 }

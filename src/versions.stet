@@ -40,6 +40,7 @@ pub type Version {
   pub readonly retired: Moment?,  // When it became an old version, if it has.
 }
   claim @created <= @latest.from
+  claim every stay in @earlier { stay.until is some(end) and end <= @latest.from }
 
   // The earlier stays fill the time up to the latest one, with no gap and no overlap.
   claim every moment: Moment {
