@@ -1,11 +1,16 @@
 // The library's entry point: `Bill.new` prices a month of a customer's history.
+part proofs/bill
+
 import big { Nat }
 import time { YearMonth }
 import ./costlier { Costlier }
 import ./exact { Money }
-import ./history { History }
+import ./history { History, Object }
+import ./invoice { Entry }
+import ./meters { Meter }
 import ./prices { Count, Price, PriceTable }
 import ./rates
+import ./rules
 import ./timeline
 import ./transfer
 import ./usage { Charge, Unit, Usage }
@@ -28,12 +33,11 @@ pub type Line {
   pub readonly per: Nat,  // How many of those units the price is for.
   pub readonly amount: Money,
 }
-  // The amount is within half a cent of quantity * price / per. A cent is 10^8 of a Price's units.
+  // The amount is within half a cent of quantity * price / per, and a tie goes up. A cent is 10^8
+  // of a Price's units.
   claim @per.value() > 0
-  claim 2
-      * (
-        @amount.cents.value() * 100_000_000 * @per.value() - @quantity.value() * @price.units
-      ).abs()
+  claim -100_000_000 * @per.value()
+    < 2 * (@amount.cents.value() * 100_000_000 * @per.value() - @quantity.value() * @price.units)
     <= 100_000_000 * @per.value()
 
 fn Line.new(take item: Item, take quantity: Nat, price: Price, table: PriceTable) -> Line {
@@ -54,10 +58,27 @@ pub type Bill {
 // Fails with a `history.RepeatedKey`, or with a `timeline.BadEvent` if any event is impossible,
 // even one outside the month.
 pub fn Bill.new(table: PriceTable, history: History, month: YearMonth) -> Bill {
+  // A history is refused only for those reasons.
+  claim succeeds
+    == (history.has_distinct_keys() and every object in history.objects {
+      rules.is_possible(object.events, object.keeps_versions, table)
+    })
+
+  // It has a line for each thing that's due by the rules, at the table's price, and no other line.
+  claim if succeeds {
+    entries(result.lines) == invoice.entries(history.objects, table, period_of(month))
+  }
+
   history.check_keys()
   period = period_of(month)
   var used = Usage.empty(), named = List<Costlier>()
-  for object in history.objects {
+  for done, object in history.objects {
+    invariant every each in history.objects[..done] {
+      rules.is_possible(each.events, each.keeps_versions, table)
+    }
+
+    invariant is_due(used, history.objects[..done], table, period)
+
     own = Usage.of(timeline.replay(object, table), table, period)
     used.add_all(own)
     if costlier.check(object, own, table, period) is some(found) { named.push(found) }
@@ -65,6 +86,7 @@ pub fn Bill.new(table: PriceTable, history: History, month: YearMonth) -> Bill {
 
   named.sort_with((a, b) => b.extra.is_less(a.extra))
   lines = class_lines(used, table) + transfer_lines(used, table)
+  proof same_entries(used, history.objects, table, period)
   total = total_of(lines)
   Bill { month, currency: table.currency, lines, total, costlier: named }
 }
@@ -75,9 +97,18 @@ fn period_of(month: YearMonth) -> Period {
 }
 
 fn class_lines(used: Usage, table: PriceTable) -> List<Line> {
+  claim entries(result)
+    == range_list(0, table.classes.size).flat_map(id => used_in(id, Charge.all, used, table))
+
   var lines = List<Line>()
   for id, class in table.classes {
-    for charge in Charge.all {
+    invariant entries(lines)
+      == range_list(0, id).flat_map(each => used_in(each, Charge.all, used, table))
+
+    spec before = entries(lines)
+    for done, charge in Charge.all {
+      invariant entries(lines) == before + used_in(id, Charge.all[..done], used, table)
+
       quantity = used.quantities.get((id, charge)) else continue
       lines.push(Line(:class(class.name, charge), quantity, charge.price_in(class), table))
     }
@@ -87,8 +118,15 @@ fn class_lines(used: Usage, table: PriceTable) -> List<Line> {
 }
 
 fn transfer_lines(used: Usage, table: PriceTable) -> List<Line> {
+  spec sent = used.transferred_bytes.value()
+  claim entries(result)
+    == range_list(0, table.transfer.size).flat_map(i => invoice.for_tier(i, sent, table))
+
   var lines = List<Line>()
   for i, bytes in transfer.split(used.transferred_bytes, table.transfer, table.bytes_per_gb) {
+    invariant entries(lines)
+      == range_list(0, i).flat_map(each => invoice.for_tier(each, sent, table))
+
     if bytes.is_zero() { continue }
     tier = table.transfer[i]
     item = Item.transfer(tier.from_gb, table.transfer.get(i + 1)?.from_gb)
@@ -107,4 +145,13 @@ fn total_of(lines: [Line]) -> Money {
   }
 
   Money { cents }
+}
+
+spec fn entries(lines: [Line]) -> [Entry] {
+  lines.map(line => Entry {
+    item: line.item,
+    quantity: line.quantity.value(),
+    price: line.price.units,
+    per: line.per.value(),
+  })
 }

@@ -51,9 +51,21 @@ pub RepeatedKey is Shown {
 }
 
 pub fn History.check_keys(self) {
+  claim succeeds == @has_distinct_keys()
+
   var seen = Set<Text>()
-  for object in @objects {
+  for done, object in @objects {
+    invariant every key in seen {
+      any i in 0..done { @objects[i].key == key }
+    }
+
     if seen.has(object.key) { fail RepeatedKey { key: object.key } }
     seen.add(object.key)
+  }
+}
+
+pub spec fn History.has_distinct_keys(self) -> Bool {
+  every i, object in @objects {
+    every before in @objects[..i] { before.key != object.key }
   }
 }
