@@ -93,7 +93,17 @@ pub fn Bill.new(table: PriceTable, history: History, month: YearMonth) -> Bill {
 
 // Months are in UTC.
 fn period_of(month: YearMonth) -> Period {
+  claim result.from == month.first_day().start_of_day()
+  claim result.until.micros() - result.from.micros()
+    == time.days_in_month(month.year, month.month) * 86_400_000_000
+
   Period { from: month.first_day().start_of_day(), until: month.last_day().start_of_day() + 24h }
+}
+
+// Each moment is in just one month.
+pub proof fn months_meet(month: YearMonth, next: YearMonth) {
+  require next.year * 12 + next.month == month.year * 12 + month.month + 1
+  claim period_of(month).until == period_of(next).from
 }
 
 fn class_lines(used: Usage, table: PriceTable) -> List<Line> {

@@ -1,0 +1,240 @@
+// The steps behind the lemmas in harms.stet.
+part of harms
+
+// The rules hold just the versions that are alive.
+proof fn held_is_alive(events: [Event], keeps: Bool, table: PriceTable) {
+  require rules.is_possible(events, keeps, table)
+
+  spec held = rules.held(events, keeps, table)
+  spec all = lives(events, keeps)
+  claim held.size == all.size
+  claim every i, version in held {
+    version.size == all[i].size
+      and (version.status is :deleted) == (all[i].until is not none)
+      and version.class < table.classes.size
+      and (keeps
+        or version.status is :deleted
+        or (version.status is :current and i == held.size - 1))
+  }
+
+  if events.size > 0 {
+    possible_before(events, keeps, table)
+    held_is_alive(events[..events.size - 1], keeps, table)
+  }
+}
+
+proof fn possible_before(events: [Event], keeps: Bool, table: PriceTable) {
+  require events.size > 0, rules.is_possible(events, keeps, table)
+
+  spec earlier = events[..events.size - 1]
+  claim rules.is_possible(earlier, keeps, table)
+  claim rules.can_happen(events[events.size - 1], rules.held(earlier, keeps, table), table)
+}
+
+spec fn live_bytes(versions: [Held]) -> Int {
+  versions.sum(version => if version.status is :deleted { 0 } else { version.size })
+}
+
+spec fn bytes_in(id: Int, versions: [Held], table: PriceTable) -> Int {
+  if not 0 <= id < table.classes.size { return 0 }
+  rules.bytes_billed(:class(id, :storage), versions, table)
+    + rules.bytes_billed(:class(id, :old_versions), versions, table)
+}
+
+proof fn each_in_one_class(versions: [Held], table: PriceTable) {
+  require every version in versions { version.class < table.classes.size }
+
+  spec ids = range_list(0, table.classes.size)
+  claim ids.sum(id => bytes_in(id, versions, table)) == live_bytes(versions)
+
+  if versions.last() is some(last) {
+    earlier = versions[..versions.size - 1]
+    each_in_one_class(earlier, table)
+    prove every id in ids {
+      bytes_in(id, versions, table)
+        == bytes_in(id, earlier, table) + if id == last.class { live_bytes([last]) } else { 0 }
+    }
+
+    sum_differs_at(
+      ids,
+      last.class,
+      id => bytes_in(id, versions, table),
+      id => bytes_in(id, earlier, table),
+    )
+  }
+}
+
+spec fn byte_time(all: [Life], until: Moment?, period: Period) -> Int {
+  all.sum(life => life.size * overlap(life.from, life.until else until, period))
+}
+
+spec fn alive(all: [Life]) -> Int {
+  all.sum(life => if life.until is none { life.size } else { 0 })
+}
+
+proof fn lives_go_on(all: [Life], at: Moment, until: Moment?, period: Period) {
+  claim byte_time(all, until, period)
+    == byte_time(all, at, period) + alive(all) * overlap(at, until, period)
+
+  if all.size > 0 { lives_go_on(all[..all.size - 1], at, until, period) }
+}
+
+// An event changes nothing that came before it.
+proof fn same_up_to_last(events: [Event], keeps: Bool, period: Period) {
+  require events.size > 0
+
+  spec at = events[events.size - 1].at()
+  spec before = lives(events[..events.size - 1], keeps)
+  claim byte_time(lives(events, keeps), at, period) == byte_time(before, at, period)
+
+  now = lives(events, keeps)
+  prove every i, life in before {
+    now[i].size == life.size
+      and now[i].from == life.from
+      and (now[i].until else at) == (life.until else at)
+  }
+
+  prove byte_time(now[..before.size], at, period) == byte_time(before, at, period)
+}
+
+proof fn billed_once_until(
+  events: [Event],
+  until: Moment?,
+  keeps: Bool,
+  table: PriceTable,
+  period: Period,
+) {
+  require rules.is_possible(events, keeps, table)
+
+  spec ids = range_list(0, table.classes.size)
+  claim ids.sum(id => stored(id, events, until, keeps, table, period))
+    == byte_time(lives(events, keeps), until, period)
+
+  if events.last() is some(last) {
+    earlier = events[..events.size - 1]
+    held = rules.held(events, keeps, table)
+    time = overlap(last.at(), until, period)
+    possible_before(events, keeps, table)
+    billed_once_until(earlier, last.at(), keeps, table, period)
+    held_is_alive(events, keeps, table)
+    each_in_one_class(held, table)
+    same_up_to_last(events, keeps, period)
+    lives_go_on(lives(events, keeps), last.at(), until, period)
+    prove live_bytes(held) == alive(lives(events, keeps))
+    prove every id in ids {
+      stored(id, events, until, keeps, table, period)
+        == stored(id, earlier, last.at(), keeps, table, period) + bytes_in(id, held, table) * time
+    }
+
+    sum_scaled(ids, time, id => bytes_in(id, held, table), id => bytes_in(id, held, table) * time)
+    prove ids.sum(id => stored(id, events, until, keeps, table, period))
+      == ids.sum(id => stored(id, earlier, last.at(), keeps, table, period))
+        + ids.sum(id => bytes_in(id, held, table) * time)
+  }
+}
+
+// A delete saves the rest of the period, apart from what's left of the minimum stay.
+spec fn saved_by(
+  delete: Delete,
+  id: ClassId,
+  before: [Held],
+  keeps: Bool,
+  table: PriceTable,
+  period: Period,
+) -> Int {
+  was = rules.subject(:delete(delete), before) else return 0
+  terms = table.classes.get(was.class) else return 0
+  if id != was.class or (keeps and delete.version is none) { return 0 }
+  paid_until = max(was.since.micros() + storage.minimum_micros(terms), delete.at.micros())
+  max(was.size, terms.minimum_bytes) * (period.until.micros() - paid_until)
+}
+
+proof fn with_delete(
+  delete: Delete,
+  id: ClassId,
+  events: [Event],
+  keeps: Bool,
+  table: PriceTable,
+  period: Period,
+) {
+  require period.from <= delete.at < period.until
+
+  spec before = rules.held(events, keeps, table)
+  claim at_storage_price(id, events + [:delete(delete)], keeps, table, period)
+    == at_storage_price(id, events, keeps, table, period)
+      - saved_by(delete, id, before, keeps, table, period)
+
+  delete_on(:class(id, :storage), delete, events, keeps, table, period)
+  delete_on(:class(id, :old_versions), delete, events, keeps, table, period)
+  delete_on(:class(id, :padding), delete, events, keeps, table, period)
+  delete_on(:class(id, :early_removal), delete, events, keeps, table, period)
+  all_added(delete, id, before, keeps, table, period)
+}
+
+// What a delete adds to a meter, which is less than nothing for the time that it saves.
+spec fn added(
+  meter: Meter,
+  delete: Delete,
+  before: [Held],
+  keeps: Bool,
+  table: PriceTable,
+  period: Period,
+) -> Int {
+  opaque
+  was = rules.subject(:delete(delete), before) else return 0
+  now = rules.changed_by(:delete(delete), was, keeps, table)
+  (rules.bytes_of(meter, now, table) - rules.bytes_of(meter, was, table)) * (
+    period.until.micros() - delete.at.micros()
+  ) + rules.fees(meter, :delete(delete), before, keeps, table)
+}
+
+proof fn delete_on(
+  meter: Meter,
+  delete: Delete,
+  events: [Event],
+  keeps: Bool,
+  table: PriceTable,
+  period: Period,
+) {
+  require period.from <= delete.at < period.until
+
+  spec event = Event.delete(delete)
+  spec before = rules.held(events, keeps, table)
+  claim rules.due_until(meter, events + [event], none, keeps, table, period)
+    == rules.due_until(meter, events, none, keeps, table, period)
+      + added(meter, delete, before, keeps, table, period)
+
+  rules.cut_short(meter, events, delete.at, keeps, table, period)
+  prove overlap(delete.at, none, period) == period.until.micros() - delete.at.micros()
+  prove rules.held(events + [event], keeps, table) == rules.after(event, before, keeps, table)
+  was = rules.subject(event, before) else return
+  prove rules.bytes_billed(meter, rules.after(event, before, keeps, table), table)
+    == rules.bytes_billed(meter, before, table)
+      + rules.bytes_of(meter, rules.changed_by(event, was, keeps, table), table)
+      - rules.bytes_of(meter, was, table)
+}
+
+proof fn all_added(
+  delete: Delete,
+  id: ClassId,
+  before: [Held],
+  keeps: Bool,
+  table: PriceTable,
+  period: Period,
+) {
+  spec current = added(:class(id, :storage), delete, before, keeps, table, period)
+  spec retained = added(:class(id, :old_versions), delete, before, keeps, table, period)
+  spec padding = added(:class(id, :padding), delete, before, keeps, table, period)
+  spec removal = added(:class(id, :early_removal), delete, before, keeps, table, period)
+  claim current + retained + padding + removal
+    == -saved_by(delete, id, before, keeps, table, period)
+
+  was = rules.subject(:delete(delete), before) else return
+  terms = table.classes.get(was.class) else return
+  if id != was.class or (keeps and delete.version is none) { return }
+  time = period.until.micros() - delete.at.micros()
+  rest = max(0, storage.minimum_micros(terms) - (delete.at.micros() - was.since.micros()))
+  prove current + retained == -was.size * time
+  prove padding == -max(0, terms.minimum_bytes - was.size) * time
+  prove removal == max(was.size, terms.minimum_bytes) * rest
+}
