@@ -1,8 +1,12 @@
 // Finds the objects that a cheaper class made more expensive, by pricing each one's history again
 // as if it had used a class with a higher storage price.
+part proofs/costlier
+
+import big { Nat }
 import ./exact { Fraction }
 import ./history { Object }
-import ./prices { ClassId, PriceTable }
+import ./invoice
+import ./prices { ClassId, PriceTable, StorageClass }
 import ./rates
 import ./timeline { Timeline }
 import ./usage { Charge, Usage }
@@ -30,13 +34,13 @@ pub fn check(object: Object, used: Usage, table: PriceTable, period: Period) -> 
   for class in 0..table.classes.size {
     if classes_below(class, used, table).is_empty() { continue }
     other = Usage.of(replay_in(class, copy object, table), table, period)
-    cost = cost_of(other, table, _ => true)
+    cost = cost_of(other, table)
     if best is some(found) and not cost.is_less(found.cost) { continue }
     best = Alternative { class, used: other, cost }
   }
 
   better = try best
-  cost = cost_of(used, table, _ => true)
+  cost = cost_of(used, table)
   if not better.cost.is_less(cost) { return none }
 
   Costlier {
@@ -47,8 +51,7 @@ pub fn check(object: Object, used: Usage, table: PriceTable, period: Period) -> 
     better_cost: better.cost,
     extra: cost.checked_sub(better.cost) else panic("the better cost is the lower one"),
     causes: Charge.all.filter(charge => {
-      cost_of(better.used, table, each => each == charge)
-        .is_less(cost_of(used, table, each => each == charge))
+      cost_of(better.used, table, only: charge).is_less(cost_of(used, table, only: charge))
     }),
   }
 }
@@ -81,13 +84,34 @@ fn raise(edit name: Text, class: ClassId, table: PriceTable) {
   if table.is_cheaper(named, than: class) { name = table.classes[class].name }
 }
 
-fn cost_of(used: Usage, table: PriceTable, is_counted: fn(Charge) -> Bool) -> Fraction {
+fn cost_of(used: Usage, table: PriceTable, only: Charge? = none) -> Fraction {
+  claim result.is_worth(priced(used, only, table), invoice.parts_per_unit(table))
+
   var sum = Fraction.zero()
+  spec var parts = 0
   for (class, charge), quantity in used.quantities {
-    if not is_counted(charge) { continue }
-    per = rates.units_per_price(charge.unit, table)
-    sum = sum.add(rates.cost(quantity, charge.price_in(table.classes[class]), per))
+    invariant sum.is_worth(parts, invoice.parts_per_unit(table))
+    invariant parts + entries_priced(_rest.entry_list(), only, table)
+      == entries_priced(used.quantities.entry_list(), only, table)
+
+    if charge != (only else charge) { continue }
+    cost = cost_in(table.classes[class], charge, quantity, table)
+    spec before = sum
+    sum = sum.add(cost)
+    spec more = quantity.value() * invoice.counted(class, charge, only, table)
+    proof sum_in_parts(before, cost, sum, parts, more, invoice.parts_per_unit(table))
+    spec parts += more
   }
 
+  proof priced_by_entries(used, only, table)
   sum
+}
+
+fn cost_in(class: StorageClass, charge: Charge, quantity: Nat, table: PriceTable) -> Fraction {
+  claim result.is_worth(
+    quantity.value() * invoice.unit_cost(charge, class, table),
+    invoice.parts_per_unit(table),
+  )
+
+  rates.cost(quantity, charge.price_in(class), rates.units_per_price(charge.unit, table))
 }

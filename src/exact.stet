@@ -21,7 +21,22 @@ pub data Fraction { numerator: Nat, denominator: Nat } where not denominator.is_
 
 pub fn Fraction.zero() -> Fraction { Fraction { numerator: Nat.zero(), denominator: whole(1) } }
 
+// Whether its value is top / bottom.
+pub spec fn Fraction.is_worth(self, top: Int, bottom: Int) -> Bool {
+  @numerator.value() * bottom == top * @denominator.value()
+}
+
+// The numerator that it has over the product of the two denominators.
+pub spec fn Fraction.over(self, other: Fraction) -> Int {
+  @numerator.value() * other.denominator.value()
+}
+
 pub fn Fraction.add(take self, other: Fraction) -> Fraction {
+  claim result.is_worth(
+    @over(other) + other.over(self),
+    @denominator.value() * other.denominator.value(),
+  )
+
   if @denominator == other.denominator {
     return Fraction { numerator: @numerator.add(other.numerator), denominator: @denominator }
   }
@@ -34,6 +49,15 @@ pub fn Fraction.add(take self, other: Fraction) -> Fraction {
 
 // Returns none if `other` is larger.
 pub fn Fraction.checked_sub(self, other: Fraction) -> Fraction? {
+  claim if result is some(difference) {
+    difference.is_worth(
+      @over(other) - other.over(self),
+      @denominator.value() * other.denominator.value(),
+    )
+  } else {
+    @over(other) < other.over(self)
+  }
+
   Fraction {
     numerator: try @numerator.mul(other.denominator).checked_sub(other.numerator.mul(@denominator)),
     denominator: @denominator.mul(other.denominator),
@@ -41,6 +65,8 @@ pub fn Fraction.checked_sub(self, other: Fraction) -> Fraction? {
 }
 
 pub fn Fraction.is_less(self, other: Fraction) -> Bool {
+  claim result == (@over(other) < other.over(self))
+
   @numerator.mul(other.denominator).compare(other.numerator.mul(@denominator)) < 0
 }
 

@@ -68,3 +68,31 @@ pub spec fn per(charge: Charge, table: PriceTable) -> Int {
     :retrieval => table.bytes_per_gb
   }
 }
+
+// A cost is counted in parts of the currency that are small enough for every cost to be whole.
+pub spec fn parts_per_unit(table: PriceTable) -> Int { per(:storage, table) * 10_000_000_000 }
+
+// The exact cost of one byte-microsecond, one request or one byte, in those parts.
+pub spec fn unit_cost(charge: Charge, class: StorageClass, table: PriceTable) -> Int {
+  scale = match charge {
+    :storage | :old_versions | :padding | :early_removal => 1
+    :writes | :reads | :moves_in | :deletes =>
+      table.bytes_per_gb * table.hours_per_month * 3_600_000
+    :retrieval => table.hours_per_month * 3_600_000_000
+  }
+
+  price(charge, class) * scale
+}
+
+// What an object costs, apart from transfer. With `only`, that's for just the one charge.
+pub spec fn cost(object: Object, only: Charge?, table: PriceTable, period: Period) -> Int {
+  range_list(0, table.classes.size).sum(id => Charge.all.sum(charge => {
+    rules.due(:class(id, charge), object, table, period) * counted(id, charge, only, table)
+  }))
+}
+
+pub spec fn counted(id: Int, charge: Charge, only: Charge?, table: PriceTable) -> Int {
+  opaque
+  class = table.classes.get(id) else return 0
+  if charge == (only else charge) { unit_cost(charge, class, table) } else { 0 }
+}
