@@ -3,11 +3,14 @@
 part proofs/costlier
 
 import big { Nat }
+import ./comparison
 import ./exact { Fraction }
 import ./history { Object }
 import ./invoice
+import ./meters { Meter }
 import ./prices { ClassId, PriceTable, StorageClass }
 import ./rates
+import ./rules
 import ./timeline { Timeline }
 import ./usage { Charge, Usage }
 import ./versions { Period }
@@ -30,36 +33,75 @@ data Alternative { class: ClassId, used: Usage, cost: Fraction }
 // `used` is the object's real usage in the period. If several classes would have cost less, the
 // result has the best, and the first in the table if they tie.
 pub fn check(object: Object, used: Usage, table: PriceTable, period: Period) -> Costlier? {
-  var best: Alternative? = none
-  for class in 0..table.classes.size {
-    if classes_below(class, used, table).is_empty() { continue }
-    other = Usage.of(replay_in(class, copy object, table), table, period)
-    cost = cost_of(other, table)
-    if best is some(found) and not cost.is_less(found.cost) { continue }
-    best = Alternative { class, used: other, cost }
+  proved require used.is_of(object, table, period)
+  claim (result is not none) == comparison.is_costlier(object, table, period)
+  claim if result is some(found) {
+    found.key == object.key and comparison.is_right(found, object, table, period)
   }
 
-  better = try best
+  better = try best_alternative(object, used, table, period)
   cost = cost_of(used, table)
   if not better.cost.is_less(cost) { return none }
 
-  Costlier {
+  spec chosen = better
+  found = Costlier {
     key: object.key,
     used_classes: classes_below(better.class, used, table),
     cost,
     better_class: table.classes[better.class].name,
     better_cost: better.cost,
     extra: cost.checked_sub(better.cost) else panic("the better cost is the lower one"),
-    causes: Charge.all.filter(charge => {
-      cost_of(better.used, table, only: charge).is_less(cost_of(used, table, only: charge))
-    }),
+    causes: Charge.all.filter(charge => is_lower(charge, better.used, than: used, table)),
   }
+
+  proof all_is_right(found, chosen, object, used, table, period)
+  found
+}
+
+fn best_alternative(
+  object: Object,
+  used: Usage,
+  table: PriceTable,
+  period: Period,
+) -> Alternative? {
+  proved require used.is_of(object, table, period)
+  claim is_best_of(result, table.classes.size, object, table, period)
+
+  var best: Alternative? = none
+  for class in 0..table.classes.size {
+    invariant is_best_of(best, class, object, table, period)
+
+    proof below_as_due(used, object, class, table, period)
+    if classes_below(class, used, table).is_empty() { continue }
+    other = Usage.of(replay_in(class, copy object, table), table, period)
+    cost = cost_of(other, table)
+    spec parts = comparison.cost_in(object, class, table, period)
+    prove other.is_of(comparison.raised(object, class, table), table, period)
+    prove cost.is_worth(parts, invoice.parts_per_unit(table))
+    if best is some(found) and not cost.is_less(found.cost) { continue }
+    best = Alternative { class, used: other, cost }
+  }
+
+  best
+}
+
+fn is_lower(charge: Charge, used: Usage, than: Usage, table: PriceTable) -> Bool {
+  claim result == (priced(used, charge, table) < priced(than, charge, table))
+
+  cost = cost_of(used, table, only: charge)
+  other = cost_of(than, table, only: charge)
+  cost.is_less(other)
 }
 
 // Returns the names of the used classes that are cheaper than `class`.
 fn classes_below(class: ClassId, used: Usage, table: PriceTable) -> List<Text> {
+  claim result
+    == range_list(0, table.classes.size).flat_map(id => name_if_used(id, used, class, table))
+
   var names = List<Text>()
   for id, other in table.classes {
+    invariant names == range_list(0, id).flat_map(each => name_if_used(each, used, class, table))
+
     if table.is_cheaper(id, than: class) and used.has_class(id) { names.push(other.name) }
   }
 
@@ -68,6 +110,13 @@ fn classes_below(class: ClassId, used: Usage, table: PriceTable) -> List<Text> {
 
 // Replays the history with `class` in place of every cheaper one.
 fn replay_in(class: ClassId, take object: Object, table: PriceTable) -> Timeline {
+  spec raised = comparison.raised(old object, class, table)
+  claim every period: Period {
+    every meter: Meter {
+      meter.of_timeline(result, table, period) == rules.due(meter, raised, table, period)
+    }
+  }
+
   for edit event in object.events {
     match edit event {
       :put(put) => raise(edit put.class, class, table)
@@ -76,6 +125,7 @@ fn replay_in(class: ClassId, take object: Object, table: PriceTable) -> Timeline
     }
   }
 
+  prove object == comparison.raised(old object, class, table)
   timeline.replay(object, table) catch _ { panic("a valid history is valid in any class") }
 }
 
@@ -95,11 +145,11 @@ fn cost_of(used: Usage, table: PriceTable, only: Charge? = none) -> Fraction {
       == entries_priced(used.quantities.entry_list(), only, table)
 
     if charge != (only else charge) { continue }
-    cost = cost_in(table.classes[class], charge, quantity, table)
+    cost = cost_for(table.classes[class], charge, quantity, table)
     spec before = sum
     sum = sum.add(cost)
     spec more = quantity.value() * invoice.counted(class, charge, only, table)
-    proof sum_in_parts(before, cost, sum, parts, more, invoice.parts_per_unit(table))
+    proof exact.sum_in_parts(before, cost, sum, parts, more, invoice.parts_per_unit(table))
     spec parts += more
   }
 
@@ -107,7 +157,7 @@ fn cost_of(used: Usage, table: PriceTable, only: Charge? = none) -> Fraction {
   sum
 }
 
-fn cost_in(class: StorageClass, charge: Charge, quantity: Nat, table: PriceTable) -> Fraction {
+fn cost_for(class: StorageClass, charge: Charge, quantity: Nat, table: PriceTable) -> Fraction {
   claim result.is_worth(
     quantity.value() * invoice.unit_cost(charge, class, table),
     invoice.parts_per_unit(table),

@@ -1,5 +1,7 @@
 // Exact arithmetic. Bytes times microseconds times a price outgrows every fixed-size integer, so
 // quantities and amounts are big integers, and nothing on a bill can overflow.
+part proofs/exact
+
 import big { Nat }
 
 pub fn whole(number: i128) -> Nat {

@@ -1,8 +1,10 @@
 // Adds up what is billed in a period, before any price is put on it.
 import big { Nat }
 import ./exact
+import ./history { Object }
 import ./meters { Meter }
 import ./prices { ClassId, Price, PriceTable, StorageClass }
+import ./rules
 import ./storage
 import ./timeline { Request, Timeline }
 import ./versions { Period, Version }
@@ -47,6 +49,11 @@ pub spec fn Usage.on(self, meter: Meter) -> Int {
   }
 }
 
+// Whether it's what the rules say that the object used in the period.
+pub spec fn Usage.is_of(self, object: Object, table: PriceTable, period: Period) -> Bool {
+  every meter: Meter { @on(meter) == rules.due(meter, object, table, period) }
+}
+
 pub fn Usage.empty() -> Usage { Usage {} }
 
 pub fn Usage.of(timeline: Timeline, table: PriceTable, period: Period) -> Usage {
@@ -77,6 +84,8 @@ pub fn Usage.of(timeline: Timeline, table: PriceTable, period: Period) -> Usage 
 }
 
 pub fn Usage.has_class(self, class: ClassId) -> Bool {
+  claim result == any charge in Charge.all { @on(:class(class, charge)) > 0 }
+
   @quantities.any(((id, _), _) => id == class)
 }
 

@@ -100,27 +100,103 @@ proof fn priced_by_entries(used: Usage, only: Charge?, table: PriceTable) {
   }
 }
 
-// Fractions that are whole numbers of the same parts add up as those numbers do.
-proof fn sum_in_parts(a: Fraction, b: Fraction, sum: Fraction, x: Int, y: Int, unit: Int) {
-  require a.is_worth(x, unit), b.is_worth(y, unit)
-  require sum.is_worth(a.over(b) + b.over(a), a.denominator.value() * b.denominator.value())
-  claim sum.is_worth(x + y, unit)
+proof fn priced_as_due(
+  used: Usage,
+  object: Object,
+  only: Charge?,
+  table: PriceTable,
+  period: Period,
+) {
+  about priced(used, only, table), used.is_of(object, table, period)
 
-  bottom = a.denominator.value() * b.denominator.value()
-  cross(a, b, x, unit)
-  cross(b, a, y, unit)
-  rescale(sum, a.over(b) + b.over(a), bottom, x + y, unit)
+  require used.is_of(object, table, period)
+
+  claim priced(used, only, table) == invoice.cost(object, only, table, period)
 }
 
-proof fn cross(a: Fraction, b: Fraction, x: Int, unit: Int) {
-  require a.is_worth(x, unit)
-  claim a.over(b) * unit == x * (a.denominator.value() * b.denominator.value())
+spec fn name_if_used(id: Int, used: Usage, class: Int, table: PriceTable) -> [Text] {
+  terms = table.classes.get(id) else return []
+  is_used = any charge in Charge.all { used.on(:class(id, charge)) > 0 }
+  if comparison.is_below(id, class, table) and is_used { [terms.name] } else { [] }
 }
 
-proof fn rescale(a: Fraction, top: Int, bottom: Int, parts: Int, unit: Int) {
-  require a.is_worth(top, bottom), bottom > 0, top * unit == parts * bottom
-  claim a.is_worth(parts, unit)
+proof fn below_as_due(used: Usage, object: Object, class: Int, table: PriceTable, period: Period) {
+  require used.is_of(object, table, period)
 
-  prove a.numerator.value() * bottom * unit == top * unit * a.denominator.value()
-  prove a.numerator.value() * unit * bottom == parts * a.denominator.value() * bottom
+  spec names =
+    range_list(0, table.classes.size).flat_map(id => name_if_used(id, used, class, table))
+  claim names == comparison.used_below(object, class, table, period)
+  claim comparison.is_compared(object, class, table, period) == (names.size > 0)
+
+  prove every id in range_list(0, table.classes.size) {
+    name_if_used(id, used, class, table)
+      == comparison.name_if_used(id, object, class, table, period)
+  }
+}
+
+// It's the best of the first `count` classes, or none if none of those is compared.
+spec fn is_best_of(
+  best: Alternative?,
+  count: Int,
+  object: Object,
+  table: PriceTable,
+  period: Period,
+) -> Bool {
+  found = best
+    else return every class in 0..count { not comparison.is_compared(object, class, table, period) }
+  found.class < count
+    and comparison.is_best(object, found.class, count, table, period)
+    and found.used.is_of(comparison.raised(object, found.class, table), table, period)
+    and found.cost.is_worth(
+      comparison.cost_in(object, found.class, table, period),
+      invoice.parts_per_unit(table),
+    )
+}
+
+proof fn all_is_right(
+  found: Costlier,
+  better: Alternative,
+  object: Object,
+  used: Usage,
+  table: PriceTable,
+  period: Period,
+) {
+  spec unit = invoice.parts_per_unit(table)
+  spec cost = invoice.cost(object, none, table, period)
+  spec better_cost = comparison.cost_in(object, better.class, table, period)
+  spec bottom = found.cost.denominator.value() * better.cost.denominator.value()
+
+  require used.is_of(object, table, period),
+    is_best_of(better, table.classes.size, object, table, period)
+  require found.key == object.key, found.better_class == table.classes[better.class].name
+  require found.cost.is_worth(cost, unit), found.better_cost == better.cost, better_cost < cost
+  require found.extra.is_worth(found.cost.over(better.cost) - better.cost.over(found.cost), bottom)
+  require found.used_classes
+    == range_list(0, table.classes.size).flat_map(id => name_if_used(id, used, better.class, table))
+  require found.causes
+    == Charge.all.filter(charge => priced(better.used, charge, table) < priced(used, charge, table))
+
+  claim comparison.is_right(found, object, table, period)
+
+  other = comparison.raised(object, better.class, table)
+  below_as_due(used, object, better.class, table, period)
+  exact.cross(found.cost, better.cost, cost, unit)
+  exact.cross(better.cost, found.cost, better_cost, unit)
+  exact.rescale(
+    found.extra,
+    found.cost.over(better.cost) - better.cost.over(found.cost),
+    bottom,
+    cost - better_cost,
+    unit,
+  )
+  prove every charge in Charge.all {
+    priced(used, charge, table) == invoice.cost(object, charge, table, period)
+      and priced(better.used, charge, table) == invoice.cost(other, charge, table, period)
+  } by {
+    priced_as_due(used, object, charge, table, period)
+    priced_as_due(better.used, other, charge, table, period)
+  }
+
+  prove found.causes == comparison.causes(object, other, table, period)
+  prove comparison.is_right_for(better.class, found, object, table, period)
 }

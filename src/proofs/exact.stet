@@ -1,0 +1,39 @@
+// Lemmas about fractions that are whole numbers of the same small parts.
+part of exact
+
+// Fractions that are whole numbers of the same parts add up as those numbers do.
+pub proof fn sum_in_parts(a: Fraction, b: Fraction, sum: Fraction, x: Int, y: Int, unit: Int) {
+  require a.is_worth(x, unit), b.is_worth(y, unit)
+  require sum.is_worth(a.over(b) + b.over(a), a.denominator.value() * b.denominator.value())
+  claim sum.is_worth(x + y, unit)
+
+  bottom = a.denominator.value() * b.denominator.value()
+  cross(a, b, x, unit)
+  cross(b, a, y, unit)
+  rescale(sum, a.over(b) + b.over(a), bottom, x + y, unit)
+}
+
+pub proof fn cross(a: Fraction, b: Fraction, x: Int, unit: Int) {
+  require a.is_worth(x, unit)
+  claim a.over(b) * unit == x * (a.denominator.value() * b.denominator.value())
+}
+
+pub proof fn rescale(a: Fraction, top: Int, bottom: Int, parts: Int, unit: Int) {
+  require a.is_worth(top, bottom), bottom > 0, top * unit == parts * bottom
+  claim a.is_worth(parts, unit)
+
+  prove a.numerator.value() * bottom * unit == top * unit * a.denominator.value()
+  prove a.numerator.value() * unit * bottom == parts * a.denominator.value() * bottom
+}
+
+pub proof fn order_in_parts(a: Fraction, b: Fraction, x: Int, y: Int, unit: Int) {
+  about a.is_worth(x, unit), b.is_worth(y, unit)
+
+  require a.is_worth(x, unit), b.is_worth(y, unit), unit > 0
+
+  claim (a.over(b) < b.over(a)) == (x < y)
+
+  cross(a, b, x, unit)
+  cross(b, a, y, unit)
+  prove a.denominator.value() * b.denominator.value() > 0
+}
