@@ -3,6 +3,7 @@ part proofs/bill
 
 import big { Nat }
 import time { YearMonth }
+import ./comparison
 import ./costlier { Costlier }
 import ./exact { Money }
 import ./history { History, Object }
@@ -69,6 +70,18 @@ pub fn Bill.new(table: PriceTable, history: History, month: YearMonth) -> Bill {
     entries(result.lines) == invoice.entries(history.objects, table, period_of(month))
   }
 
+  // It names each costlier object once, and no other, and all that it says of each is true.
+  claim if succeeds {
+    is_permutation(
+      result.costlier.map(found => found.key),
+      comparison.costlier_keys(history.objects, table, period_of(month)),
+    )
+  }
+
+  claim if succeeds {
+    comparison.are_right(result.costlier, history.objects, table, period_of(month))
+  }
+
   history.check_keys()
   period = period_of(month)
   var used = Usage.empty(), named = List<Costlier>()
@@ -78,6 +91,9 @@ pub fn Bill.new(table: PriceTable, history: History, month: YearMonth) -> Bill {
     }
 
     invariant is_due(used, history.objects[..done], table, period)
+    invariant named.map(found => found.key)
+      == comparison.costlier_keys(history.objects[..done], table, period)
+    invariant comparison.are_right(named, history.objects, table, period)
 
     own = Usage.of(timeline.replay(object, table), table, period)
     used.add_all(own)

@@ -115,3 +115,18 @@ pub spec fn causes(object: Object, other: Object, table: PriceTable, period: Per
       < invoice.cost(object, charge, table, period)
   )
 }
+
+pub spec fn costlier_keys(objects: [Object], table: PriceTable, period: Period) -> [Text] {
+  objects.filter(object => is_costlier(object, table, period)).map(object => object.key)
+}
+
+pub spec fn are_right(
+  named: [Costlier],
+  objects: [Object],
+  table: PriceTable,
+  period: Period,
+) -> Bool {
+  every found in named {
+    any object in objects { is_right(found, object, table, period) }
+  }
+}
