@@ -69,6 +69,7 @@ fn best_alternative(
 
   var best: Alternative? = none
   for class in 0..table.classes.size {
+    // It's the best of the classes that have been tried.
     invariant is_best_of(best, class, object, table, period)
 
     proof below_as_due(used, object, class, table, period)
@@ -140,6 +141,7 @@ fn cost_of(used: Usage, table: PriceTable, only: Charge? = none) -> Fraction {
   var sum = Fraction.zero()
   spec var parts = 0
   for (class, charge), quantity in used.quantities {
+    // `parts` is the sum so far, as a whole number.
     invariant sum.is_worth(parts, invoice.parts_per_unit(table))
     invariant parts + entries_priced(_rest.entry_list(), only, table)
       == entries_priced(used.quantities.entry_list(), only, table)

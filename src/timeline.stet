@@ -62,12 +62,10 @@ pub fn replay(object: Object, table: PriceTable) -> Timeline {
 
   var timeline = Timeline { keeps_versions: object.keeps_versions }
   for index, event in object.events {
-    invariant timeline.keeps_versions == object.keeps_versions
-    invariant timeline.held() == rules.held(object.events[..index], object.keeps_versions, table)
-    invariant rules.is_possible(object.events[..index], object.keeps_versions, table)
-    invariant index == 0 or timeline.is_settled(object.events[index - 1].at())
-    invariant index > 0 or timeline.versions.is_empty()
+    // The timeline so far is billed as the rules bill the events so far.
     invariant is_billed_as(timeline, object.events[..index], table)
+    invariant timeline.held() == rules.held(object.events[..index], object.keeps_versions, table)
+    invariant index == 0 or timeline.is_settled(object.events[index - 1].at())
 
     spec before = timeline
     {

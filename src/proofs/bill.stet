@@ -21,6 +21,4 @@ proof fn same_entries(used: Usage, objects: [Object], table: PriceTable, period:
   prove every id in ids {
     used_in(id, Charge.all, used, table) == invoice.for_class(id, objects, table, period)
   }
-
-  prove used.on(:transfer) == used.transferred_bytes.value()
 }

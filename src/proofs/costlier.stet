@@ -58,12 +58,6 @@ proof fn one_more_entry(entries: [Entry], last: Entry, id: Int, only: Charge?, t
     == class_priced(entries, id, only, table)
       + if id == last.key.0 { entries_priced([last], only, table) } else { 0 }
 
-  prove every charge in Charge.all {
-    listed(entries + [last], id, charge)
-      == listed(entries, id, charge)
-        + if last.key.0 == id and last.key.1 == charge { last.value.value() } else { 0 }
-  }
-
   sum_differs_at(
     Charge.all,
     Int(last.key.1),
@@ -72,20 +66,11 @@ proof fn one_more_entry(entries: [Entry], last: Entry, id: Int, only: Charge?, t
   )
 }
 
-proof fn listed_once(used: Usage, id: ClassId, charge: Charge) {
-  claim listed(used.quantities.entry_list(), id, charge) == used.on(:class(id, charge))
-}
-
 proof fn priced_by_entries(used: Usage, only: Charge?, table: PriceTable) {
   spec entries = used.quantities.entry_list()
   claim entries_priced(entries, only, table) == priced(used, only, table)
 
   priced_by_class(entries, only, table)
-  prove every id in 0..table.classes.size {
-    every charge in Charge.all { listed(entries, id, charge) == used.on(:class(id, charge)) }
-  } by {
-    listed_once(used, id, charge)
-  }
 
   prove every id in range_list(0, table.classes.size) {
     class_priced(entries, id, only, table) == Charge.all.sum(
@@ -178,10 +163,8 @@ proof fn all_is_right(
 
   claim comparison.is_right(found, object, table, period)
 
-  other = comparison.raised(object, better.class, table)
   below_as_due(used, object, better.class, table, period)
   exact.cross(found.cost, better.cost, cost, unit)
-  exact.cross(better.cost, found.cost, better_cost, unit)
   exact.rescale(
     found.extra,
     found.cost.over(better.cost) - better.cost.over(found.cost),
@@ -189,14 +172,4 @@ proof fn all_is_right(
     cost - better_cost,
     unit,
   )
-  prove every charge in Charge.all {
-    priced(used, charge, table) == invoice.cost(object, charge, table, period)
-      and priced(better.used, charge, table) == invoice.cost(other, charge, table, period)
-  } by {
-    priced_as_due(used, object, charge, table, period)
-    priced_as_due(better.used, other, charge, table, period)
-  }
-
-  prove found.causes == comparison.causes(object, other, table, period)
-  prove comparison.is_right_for(better.class, found, object, table, period)
 }

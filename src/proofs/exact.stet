@@ -8,8 +8,6 @@ pub proof fn sum_in_parts(a: Fraction, b: Fraction, sum: Fraction, x: Int, y: In
   claim sum.is_worth(x + y, unit)
 
   bottom = a.denominator.value() * b.denominator.value()
-  cross(a, b, x, unit)
-  cross(b, a, y, unit)
   rescale(sum, a.over(b) + b.over(a), bottom, x + y, unit)
 }
 
@@ -21,9 +19,6 @@ pub proof fn cross(a: Fraction, b: Fraction, x: Int, unit: Int) {
 pub proof fn rescale(a: Fraction, top: Int, bottom: Int, parts: Int, unit: Int) {
   require a.is_worth(top, bottom), bottom > 0, top * unit == parts * bottom
   claim a.is_worth(parts, unit)
-
-  prove a.numerator.value() * bottom * unit == top * unit * a.denominator.value()
-  prove a.numerator.value() * unit * bottom == parts * a.denominator.value() * bottom
 }
 
 pub proof fn order_in_parts(a: Fraction, b: Fraction, x: Int, y: Int, unit: Int) {
@@ -34,6 +29,4 @@ pub proof fn order_in_parts(a: Fraction, b: Fraction, x: Int, y: Int, unit: Int)
   claim (a.over(b) < b.over(a)) == (x < y)
 
   cross(a, b, x, unit)
-  cross(b, a, y, unit)
-  prove a.denominator.value() * b.denominator.value() > 0
 }

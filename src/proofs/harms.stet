@@ -17,10 +17,7 @@ proof fn held_is_alive(events: [Event], keeps: Bool, table: PriceTable) {
         or (version.status is :current and i == held.size - 1))
   }
 
-  if events.size > 0 {
-    possible_before(events, keeps, table)
-    held_is_alive(events[..events.size - 1], keeps, table)
-  }
+  if events.size > 0 { held_is_alive(events[..events.size - 1], keeps, table) }
 }
 
 proof fn possible_before(events: [Event], keeps: Bool, table: PriceTable) {
@@ -206,7 +203,6 @@ proof fn delete_on(
 
   rules.cut_short(meter, events, delete.at, keeps, table, period)
   prove overlap(delete.at, none, period) == period.until.micros() - delete.at.micros()
-  prove rules.held(events + [event], keeps, table) == rules.after(event, before, keeps, table)
   was = rules.subject(event, before) else return
   prove rules.bytes_billed(meter, rules.after(event, before, keeps, table), table)
     == rules.bytes_billed(meter, before, table)

@@ -175,8 +175,6 @@ proof fn retired_stay(
   claim meter.of_stay(now.latest, now.size, now.retired, table, period)
     == meter.of_stay(was.latest, was.size, was.retired, table, period)
       + more * overlap(at, none, period)
-
-  prove storage.time_as_old(now.retired, now.latest, period) == overlap(at, none, period)
 }
 
 proof fn changed_versions(
