@@ -33,3 +33,20 @@ test "fractions are added, subtracted and compared" {
   expect over(1, 3).checked_sub(over(1, 2)) is none
   expect over(1, 3).is_less(over(1, 2)) and not over(1, 2).is_less(over(2, 4))
 }
+
+test "what's shown exactly reads back as the same number" (top: u64, bottom: u32) {
+  denominator = i128(bottom) + 1
+  var rest = i128(top)
+  for word in over(top, denominator).mixed().words() {
+    (above, below) = word.cut('/')
+    divisor = i128.parse(below else "1")
+    expect denominator % divisor == 0
+    rest -= i128.parse(above) * (denominator / divisor)
+  }
+
+  expect rest == 0
+}
+
+test "an amount is shown with all of its cents" (cents: u64) {
+  expect "{Money { cents: whole(cents) }}" == "{cents / 100}.{Int(cents % 100).zero_pad(2)}"
+}

@@ -1,11 +1,14 @@
 // Compares whole bills with a slow model that lives through each day. The model is written from the
 // spec's words and NOTES.md, and calls nothing of the library's.
 import big { Nat }
+import json
 import time { YearMonth }
 import ./bill { Bill }
 import ./exact { Fraction }
 import ./history { Delete, Event, History, Move, Object, Put, Read }
+import ./json_report
 import ./prices { Price, PriceTable, StorageClass, Tier }
+import ./text_report
 
 // Times are in microseconds from the start of the billed month.
 const an_hour = 3_600_000_000
@@ -375,15 +378,19 @@ fn in_parts(amount: Fraction, table: PriceTable) -> i128 {
   number(division.quotient)
 }
 
-test "a bill agrees with the model" (setting: Setting, scripts: [Script; 3]) {
-  table = setting.table()
-  worlds = scripts.map(script => live(script, setting, none))
-  objects = List.filled_by(3, i => {
+fn real_bill(worlds: [World], setting: Setting) -> Bill {
+  objects = List.filled_by(worlds.size, i => {
     Object { key: "{i}", keeps_versions: worlds[i].keeps_versions, events: worlds[i].events }
   })
 
   month = YearMonth { year: setting.month.year, month: setting.month.number }
-  bill = Bill(table, History { objects }, month)
+  Bill(setting.table(), History { objects }, month)
+}
+
+test "a bill agrees with the model" (setting: Setting, scripts: [Script; 3]) {
+  table = setting.table()
+  worlds = scripts.map(script => live(script, setting, none))
+  bill = real_bill(worlds, setting)
 
   lines = expected_lines(worlds, table)
   expect number(bill.total.cents) == lines.sum(line => line.cents)
@@ -406,4 +413,19 @@ test "a bill agrees with the model" (setting: Setting, scripts: [Script; 3]) {
     extra: in_parts(found.extra, table),
     causes: found.causes.map(cause => "{cause.name}"),
   })
+}
+
+test "both reports show the model's amounts, and their total" (setting: Setting, script: Script) {
+  worlds = [live(script, setting, none)]
+  bill = real_bill(worlds, setting)
+  cents = expected_lines(worlds, setting.table()).map(line => line.cents)
+  amounts = (cents + [cents.sum()]).map(each => "{each / 100}.{Int(each % 100).zero_pad(2)}")
+
+  // The rows come after a title, a blank line and the headings, and end at the next blank line.
+  rows = text_report.render(bill).lines()[3..].split_where(row => row.is_empty())[0]
+  expect rows.map(row => "{row.words().last() else ""}") == amounts
+
+  document = json.parse(json_report.render(bill))
+  shown = document.at("lines").items().map(line => line.at("amount").text())
+  expect shown + [document.at("total").text()] == amounts
 }
