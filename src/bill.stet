@@ -82,6 +82,8 @@ pub fn Bill.new(table: PriceTable, history: History, month: YearMonth) -> Bill {
     comparison.are_right(result.costlier, history.objects, table, period_of(month))
   }
 
+  claim if succeeds { result.month == month and result.currency == table.currency }
+
   history.check_keys()
   period = period_of(month)
   var used = Usage.empty(), named = List<Costlier>()

@@ -2,7 +2,7 @@
 import ./costlier { Costlier }
 import ./history { Event, Move, Object, Put }
 import ./invoice
-import ./prices { ClassId, PriceTable }
+import ./prices { PriceTable }
 import ./rules
 import ./usage { Charge }
 import ./versions { Period }
@@ -46,6 +46,7 @@ pub spec fn name_if_used(
   if is_below(id, class, table) and is_used { [terms.name] } else { [] }
 }
 
+// An object is compared with a class only if it was billed for a cheaper one.
 pub spec fn is_compared(object: Object, class: Int, table: PriceTable, period: Period) -> Bool {
   opaque
   used_below(object, class, table, period).size > 0
@@ -64,7 +65,7 @@ pub spec fn is_costlier(object: Object, table: PriceTable, period: Period) -> Bo
   }
 }
 
-// No class that's compared costs less, and no earlier one costs the same.
+// Of the first `among` classes, none that's compared costs less, and no earlier one costs the same.
 pub spec fn is_best(
   object: Object,
   best: Int,
@@ -81,6 +82,7 @@ pub spec fn is_best(
   }
 }
 
+// Whether all that a bill says of an object is true.
 pub spec fn is_right(found: Costlier, object: Object, table: PriceTable, period: Period) -> Bool {
   opaque
   any class in 0..table.classes.size { is_right_for(class, found, object, table, period) }

@@ -135,6 +135,7 @@ fn raise(edit name: Text, class: ClassId, table: PriceTable) {
   if table.is_cheaper(named, than: class) { name = table.classes[class].name }
 }
 
+// With `only`, it counts just the one charge.
 fn cost_of(used: Usage, table: PriceTable, only: Charge? = none) -> Fraction {
   claim result.is_worth(priced(used, only, table), invoice.parts_per_unit(table))
 

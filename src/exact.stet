@@ -28,7 +28,7 @@ pub spec fn Fraction.is_worth(self, top: Int, bottom: Int) -> Bool {
   @numerator.value() * bottom == top * @denominator.value()
 }
 
-// The numerator that it has over the product of the two denominators.
+// The numerator that it would have over the product of the two denominators.
 pub spec fn Fraction.over(self, other: Fraction) -> Int {
   @numerator.value() * other.denominator.value()
 }

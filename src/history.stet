@@ -35,6 +35,14 @@ pub History is Json
 pub fn History.from_json(source: [u8]) -> History { json.decode_strict<History>(source) }
 
 pub fn Event.at(self) -> Moment {
+  // The rules call this too, so a slip here would be in both.
+  claim match self {
+    :put(put) => result == put.at
+    :move(move) => result == move.at
+    :read(read) => result == read.at
+    :delete(delete) => result == delete.at
+  }
+
   match self {
     :put(put) => put.at
     :move(move) => move.at

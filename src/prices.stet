@@ -64,7 +64,7 @@ pub fn PriceTable.is_cheaper(self, class: ClassId, than: ClassId) -> Bool {
   @classes[class].per_gb_month < @classes[than].per_gb_month
 }
 
-// A class's terms, for claims. A class that isn't in the table has none.
+// In a Price's units, or 0 for a class that isn't in the table.
 pub spec fn PriceTable.storage_price(self, class: ClassId) -> Int {
   if @classes.get(class) is some(terms) { terms.per_gb_month.units } else { 0 }
 }

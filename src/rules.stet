@@ -82,6 +82,7 @@ pub spec fn number_in(event: Event) -> VersionNumber? {
 
 pub spec fn class_of(name: Str, table: PriceTable) -> ClassId { table.find_class(name) else 0 }
 
+// What an event does to the version that it's about.
 pub spec fn changed_by(event: Event, version: Held, keeps: Bool, table: PriceTable) -> Held {
   match event {
     :read(_) => version
@@ -185,7 +186,7 @@ pub spec fn can_happen(event: Event, before: [Held], table: PriceTable) -> Bool 
   }
 }
 
-// What's billed for ever is what's billed up to a time, and then what's still held.
+// For proofs: what's billed for ever is what's billed up to a time, and then what's still held.
 pub proof fn cut_short(
   meter: Meter,
   events: [Event],

@@ -51,6 +51,8 @@ pub BadEvent is Shown {
 }
 
 pub fn replay(object: Object, table: PriceTable) -> Timeline {
+  // It accepts just what could have happened. In any period, the stays and requests that it finds
+  // add up to what the rules say is due.
   claim succeeds == rules.is_possible(object.events, object.keeps_versions, table)
   claim if succeeds {
     every period: Period {
@@ -99,12 +101,14 @@ fn Timeline.apply(edit self, event: Event, table: PriceTable) {
     }
   }
 
+  // It accepts the event and changes the versions as the rules do.
   claim @keeps_versions == old @keeps_versions
   claim succeeds == rules.can_happen(event, (old self).held(), table)
   claim if succeeds {
     @held() == rules.after(event, (old self).held(), @keeps_versions, table)
   }
 
+  // What `replay` needs, to show that the event is billed as the rules say.
   claim if succeeds { @is_settled(event.at()) }
   claim if succeeds { has_requests_of(event, old self, self, table) }
   claim if succeeds { has_stays_of(event, old self, self) }
