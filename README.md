@@ -77,24 +77,48 @@ object has `"keeps_versions": true`, an overwrite or a delete with no number lea
 which is billed until a delete gives its number. [NOTES.md](NOTES.md) has the finer rules.
 
 ## What's proved, and what's tested
-Proved, for every input:
-- A version is in exactly one class at each moment from its upload to its deletion, and in none at
-  other times.
-- A stay in a class is measured as exactly its size times its time in the period, whether the
-  version is current or old, and is padded to exactly the minimum size. Two periods in a row measure
-  the same in total as they would as one.
-- An early removal is measured as just the unserved part of the minimum stay, in the period when the
-  stay ends. So a finished stay counts for its own length or the minimum, whichever is longer.
-- If an object keeps versions, an event ends one only if it's a delete with that version's number.
+The billing rules are written out a second time, in a form that only claims use. src/rules.stet says
+what an object's events use, src/invoice.stet what the lines are, and src/comparison.stet which
+objects are named. `Bill.new` is proved to follow them.
+
+**Proved of a bill,** for every price table, history and month:
+- A history is refused just when a key is listed twice or an event couldn't have happened.
+- The bill has one line for each class and charge that was used, and for each tier that was reached,
+  and no other. Its quantity is exactly what the rules give for the events, and its price is the
+  table's. That covers storage, old versions, padding, early removal, requests and retrieval.
+- An early removal is just the unserved part of the minimum stay, in the month when the stay ends.
 - A month's transfer is split at the tiers' boundaries, with no byte lost or counted twice.
-- Each line's amount is within half a cent of its quantity at its price, and the total is the sum of
-  the lines.
-- A named object's `cost` is above its `better_cost`. That comparison is made on every call.
+- Each line's amount is its quantity at its price, to the nearest cent, and half a cent goes up. The
+  total is the sum of the lines.
+- An object is named, once, just when it was billed for a cheaper class than some other, and its
+  history would have cost less with that other in place of every cheaper one. Its two costs, its
+  extra cost, its classes and its causes are exactly those of the two histories. The better class is
+  the best, and the first in the table if several tie.
+- A month starts at midnight UTC on its first day, and ends where the next one starts.
+- Underneath, a version is in exactly one class at each moment from its upload to its deletion, and
+  in none at other times.
 
-Only tested, by examples and against a day-by-day model on generated histories: which version and
-class each event affects, the month's boundaries, the split between current and old storage, request
-and retrieval counts, adding those measures up into lines with the right prices, and working out the
-two costs of an object that's named. Reading JSON and writing the reports are tested by examples,
-and reading also with damaged input.
+**Proved of the rules themselves,** in src/harms.stet, in case a rule is wrong:
+- Over all the classes, an object's storage and old versions come to each version's size times its
+  time from upload to deletion. A retained version is deleted only by its number.
+- Two periods in a row use just what they would as one, so nothing is billed in two months.
+- An event after the end of a month changes none of that month's quantities.
+- If a history ends with a delete, making it earlier in the same month never adds to what's billed
+  at a class's storage price, even with the early removal.
 
-The rules for a price table, and that each event could have happened, are checked at run time.
+**Where the proofs stop.** They start from a `PriceTable` and a `History`, and end at a `Bill`. They
+cover the calls that return, so they don't rule out a panic, or running out of memory. They assume
+the claims of Stet's big integers and calendar.
+
+**Only tested:**
+- That the rules are the ones in NOTES.md. A separate model lives through each day of generated
+  histories, with generated tables and months, and times down to a microsecond. Each line's quantity
+  and amount, and every field of a named object, have to agree with it.
+- That the largest extra cost is listed first, by the model and an example.
+- Which event and mistake a refusal reports, by examples.
+- Reading JSON, by examples and with damaged input.
+- The two reports, by examples. Their amounts and totals are also compared with the model's.
+- The command, and its largest inputs, by examples and the scripts in test/.
+
+**Checked at run time:** the rules for a price table, such as that its classes have different names
+and its tiers rise from 0, and the ranges of a history's numbers. The proofs rely on those.
