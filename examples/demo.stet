@@ -1,8 +1,6 @@
 // Calls the library directly: 1,000 GB leave a 90-day class after 15 days.
+import storage_bill { Bill, Delete, History, Object, PriceTable, Put, StorageClass, Tier }
 import time
-import /src/bill { Bill }
-import /src/history { Delete, History, Object, Put }
-import /src/prices { PriceTable, StorageClass, Tier }
 
 fn main() {
   table = PriceTable {

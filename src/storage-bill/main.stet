@@ -3,13 +3,9 @@
 // A small command that drives the library. It's the only module that reads or writes anything.
 import cli
 import io
+import storage_bill { Bill, History, PriceTable, render_json, render_text }
 import system
 import time
-import ./bill { Bill }
-import ./history { History }
-import ./json_report
-import ./prices { PriceTable }
-import ./text_report
 
 // Prices a month of stored objects.
 data Options {
@@ -46,7 +42,7 @@ fn run(options: Options) {
   history = History.from_json(history_json) catch e { fail invalid("history", "{e}") }
   bill = Bill(table, history, options.month) catch e { fail invalid("history", "{e}") }
 
-  output = if options.json { json_report.render(bill) } else { text_report.render(bill) }
+  output = if options.json { render_json(bill) } else { render_text(bill) }
   io.with_stdout(print => print(output)) catch e {
     fail Failure { trouble: :write_failed, message: "the output is incomplete: {e}" }
   }

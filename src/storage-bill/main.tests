@@ -2,9 +2,9 @@
 import json
 import server/scenarios { CommandResult, run_command, write_file }
 
-const example_prices: Str = embed "../examples/prices.json"
-const example_history: Str = embed "../examples/history.json"
-const example_bill: Str = embed "../examples/bill.txt"
+const example_prices: Str = embed "../../examples/prices.json"
+const example_history: Str = embed "../../examples/history.json"
+const example_bill: Str = embed "../../examples/bill.txt"
 const november = "prices history --month 2026-11"
 
 fn with_examples(scene: fn()) {
