@@ -6,9 +6,8 @@ padding, early removal, old versions, requests, retrieval and tiered transfer. I
 and names the objects that cost more in a cheaper class.
 
 ## The command
-Build it with `stet build`. Then:
-
-    tmp/main examples/prices.json examples/history.json --month 2026-11
+    stet build src/storage-bill/main.stet -o tmp/storage-bill
+    tmp/storage-bill examples/prices.json examples/history.json --month 2026-11
 
 ```text
 Storage bill for 2026-11, in USD
@@ -44,10 +43,13 @@ read, and 3 if the bill couldn't be written. It holds the history in memory: a m
 three events each took about 5 seconds and 1 GB.
 
 ## The library
-[examples/demo.stet](examples/demo.stet) is a whole program that calls it. The one call is
-`Bill(table, history, month)`, in src/bill.stet, and the result has `lines`, `total` and `costlier`.
-Build the inputs as records, or read them with `PriceTable.from_json` and `History.from_json`.
-`text_report.render` and `json_report.render` write a bill out.
+In your own project, run `stet add THIS_FOLDER acme/storage_bill`, with any scope in place of `acme`,
+and write `import acme/storage_bill`. [storage_bill.stet](storage_bill.stet) lists what you can use,
+and [examples/demo.stet](examples/demo.stet) is a whole program that calls it.
+
+The one call is `Bill(table, history, month)`. The result has `lines`, `total` and `costlier`, and it
+fails with a `RepeatedKey` or a `BadEvent`. Build the inputs as records, or read them with
+`PriceTable.from_json` and `History.from_json`. `render_text` and `render_json` write a bill out.
 
 ## A price table
 See [examples/prices.json](examples/prices.json). Prices have up to 10 decimal places.

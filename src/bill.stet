@@ -1,4 +1,4 @@
-// The library's entry point: `Bill.new` prices a month of a customer's history.
+// `Bill.new` prices a month of a customer's history.
 part proofs/bill
 
 import big { Nat }
@@ -6,13 +6,13 @@ import time { YearMonth }
 import ./comparison
 import ./costlier { Costlier }
 import ./exact { Money }
-import ./history { History, Object }
+import ./history { History, Object, RepeatedKey }
 import ./invoice { Entry }
 import ./meters { Meter }
 import ./prices { Count, Price, PriceTable }
 import ./rates
 import ./rules
-import ./timeline
+import ./timeline { BadEvent }
 import ./transfer
 import ./usage { Charge, Unit, Usage }
 import ./versions { Period }
@@ -56,9 +56,9 @@ pub type Bill {
 }
   claim @total.cents.value() == @lines.sum(line => line.amount.cents.value())
 
-// Fails with a `history.RepeatedKey`, or with a `timeline.BadEvent` if any event is impossible,
-// even one outside the month.
-pub fn Bill.new(table: PriceTable, history: History, month: YearMonth) -> Bill {
+// Fails if a key is listed twice, or if any event is impossible, even one outside the month.
+pub fn Bill.new(table: PriceTable, history: History, month: YearMonth) -> Bill
+    fails RepeatedKey | BadEvent {
   // A history is refused only for those reasons.
   claim succeeds
     == (history.has_distinct_keys() and every object in history.objects {

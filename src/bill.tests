@@ -1,4 +1,4 @@
-import ./history { Object, Read, RepeatedKey }
+import ./history { Object, Read }
 import ./samples { day, delete, gb, get, june, move, plain, put, sample_table, versioned }
 
 fn amounts(take objects: List<Object>, month: YearMonth = june) -> Text {

@@ -32,7 +32,9 @@ pub Event is Json { tag = :member("op") }
 pub History is Json
 
 // Unknown fields are refused, since a misspelled one would change the bill without a word.
-pub fn History.from_json(source: [u8]) -> History { json.decode_strict<History>(source) }
+pub fn History.from_json(source: [u8]) -> History fails json.Error {
+  json.decode_strict<History>(source)
+}
 
 pub fn Event.at(self) -> Moment {
   // The rules call this too, so a slip here would be in both.
@@ -58,7 +60,7 @@ pub RepeatedKey is Shown {
   fn text(self) -> Text { "object \"{@key}\" is listed twice" }
 }
 
-pub fn History.check_keys(self) {
+internal fn History.check_keys(self) {
   claim succeeds == @has_distinct_keys()
 
   var seen = Set<Text>()

@@ -45,9 +45,11 @@ pub data PriceTable {
 pub PriceTable is Json
 
 // Unknown fields are refused, since a misspelled fee would otherwise be free.
-pub fn PriceTable.from_json(source: [u8]) -> PriceTable { json.decode_strict<PriceTable>(source) }
+pub fn PriceTable.from_json(source: [u8]) -> PriceTable fails json.Error {
+  json.decode_strict<PriceTable>(source)
+}
 
-pub fn PriceTable.find_class(self, name: Str) -> ClassId? {
+internal fn PriceTable.find_class(self, name: Str) -> ClassId? {
   claim if result is some(id) {
     @classes[id].name == name
   } else {
@@ -58,13 +60,13 @@ pub fn PriceTable.find_class(self, name: Str) -> ClassId? {
 }
 
 // Classes are ranked by their storage price alone.
-pub fn PriceTable.is_cheaper(self, class: ClassId, than: ClassId) -> Bool {
+internal fn PriceTable.is_cheaper(self, class: ClassId, than: ClassId) -> Bool {
   claim result == (@storage_price(class) < @storage_price(than))
 
   @classes[class].per_gb_month < @classes[than].per_gb_month
 }
 
 // In a Price's units, or 0 for a class that isn't in the table.
-pub spec fn PriceTable.storage_price(self, class: ClassId) -> Int {
+internal spec fn PriceTable.storage_price(self, class: ClassId) -> Int {
   if @classes.get(class) is some(terms) { terms.per_gb_month.units } else { 0 }
 }

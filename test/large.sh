@@ -1,11 +1,12 @@
 #!/bin/sh
 # Bills many objects, and one object with many versions. The first argument sets how many.
 set -eu
-prices=$(dirname "$0")/../examples/prices.json
+. "$(dirname "$0")/support/build.sh"
+prices=$examples/prices.json
 count=${1:-146000}
 
 expect_total() {
-  "$PROGRAM" "$prices" history.json --month 2026-11 > bill
+  ./storage-bill "$prices" history.json --month 2026-11 > bill
   total=$(awk '$1 == "Total" { print $2 }' bill)
   expected=$(awk "BEGIN { printf \"%.2f\", $1 }")
   [ "$total" = "$expected" ] || { echo "expected a total of $expected, but got $total"; exit 1; }

@@ -1,14 +1,14 @@
 #!/bin/sh
-# Runs the built program, $PROGRAM, on the README's example.
+# Runs the built command on the README's example.
 set -eu
-examples=$(dirname "$0")/../examples
+. "$(dirname "$0")/support/build.sh"
 
-"$PROGRAM" "$examples/prices.json" "$examples/history.json" --month 2026-11 > out
+./storage-bill "$examples/prices.json" "$examples/history.json" --month 2026-11 > out
 diff "$examples/bill.txt" out
 
 # A bill that couldn't be written mustn't look like a success.
 if [ -w /dev/full ]; then
   code=0
-  "$PROGRAM" "$examples/prices.json" "$examples/history.json" --month 2026-11 > /dev/full || code=$?
+  ./storage-bill "$examples/prices.json" "$examples/history.json" --month 2026-11 > /dev/full || code=$?
   [ "$code" = 3 ] || { echo "expected exit code 3, but got $code"; exit 1; }
 fi

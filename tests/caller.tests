@@ -35,7 +35,11 @@ test "a caller can build each kind of event, and read the lines and the named ob
 test "a caller can tell the refusals apart" {
   unused = Object { key: "a", events: [] }
   expect bill_for([unused, unused]) fails RepeatedKey { key: "a" }
-  expect bill_for([Object { key: "a", events: [:delete(Delete { at: day(0) })] }])
-    fails BadEvent { key: "a", number: 1, mistake: Mistake.no_current_version }
+  expect bill_for([Object { key: "a", events: [:delete(Delete { at: day(0) })] }]) fails BadEvent {
+    key: "a",
+    number: 1,
+    mistake: Mistake.no_current_version,
+  }
+
   expect History.from_json("[]") fails json.Error { .. }
 }
