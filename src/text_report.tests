@@ -1,4 +1,5 @@
 import ./history { History, Object }
+import ./prices { PriceTable, StorageClass }
 import ./samples { june, put, sample_table }
 
 // Each object is named, for its padding, in the order of the keys.
@@ -16,3 +17,44 @@ test "a long key doesn't widen the other objects' rows" {
     "b       cool  0.00000128  hot        0.00000002  small-object padding",
   ]
 }
+
+// How a name is spelled: a letter that's repeated, and how that's shown.
+table Letter | written: Str | shown: Str {
+  plain      | "k"          | "k"
+  wide       | "語"         | "語"
+  control    | "\n"         | "\u{fffd}"
+}
+
+type Length = Int where 0 <= it <= 3_000
+data Spelling { letter: Letter, length: Length }
+
+fn Spelling.written(self, start: Str) -> Text { start + @letter.written.repeat(@length) }
+fn Spelling.shown(self, start: Str) -> Text { start + @letter.shown.repeat(@length) }
+
+// So a report grows with the sum of its names' lengths, and not with the longest times the rows.
+test "a row shows its own names whole, and is never much longer than they are" (
+  names: [(Spelling, Spelling); 3],
+) {
+  var classes: List<StorageClass> = [StorageClass { name: "hot", per_gb_month: 0.02 }]
+  var objects = List<Object>()
+  var lines = List<List<Text>>(), named = List<List<Text>>()
+  for i, (key, class) in names {
+    name = class.written("class{i}")
+    classes.push(StorageClass { name, per_gb_month: 0.01, minimum_bytes: 128_000 })
+    objects.push(Object { key: key.written("key{i}"), events: [put(-9, 0, name)] })
+
+    shown = class.shown("class{i}")
+    lines.push([shown, "small-object padding 0.000128 GB-months 0.01 each 0.00"])
+    named.push([key.shown("key{i}"), shown, "0.00000128 hot 0.00000000 small-object padding"])
+  }
+
+  table = PriceTable { ..sample_table(), classes }
+  text = render(Bill(table, History { objects }, june))
+  for row in text.lines() { expect row.size <= with_single_spaces(row).size + 500 }
+
+  rows = text.lines().map(with_single_spaces)
+  expect rows[3..6] == lines.map(cells => cells.join(" "))
+  expect rows[11..] == named.map(cells => cells.join(" "))
+}
+
+fn with_single_spaces(row: Str) -> Text { row.words().list().join(" ") }
