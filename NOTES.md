@@ -39,6 +39,7 @@ SPEC.md is silent on these. Each says what the program does for now.
   that's cheaper than that one. All of its versions count together. A tie isn't named. If several
   classes would have cost less, the bill gives the best, and the first in the table if they tie.
   The largest extra cost is listed first.
+- In the text bill, a row with a key or class names of over 120 bytes isn't lined up with the others.
 - There's no bill if a file has an unknown field, a key is listed twice, or an event is impossible,
   even in another month. That means one that's out of order, names an unknown class, is about a
   version that isn't there, or reads more bytes than the version has.

@@ -4,13 +4,16 @@ import ./bill { Bill, Item, Line }
 import ./costlier { Costlier }
 import ./exact { Fraction }
 
+// In bytes. It's about a terminal's width, and more than the longest list of causes.
+const longest_aligned_cell = 120
+
 pub fn render(bill: Bill) -> Text {
   var rows: List<List<Text>> = [["Class", "Charge", "Quantity", "Unit", "Price", "Amount"]]
   for line in bill.lines { rows.push(line_row(line)) }
   rows.push(["Total", "", "", "", "", "{bill.total}"])
 
   var text = unicode.format_table([["Storage bill for {bill.month}, in {bill.currency}"]], [])
-  text.add("\n" + unicode.format_table(rows, [:left, :left, :right, :left, :left, :right]))
+  text.add("\n" + in_columns(rows, [:left, :left, :right, :left, :left, :right]))
   if not bill.costlier.is_empty() { text.add("\n" + costlier_section(bill.costlier)) }
   text
 }
@@ -50,5 +53,22 @@ fn costlier_section(named: [Costlier]) -> Text {
   }
 
   "Objects that cost more in a cheaper class this month, apart from transfer\n\n"
-    + unicode.format_table(rows, [:left, :left, :right, :left, :right, :left])
+    + in_columns(rows, [:left, :left, :right, :left, :right, :left])
+}
+
+// A row with a very long name is laid out by itself, or every other row would be padded to match.
+fn in_columns(take rows: List<List<Text>>, alignments: [unicode.Align]) -> Text {
+  var apart = Map<Int, Text>()
+  for index, edit row in rows {
+    if row.any(cell => cell.size > longest_aligned_cell) {
+      apart[index] = unicode.format_table([replace(edit row, [])], alignments)
+    }
+  }
+
+  var text = ""
+  for index, line in unicode.format_table(rows, alignments).lines() {
+    text.add(apart.get(index) else "{line}\n")
+  }
+
+  text
 }
