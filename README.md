@@ -95,7 +95,7 @@ objects are named. `Bill.new` is proved to follow them.
 - An object is named, once, just when it was billed for a cheaper class than some other, and its
   history would have cost less with that other in place of every cheaper one. Its two costs, its
   extra cost, its classes and its causes are exactly those of the two histories. The better class is
-  the best, and the first in the table if several tie.
+  the best, and the first in the table if several tie. The largest extra cost is listed first.
 - A month starts at midnight UTC on its first day, and ends where the next one starts.
 - Underneath, a version is in exactly one class at each moment from its upload to its deletion, and
   in none at other times.
@@ -116,7 +116,7 @@ the claims of Stet's big integers and calendar.
 - That the rules are the ones in NOTES.md. A separate model lives through each day of generated
   histories, with generated tables and months, and times down to a microsecond. Each line's quantity
   and amount, and every field of a named object, have to agree with it.
-- That the largest extra cost is listed first, by the model and an example.
+- That named objects with the same extra cost keep the history's order, by the model and an example.
 - Which event and mistake a refusal reports, by examples.
 - Reading JSON, by examples and with damaged input.
 - The two reports, by examples. Their amounts and totals are also compared with the model's.

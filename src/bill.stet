@@ -82,6 +82,7 @@ pub fn Bill.new(table: PriceTable, history: History, month: YearMonth) -> Bill
     comparison.are_right(result.costlier, history.objects, table, period_of(month))
   }
 
+  claim if succeeds and can_be_compared(result.costlier) { is_largest_first(result.costlier) }
   claim if succeeds { result.month == month and result.currency == table.currency }
 
   history.check_keys()
@@ -102,11 +103,19 @@ pub fn Bill.new(table: PriceTable, history: History, month: YearMonth) -> Bill
     if costlier.check(object, own, table, period) is some(found) { named.push(found) }
   }
 
-  named.sort_with((a, b) => b.extra.is_less(a.extra))
+  sort_by_extra(edit named)
   lines = class_lines(used, table) + transfer_lines(used, table)
   proof same_entries(used, history.objects, table, period)
   total = total_of(lines)
   Bill { month, currency: table.currency, lines, total, costlier: named }
+}
+
+fn sort_by_extra(edit named: List<Costlier>) {
+  claim is_permutation(named, old named)
+  claim if can_be_compared(named) { is_largest_first(named) }
+
+  proof extras_have_an_order(named)
+  named.sort_with((a, b) => b.extra.is_less(a.extra))
 }
 
 // Months are in UTC.
@@ -173,6 +182,19 @@ fn total_of(lines: [Line]) -> Money {
   }
 
   Money { cents }
+}
+
+// Comparing big fractions takes memory, and the sort's claims need every comparison to return.
+spec fn can_be_compared(named: [Costlier]) -> Bool {
+  every a in named {
+    every b in named { b.extra.is_less(a.extra) returns _ }
+  }
+}
+
+spec fn is_largest_first(named: [Costlier]) -> Bool {
+  every i in 1..named.size {
+    named[i - 1].extra.over(named[i].extra) >= named[i].extra.over(named[i - 1].extra)
+  }
 }
 
 spec fn entries(lines: [Line]) -> [Entry] {

@@ -1,4 +1,5 @@
-// Shows that the lines that are made from a Usage are those that the rules call for.
+// Shows that the lines that are made from a Usage are those that the rules call for, and that the
+// named objects can be sorted.
 part of bill
 
 spec fn is_due(used: Usage, objects: [Object], table: PriceTable, period: Period) -> Bool {
@@ -20,5 +21,22 @@ proof fn same_entries(used: Usage, objects: [Object], table: PriceTable, period:
 
   prove every id in ids {
     used_in(id, Charge.all, used, table) == invoice.for_class(id, objects, table, period)
+  }
+}
+
+// Comparing the extra costs as fractions puts them in one order, which a sort needs.
+proof fn extras_have_an_order(named: [Costlier]) {
+  claim is_strict_weak_order(named, (a, b) => b.extra.over(a.extra) < a.extra.over(b.extra))
+
+  prove every a in named {
+    every b in named {
+      every c in named {
+        c.extra.over(a.extra) >= a.extra.over(c.extra)
+          or b.extra.over(a.extra) < a.extra.over(b.extra)
+          or c.extra.over(b.extra) < b.extra.over(c.extra)
+      }
+    }
+  } by {
+    exact.one_is_less(c.extra, b.extra, a.extra)
   }
 }

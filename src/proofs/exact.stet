@@ -1,4 +1,4 @@
-// Lemmas about fractions that are whole numbers of the same small parts.
+// Lemmas about the order of fractions, and about those that are whole numbers of the same parts.
 part of exact
 
 // Fractions that are whole numbers of the same parts add up as those numbers do.
@@ -29,4 +29,20 @@ pub proof fn order_in_parts(a: Fraction, b: Fraction, x: Int, y: Int, unit: Int)
   claim (a.over(b) < b.over(a)) == (x < y)
 
   cross(a, b, x, unit)
+}
+
+// Any third fraction is above the lower of two, or below the higher.
+pub proof fn one_is_less(low: Fraction, other: Fraction, high: Fraction) {
+  claim if low.over(high) < high.over(low) {
+    low.over(other) < other.over(low) or other.over(high) < high.over(other)
+  }
+
+  spec l = low.denominator.value()
+  spec o = other.denominator.value()
+  spec h = high.denominator.value()
+  prove if low.over(high) < high.over(low) { low.over(high) * o < high.over(low) * o }
+  prove if not (low.over(other) < other.over(low)) { low.over(other) * h >= other.over(low) * h }
+  prove if not (other.over(high) < high.over(other)) {
+    other.over(high) * l >= high.over(other) * l
+  }
 }
