@@ -37,12 +37,8 @@ pub proof fn one_is_less(low: Fraction, other: Fraction, high: Fraction) {
     low.over(other) < other.over(low) or other.over(high) < high.over(other)
   }
 
-  spec l = low.denominator.value()
   spec o = other.denominator.value()
   spec h = high.denominator.value()
   prove if low.over(high) < high.over(low) { low.over(high) * o < high.over(low) * o }
   prove if not (low.over(other) < other.over(low)) { low.over(other) * h >= other.over(low) * h }
-  prove if not (other.over(high) < high.over(other)) {
-    other.over(high) * l >= high.over(other) * l
-  }
 }
