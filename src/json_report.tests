@@ -1,5 +1,6 @@
 import ./history { History, Put }
-import ./samples { day, gb, get, june, plain, put, sample_table }
+import ./prices { PriceTable }
+import ./samples { day, gb, get, june, plain, put, sample_table, varied_history }
 
 fn report(take events: List<history.Event>) -> json.Doc {
   json.parse(render(Bill(sample_table(), History { objects: [plain(events)] }, june)))
@@ -25,4 +26,15 @@ test "a costlier object has both costs and their difference" {
   expect report([put(-9, 1_000, "cool")]).at("costlier").json()
     == `[{"key":"a","used_classes":["cool"],"cost":"0.000001280000","better_class":"hot",`
       + `"better_cost":"0.000000020000","extra":"0.000001260000","causes":["padding"]}]`
+}
+
+test "a report has the table's currency, a count of requests, and every named object" {
+  table = PriceTable { ..sample_table(), currency: "EUR" }
+  bill = json.parse(render(Bill(table, varied_history(), june)))
+  expect bill.at("currency").text() == "EUR"
+  expect bill.at("lines").item(1).json()
+    == `{"class":"hot","charge":"reads","quantity":"1","unit":"requests",`
+      + `"price":"0.4","per":"1000","amount":"0.00"}`
+  expect bill.at("costlier").items().map(found => found.at("key").text()) == ["moved", "small"]
+  expect bill.at("costlier").item(0).at("used_classes").json() == `["cool","archive"]`
 }

@@ -1,6 +1,6 @@
 // A price table and short ways to write events, for the other tests.
 import time
-import ./history { Delete, Event, Move, Object, Put, Read, VersionNumber }
+import ./history { Delete, Event, History, Move, Object, Put, Read, VersionNumber }
 import ./prices { Count, PriceTable, StorageClass, Tier }
 
 pub const gb = 1_000_000_000
@@ -81,4 +81,16 @@ pub fn plain(take events: List<Event>) -> Object { Object { key: "a", events } }
 
 pub fn versioned(take events: List<Event>) -> Object {
   Object { key: "a", keeps_versions: true, events }
+}
+
+// In a month of these, "moved" is named for two classes, "small" for one, and "busy" reaches the
+// last tier of transfer.
+pub fn varied_history() -> History {
+  History {
+    objects: [
+      Object { key: "small", events: [put(-9, 1_000, "cool")] },
+      Object { key: "busy", events: [put(-9, 2_000 * gb, "hot"), get(1)] },
+      Object { key: "moved", events: [put(-9, gb, "archive"), move(15, "cool"), get(16), get(17)] },
+    ],
+  }
 }

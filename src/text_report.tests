@@ -1,11 +1,22 @@
 import ./history { History, Object }
 import ./prices { PriceTable, StorageClass }
-import ./samples { june, put, sample_table }
+import ./samples { june, put, sample_table, varied_history }
 
 // Each object is named, for its padding, in the order of the keys.
 fn report(keys: [Text]) -> Text {
   objects = keys.map(key => Object { key, events: [put(-9, 1_000, "cool")] })
   render(Bill(sample_table(), History { objects }, june))
+}
+
+test "a report has the table's currency, the last tier, and every class of a named object" {
+  table = PriceTable { ..sample_table(), currency: "EUR" }
+  rows = render(Bill(table, varied_history(), june)).lines().map(with_single_spaces)
+  expect rows[0] == "Storage bill for 2026-06, in EUR"
+  expect rows.has("transfer, over 1000 GB 1002.000000 GB 0.05 each 50.10")
+  expect rows.last_items(2) == [
+    "moved cool, archive 0.09840000 hot 0.02080000 early removal, reads, moves in, retrieval",
+    "small cool 0.00000128 hot 0.00000002 small-object padding",
+  ]
 }
 
 test "a long key doesn't widen the other objects' rows" {
