@@ -40,16 +40,17 @@ icons/logo.svg    infrequent   0.00000150  standard   0.00000004  small-object p
 `--json` prints the bill as JSON, with exact quantities, such as `"13 1/3"` byte-hours. The command
 exits with 1 for an invalid table or history, 2 for a wrong command line or a file that can't be
 read, and 3 if the bill couldn't be written. It holds the history in memory: a million objects with
-three events each took about 5 seconds and 1 GB.
+three events each, nearly all of them named, took about 12 seconds and 1.1 GB.
 
 ## The library
 In your own project, run `stet add THIS_FOLDER acme/storage_bill`, with any scope in place of `acme`,
 and write `import acme/storage_bill`. [storage_bill.stet](storage_bill.stet) lists what you can use,
 and [examples/demo.stet](examples/demo.stet) is a whole program that calls it.
 
-The one call is `Bill(table, history, month)`. The result has `lines`, `total` and `costlier`, and it
-fails with a `RepeatedKey` or a `BadEvent`. Build the inputs as records, or read them with
-`PriceTable.from_json` and `History.from_json`. `render_text` and `render_json` write a bill out.
+The one call is `Bill(table, history, month)`. The result has `lines`, `total` and `costlier`. An
+invalid history fails with a `RepeatedKey` or a `BadEvent`. Build the inputs as records, or read
+them with `PriceTable.from_json` and `History.from_json`. `render_text` and `render_json` write a
+bill out.
 
 ## A price table
 See [examples/prices.json](examples/prices.json). Prices have up to 10 decimal places.
@@ -119,8 +120,10 @@ the claims of Stet's big integers and calendar.
 - That named objects with the same extra cost keep the history's order, by the model and an example.
 - Which event and mistake a refusal reports, by examples.
 - Reading JSON, by examples and with damaged input.
-- The two reports, by examples. Their amounts and totals are also compared with the model's.
-- The command, and its largest inputs, by examples and the scripts in test/.
+- The two reports, by examples. Their amounts and totals are also compared with the model's,
+  and the text's layout is tried with generated names.
+- The command, its largest inputs, and calling the library from another project, by examples and
+  the scripts in test/.
 
 **Checked at run time:** the rules for a price table, such as that its classes have different names
 and its tiers rise from 0, and the ranges of a history's numbers. The proofs rely on those.
