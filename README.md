@@ -40,7 +40,7 @@ icons/logo.svg    infrequent   0.00000150  standard   0.00000004  small-object p
 `--json` prints the bill as JSON, with exact quantities, such as `"13 1/3"` byte-hours. The command
 exits with 1 for an invalid table or history, 2 for a wrong command line or a file that can't be
 read, and 3 if the bill couldn't be written. It holds the history in memory: a million objects with
-three events each, nearly all of them named, took about 12 seconds and 1.1 GB.
+three events each, all of them named, took about 12 seconds and 1.1 GB.
 
 ## The library
 In your own project, run `stet add THIS_FOLDER acme/storage_bill`, with any scope in place of `acme`,
