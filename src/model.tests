@@ -199,7 +199,7 @@ fn World.allowed(self, class: Class) -> Class {
   if @floor is some(floor) and @is_below(class, floor) { floor } else { class }
 }
 
-// An action on a version that isn't there is left out of the history.
+// An action on a version that isn't there is left out of the history, unless it's a plain delete.
 fn World.act(edit self, action: Action) {
   at = @moment()
   match action {
@@ -234,8 +234,9 @@ fn World.act(edit self, action: Action) {
       }
     }
     :delete(target) => {
-      index = @find(target) else return
+      if target is not :current and @find(target) is none { return }
       @events.push(:delete(Delete { at, version: target.number() }))
+      index = @find(target) else return
       @bill(@stored[index].class, "deletes", 1)
       @remove(index, may_keep: target is :current)
     }

@@ -135,6 +135,9 @@ fn Timeline.apply(edit self, event: Event, table: PriceTable) {
       @requests.push((read.at, :read(version.latest.class, read.count, bytes, read.internal)))
     }
     :delete(delete) => {
+      // Clients retry deletes, so one that finds nothing left to delete is free.
+      if delete.version is none and @current() is none and not @versions.is_empty() { return }
+
       index = @find(delete.version)
       if delete.version is none {
         @displace(index, delete.at)

@@ -48,6 +48,27 @@ test "an event that can't have happened is refused" {
     == "2: it reads more than the version's 5 bytes"
 }
 
+test "a delete with no number does nothing if nothing is current" {
+  keeps_versions = each(false, true)
+  events = [put(0, 5, "hot"), each(delete(1), delete(1, version: 1))]
+  once = Object { key: "a", keeps_versions, events }
+  again = Object { ..once, events: events + [delete(1), delete(2)] }
+  expect replay(again, sample_table()) == replay(once, sample_table())
+}
+
+test "a repeated delete makes no other event possible" {
+  keeps_versions = each(false, true)
+  events = [put(0, 5, "hot"), delete(1, version: 1), delete(3)]
+  (event, mistake) = each(
+    (delete(2), "it's earlier than the event before it"),
+    (delete(4, version: 1), "version 1 has been deleted"),
+    (delete(4, version: 2), "version 2 hasn't been put"),
+    (get(4), "the object has no current version"),
+    (move(4, "cool"), "the object has no current version"),
+  )
+  expect refusal(Object { key: "a", keeps_versions, events: events + [event] }) == "4: {mistake}"
+}
+
 test "a history is read from JSON" {
   source = `
     {"objects": [{"key": "a", "keeps_versions": true, "events": [
