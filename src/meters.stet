@@ -22,33 +22,25 @@ pub spec fn Meter.of_versions(self, versions: [Version], table: PriceTable, peri
 }
 
 pub spec fn Meter.of_version(self, version: Version, table: PriceTable, period: Period) -> Int {
-  @of_stays(version.earlier + [version.latest], version.size, version.retired, table, period)
+  @of_stays(version.earlier + [version.latest], version.size, table, period)
 }
 
 pub spec fn Meter.of_stays(
   self,
   stays: [Stay],
   size: Int,
-  retired: Moment?,
   table: PriceTable,
   period: Period,
 ) -> Int {
-  stays.sum(stay => @of_stay(stay, size, retired, table, period))
+  stays.sum(stay => @of_stay(stay, size, table, period))
 }
 
-pub spec fn Meter.of_stay(
-  self,
-  stay: Stay,
-  size: Int,
-  retired: Moment?,
-  table: PriceTable,
-  period: Period,
-) -> Int {
+pub spec fn Meter.of_stay(self, stay: Stay, size: Int, table: PriceTable, period: Period) -> Int {
   :class(class, charge) = self else return 0
   if class != stay.class { return 0 }
   terms = table.classes.get(class) else return 0
   present = overlap(stay.from, stay.until, period)
-  as_old = storage.time_as_old(retired, stay, period)
+  as_old = stay.time_as_old(period)
   padded = max(size, terms.minimum_bytes)
   unserved = if stay.until is some(end) and period.from <= end < period.until {
     max(0, storage.minimum_micros(terms) - (end.micros() - stay.from.micros()))

@@ -20,7 +20,7 @@ pub fn measure(version: Version, stay: Stay, class: StorageClass, period: Period
 
   // Every byte is counted for every microsecond, whether the version is current or old.
   claim result.current.value() + result.retained.value() == version.size * present
-  claim result.retained.value() == version.size * time_as_old(version.retired, stay, period)
+  claim result.retained.value() == version.size * stay.time_as_old(period)
   claim version.size * present + result.padding.value() == billable_size * present
 
   // Only the period in which a stay ends has an early removal charge.
@@ -32,12 +32,11 @@ pub fn measure(version: Version, stay: Stay, class: StorageClass, period: Period
     }
 
   present_micros = stay.micros_in(period)
-  retired = min(max(version.retired else period.until, period.from), period.until)
-  current_micros = stay.micros_in(Period { from: period.from, until: retired })
+  old_micros = stay.old_micros_in(period)
   padded_size = max(version.size, class.minimum_bytes)
   StayUsage {
-    current: exact.product(version.size, current_micros),
-    retained: exact.product(version.size, present_micros - current_micros),
+    current: exact.product(version.size, present_micros - old_micros),
+    retained: exact.product(version.size, old_micros),
     padding: exact.product(padded_size - version.size, present_micros),
     unserved: exact.product(padded_size, unserved_micros(stay, class.minimum_days, period)),
   }
@@ -48,12 +47,6 @@ fn unserved_micros(stay: Stay, minimum_days: Count, period: Period) -> i128 {
   if not period.has(end) { return 0 }
   served = end.micros() - stay.from.micros()
   max(i128(minimum_days) * 24 * micros_per_hour - served, 0)
-}
-
-// The microseconds of the period in which the version was both in the stay and old.
-pub spec fn time_as_old(retired: Moment?, stay: Stay, period: Period) -> Int {
-  since = retired else return 0
-  max(0, overlap(max(since, stay.from), stay.until, period))
 }
 
 pub spec fn minimum_micros(class: StorageClass) -> Int { class.minimum_days * 86_400 * 1_000_000 }

@@ -27,6 +27,14 @@ test "an old version is billed apart from the time when it was current" {
   expect byte_days(version) == ["50", "200", "0", "0"]
 }
 
+test "a version that comes back is billed as old for the time between, and its stay goes on" {
+  var version = Version.new(1, archive, day(-10))
+  version.retire(day(-5))
+  version.bring_back(day(4))
+  version.delete(day(10))
+  expect byte_days(version) == ["6", "4", "0", "160"]
+}
+
 test "a small object is padded to the minimum size" {
   expect byte_days(Version.new(0, cool, day(29))) == ["0", "0", "128000", "0"]
   expect byte_days(Version.new(127_999, cool, day(29))) == ["127999", "0", "1", "0"]

@@ -19,7 +19,7 @@ pub type Timeline {
   pub readonly versions: List<Version> = [],
   pub readonly requests: List<(Moment, Request)> = [],
 }
-  claim @keeps_versions or every version in @versions { version.retired is none }
+  claim @keeps_versions or every version in @versions { version.retired() is none }
 
 // Why an event can't have happened.
 pub type Mistake =
@@ -157,7 +157,7 @@ fn class_named(table: PriceTable, name: Str) -> ClassId {
 // Only the newest version can be current. An old one never becomes current again.
 fn Timeline.current(self) -> Size? {
   newest = try @versions.last()
-  if newest.retired is none and newest.deleted() is none { @versions.size - 1 } else { none }
+  if newest.retired() is none and newest.deleted() is none { @versions.size - 1 } else { none }
 }
 
 // Returns the position of the version that an event is about, which has to exist still.

@@ -4,7 +4,7 @@ import ./versions { Stay }
 
 // Returns when each version became old, and when it was deleted.
 fn endings(object: Object) -> List<(Moment?, Moment?)> {
-  replay(object, sample_table()).versions.map(version => (version.retired, version.deleted()))
+  replay(object, sample_table()).versions.map(version => (version.retired(), version.deleted()))
 }
 
 fn refusal(object: Object) -> Text {

@@ -113,8 +113,7 @@ fn Usage.add_version(edit self, version: Version, table: PriceTable, period: Per
   for done, stay in stays {
     invariant every meter: Meter {
       @on(meter)
-        == (old self).on(meter)
-          + meter.of_stays(stays[..done], version.size, version.retired, table, period)
+        == (old self).on(meter) + meter.of_stays(stays[..done], version.size, table, period)
     }
 
     measured = storage.measure(version, stay, table.classes[stay.class], period)

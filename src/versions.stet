@@ -6,8 +6,24 @@ pub data Period { from: Moment, until: Moment } where from <= until
 
 pub fn Period.has(self, moment: Moment) -> Bool { @from <= moment < @until }
 
-// An unbroken time in one class. `until` is none if the version is still there.
-pub data Stay { class: ClassId, from: Moment, until: Moment? } where from <= (until else from)
+// Returns how much of the period lies between two moments, the second of which may never come.
+fn Period.micros_between(self, from: Moment, until: Moment?) -> Count {
+  claim result == max(0, overlap(from, until, self))
+
+  start = max(from, @from)
+  end = min(until else @until, @until)
+  if start < end { end.micros() - start.micros() } else { 0 }
+}
+
+// An unbroken time in one class.
+pub data Stay {
+  class: ClassId,
+  from: Moment,
+  until: Moment?,  // It's none if the version is still there.
+  // When the version last became old, if it didn't come back in this stay.
+  retired: Moment? = none,
+  old_times: List<Period> = [],  // The parts of this stay for which it was old, and then came back.
+} where from <= (until else from)
 
 pub spec fn Stay.covers(self, moment: Moment) -> Bool {
   @from <= moment and (if @until is some(end) { moment < end } else { true })
@@ -17,9 +33,26 @@ pub spec fn Stay.covers(self, moment: Moment) -> Bool {
 pub fn Stay.micros_in(self, period: Period) -> Count {
   claim result == overlap(@from, @until, period)
 
-  start = max(@from, period.from)
-  end = min(@until else period.until, period.until)
-  if start < end { end.micros() - start.micros() } else { 0 }
+  period.micros_between(@from, @until)
+}
+
+// Returns for how much of that the version was old.
+pub fn Stay.old_micros_in(self, period: Period) -> Int {
+  claim result == @time_as_old(period)
+
+  ended = @old_times.sum(time => period.micros_between(time.from, time.until))
+  if @retired is some(since) {
+    ended + period.micros_between(max(since, @from), @until)
+  } else {
+    ended
+  }
+}
+
+// The microseconds of the period in which the version was both in the stay and old.
+pub spec fn Stay.time_as_old(self, period: Period) -> Int {
+  ended = @old_times.sum(time => overlap(time.from, time.until, period))
+  since = @retired else return ended
+  ended + max(0, overlap(max(since, @from), @until, period))
 }
 
 // The microseconds of the period that come before a moment.
@@ -37,7 +70,6 @@ pub type Version {
   pub readonly created: Moment,
   pub readonly earlier: List<Stay>,
   pub readonly latest: Stay,
-  pub readonly retired: Moment?,  // When it became an old version, if it has.
 }
   claim @created <= @latest.from
   claim every stay in @earlier { stay.until is some(end) and end <= @latest.from }
@@ -54,10 +86,13 @@ pub type Version {
 
 pub fn Version.new(size: Count, class: ClassId, at: Moment) -> Version {
   latest = Stay { class, from: at, until: none }
-  Version { size, created: at, earlier: [], latest, retired: none }
+  Version { size, created: at, earlier: [], latest }
 }
 
 pub fn Version.deleted(self) -> Moment? { @latest.until }
+
+// Returns when it last became an old version, unless it has come back since.
+pub fn Version.retired(self) -> Moment? { @latest.retired }
 
 pub fn Version.stays(self) -> List<Stay> {
   // While the version exists it's in exactly one class, and at other times it's in none.
@@ -81,14 +116,22 @@ pub fn Version.stays(self) -> List<Stay> {
 
 pub fn Version.move_to(edit self, class: ClassId, at: Moment) {
   require @deleted() is none, @latest.from <= at
-  claim @latest == Stay { class, from: at, until: none }
+  claim @latest == Stay { class, from: at, until: none, retired: (old self).retired() }
 
   @earlier.push(Stay { ..@latest, until: at })
-  @latest = Stay { class, from: at, until: none }
+  @latest = Stay { class, from: at, until: none, retired: @retired() }
 }
 
 // Makes it an old version. It stays where it is, and its minimum stay goes on running.
-pub fn Version.retire(edit self, at: Moment) { @retired = at }
+pub fn Version.retire(edit self, at: Moment) { @latest.retired = at }
+
+// Makes an old version current again, which doesn't end its stay either.
+pub fn Version.bring_back(edit self, at: Moment) {
+  require @deleted() is none
+
+  since = @latest.retired.take() else panic("only an old version comes back")
+  @latest.old_times.push(Period { from: max(since, @latest.from), until: at })
+}
 
 pub fn Version.delete(edit self, at: Moment) {
   require @deleted() is none, @latest.from <= at

@@ -6,7 +6,7 @@ spec fn Timeline.held(self) -> [Held] { @versions.map(version => as_held(version
 spec fn as_held(version: Version) -> Held {
   status: rules.Status = if version.latest.until is not none {
     :deleted
-  } else if version.retired is not none {
+  } else if version.latest.retired is not none {
     :retained
   } else {
     :current
@@ -18,7 +18,7 @@ spec fn as_held(version: Version) -> Held {
 // Nothing has happened since `now`.
 spec fn Timeline.is_settled(self, now: Moment) -> Bool {
   every version in @versions {
-    version.latest.from <= now and (version.retired else now) <= now
+    version.latest.from <= now and (version.latest.retired else now) <= now
   }
 }
 
@@ -62,15 +62,15 @@ spec fn is_change(was: Version, now: Version, at: Moment) -> Bool {
       and left.until == at
       and now.latest.from == at
       and now.latest.until is none
-      and now.retired == was.retired
+      and now.latest.retired == was.latest.retired
   }
 
   now.earlier == was.earlier
     and now.latest.from == was.latest.from
-    and if now.retired == was.retired {
+    and if now.latest.retired == was.latest.retired {
       now.latest.until is none or now.latest.until == at
     } else {
-      was.retired is none and now.retired == at and now.latest.until is none
+      was.latest.retired is none and now.latest.retired == at and now.latest.until is none
     }
 }
 
@@ -95,7 +95,7 @@ proof fn changed_version(
   table: PriceTable,
   period: Period,
 ) {
-  require is_change(was, now, at), was.latest.from <= at, (was.retired else at) <= at
+  require is_change(was, now, at), was.latest.from <= at, (was.latest.retired else at) <= at
 
   spec more =
     rules.bytes_of(meter, as_held(now), table) - rules.bytes_of(meter, as_held(was), table)
@@ -115,10 +115,8 @@ proof fn changed_version(
     fresh_stay(meter, now, table, period)
   } else if now.latest.until is not none {
     ended_stay(meter, was, now.latest, at, table, period)
-  } else if now.retired != was.retired {
+  } else if now.latest.retired != was.latest.retired {
     retired_stay(meter, was, now, at, table, period)
-    prove meter.of_stays(was.earlier, was.size, now.retired, table, period)
-      == meter.of_stays(was.earlier, was.size, was.retired, table, period)
   }
 }
 
@@ -126,9 +124,9 @@ proof fn changed_version(
 proof fn fresh_stay(meter: Meter, version: Version, table: PriceTable, period: Period) {
   spec at = version.latest.from
 
-  require version.latest.until is none, (version.retired else at) <= at
+  require version.latest.until is none, (version.latest.retired else at) <= at
 
-  claim meter.of_stay(version.latest, version.size, version.retired, table, period)
+  claim meter.of_stay(version.latest, version.size, table, period)
     == rules.bytes_of(meter, as_held(version), table) * overlap(at, none, period)
 }
 
@@ -141,10 +139,10 @@ proof fn ended_stay(
   table: PriceTable,
   period: Period,
 ) {
-  require version.latest.until is none, (version.retired else at) <= at
+  require version.latest.until is none, (version.latest.retired else at) <= at
   require ended.class == version.latest.class, ended.from == version.latest.from, ended.until == at
-  claim meter.of_stay(ended, version.size, version.retired, table, period)
-    == meter.of_stay(version.latest, version.size, version.retired, table, period)
+  claim meter.of_stay(ended, version.size, table, period)
+    == meter.of_stay(version.latest, version.size, table, period)
       - rules.bytes_of(meter, as_held(version), table) * overlap(at, none, period)
       + if period.from <= at < period.until {
         rules.unserved(meter, as_held(version), at, table)
@@ -154,9 +152,8 @@ proof fn ended_stay(
 
   rest = overlap(at, none, period)
   prove overlap(ended.from, at, period) == overlap(ended.from, none, period) - rest
-  prove storage.time_as_old(version.retired, ended, period)
-    == storage.time_as_old(version.retired, version.latest, period)
-      - if version.retired is none { 0 } else { rest }
+  prove ended.time_as_old(period)
+    == version.latest.time_as_old(period) - if version.latest.retired is none { 0 } else { rest }
 }
 
 proof fn retired_stay(
@@ -168,13 +165,12 @@ proof fn retired_stay(
   period: Period,
 ) {
   require now.size == was.size, now.latest == was.latest, was.latest.until is none
-  require was.latest.from <= at, was.retired is none, now.retired == at
+  require was.latest.from <= at, was.latest.retired is none, now.latest.retired == at
 
   spec more =
     rules.bytes_of(meter, as_held(now), table) - rules.bytes_of(meter, as_held(was), table)
-  claim meter.of_stay(now.latest, now.size, now.retired, table, period)
-    == meter.of_stay(was.latest, was.size, was.retired, table, period)
-      + more * overlap(at, none, period)
+  claim meter.of_stay(now.latest, now.size, table, period)
+    == meter.of_stay(was.latest, was.size, table, period) + more * overlap(at, none, period)
 }
 
 proof fn changed_versions(
