@@ -109,7 +109,8 @@ table Start      | from_end: Bool | micros: Int {
   last_instant   | true           | -1
 }
 
-type Target = current | first | second
+// All but `current` give a number. `newest` is the newest version that's still stored.
+type Target = current | first | second | newest
 data Reading { is_part: Bool, is_repeated: Bool, internal: Bool }
 type Action = put(Bytes, Class) | move(Target, Class) | read(Target, Reading) | delete(Target)
 
@@ -120,7 +121,14 @@ data Script {
   steps: List<(Wait, Action)>,
 }
 
-data Stored { number: Int, size: Int, class: Class, time_in_class: Int = 0, is_old: Bool = false }
+data Stored {
+  number: Int,
+  size: Int,
+  class: Class,
+  time_in_class: Int = 0,
+  is_old: Bool = false,
+  may_come_back: Bool = true,
+}
 
 type World {
   table: PriceTable,
@@ -183,16 +191,17 @@ fn World.remove(edit self, index: Int, may_keep: Bool) {
   }
 }
 
-fn Target.number(self) -> Int? {
-  if self is :current { none } else { Int(self) }
+fn World.number(self, target: Target) -> Int? {
+  match target {
+    :current => none
+    :first | :second => Int(target)
+    :newest => @stored.last()?.number else @puts
+  }
 }
 
 fn World.find(self, target: Target) -> Int? {
-  @stored.find_where(each => if target is :current {
-    not each.is_old
-  } else {
-    each.number == Int(target)
-  })
+  wanted = @number(target) else return @stored.find_where(each => not each.is_old)
+  @stored.find_where(each => each.number == wanted)
 }
 
 fn World.allowed(self, class: Class) -> Class {
@@ -212,7 +221,7 @@ fn World.act(edit self, action: Action) {
     }
     :move(target, class) => {
       index = @find(target) else return
-      @events.push(:move(Move { at, class: class.name, version: target.number() }))
+      @events.push(:move(Move { at, class: class.name, version: @number(target) }))
       moved = @stored[index]
       to = @allowed(class)
       if to == moved.class { return }
@@ -225,7 +234,7 @@ fn World.act(edit self, action: Action) {
       wanted = @stored[@find(target) else return]
       part: Int? = if how.is_part { wanted.size / 3 } else { none }
       count = if how.is_repeated { 7 } else { 1 }
-      version = target.number()
+      version = @number(target)
       @events.push(:read(Read { at, version, bytes: part, count, internal: how.internal }))
       for _ in 0..count {
         @bill(wanted.class, "reads", 1)
@@ -235,10 +244,17 @@ fn World.act(edit self, action: Action) {
     }
     :delete(target) => {
       if target is not :current and @find(target) is none { return }
-      @events.push(:delete(Delete { at, version: target.number() }))
+      @events.push(:delete(Delete { at, version: @number(target) }))
+      if target is :current {
+        for edit each in @stored { each.may_come_back = false }
+      }
+
       index = @find(target) else return
+      was_current = not @stored[index].is_old
       @bill(@stored[index].class, "deletes", 1)
       @remove(index, may_keep: target is :current)
+      newest = @find(:newest) else return
+      if was_current and @stored[newest].may_come_back { @stored[newest].is_old = false }
     }
   }
 }
@@ -389,6 +405,29 @@ fn real_bill(worlds: [World], setting: Setting) -> Bill {
 }
 
 test "a bill agrees with the model" (setting: Setting, scripts: [Script; 3]) {
+  expect_agreement(setting, scripts)
+}
+
+// Generated scripts seldom have several rollbacks in a row.
+test "every short run of puts and deletes agrees with the model" {
+  actions: List<Action> = [
+    :put(:large, :green),
+    :delete(:current),
+    :delete(:second),
+    :delete(:newest),
+  ]
+  script = Script {
+    keeps_versions: true,
+    start: :first_instant,
+    first: (:tiny, :red),
+    steps: List.filled_by(5, _ => (Wait.some_hours, each(actions))),
+  }
+
+  classes: [(Rent, Terms); 3] = [(:low, :harsh), (:middle, :small_print), (:high, :easy)]
+  expect_agreement(Setting { month: :june, units: :round, classes }, [script])
+}
+
+fn expect_agreement(setting: Setting, scripts: [Script]) {
   table = setting.table()
   worlds = scripts.map(script => live(script, setting, none))
   bill = real_bill(worlds, setting)
@@ -404,7 +443,9 @@ test "a bill agrees with the model" (setting: Setting, scripts: [Script; 3]) {
     cents: number(line.amount.cents),
   })
 
-  named = [0, 1, 2].filter_map(i => expected_name("{i}", scripts[i], worlds[i], setting))
+  named = List
+    .filled_by(scripts.size, i => i)
+    .filter_map(i => expected_name("{i}", scripts[i], worlds[i], setting))
   expect named.sorted_by(each => -each.extra) == bill.costlier.map(found => Named {
     key: found.key,
     used_classes: found.used_classes,

@@ -39,10 +39,52 @@ pub spec fn due_until(
 // The object's versions after these events, oldest first.
 pub spec fn held(events: [Event], keeps: Bool, table: PriceTable) -> [Held] {
   event = events.last() else return []
-  after(event, held(events[..events.size - 1], keeps, table), keeps, table)
+  earlier = events[..events.size - 1]
+  after(event, held(earlier, keeps, table), hidden_by(earlier), keeps, table)
 }
 
-pub spec fn after(event: Event, before: [Held], keeps: Bool, table: PriceTable) -> [Held] {
+// How many versions have had a delete with no number come since their upload.
+pub spec fn hidden_by(events: [Event]) -> Int {
+  event = events.last() else return 0
+  if is_plain_delete(event) {
+    events.count(each => each is :put(_))
+  } else {
+    hidden_by(events[..events.size - 1])
+  }
+}
+
+pub spec fn is_plain_delete(event: Event) -> Bool {
+  event is :delete(delete) and delete.version is none
+}
+
+pub spec fn after(
+  event: Event,
+  before: [Held],
+  hidden: Int,
+  keeps: Bool,
+  table: PriceTable,
+) -> [Held] {
+  changed = direct_effect(event, before, keeps, table)
+  if is_rollback(event, before) { rolled_back(changed, hidden) } else { changed }
+}
+
+// Whether it deletes the current version by its number.
+pub spec fn is_rollback(event: Event, before: [Held]) -> Bool {
+  event is :delete(delete)
+    and delete.version is not none
+    and subject(event, before) is some(version)
+    and version.status is :current
+}
+
+// The newest version that's still stored becomes current, unless it's one of the first `hidden`.
+pub spec fn rolled_back(versions: [Held], hidden: Int) -> [Held] {
+  newest = versions.find_last_where(version => version.status is not :deleted) else return versions
+  if newest < hidden { return versions }
+  versions.with_item_at(newest, Held { ..versions[newest], status: :current })
+}
+
+// An event changes the version that it's about, and a put adds one.
+pub spec fn direct_effect(event: Event, before: [Held], keeps: Bool, table: PriceTable) -> [Held] {
   index = position(event, before)
   changed = if subject(event, before) is some(version) {
     before.with_item_at(index, changed_by(event, version, keeps, table))
@@ -68,7 +110,8 @@ pub spec fn subject(event: Event, before: [Held]) -> Held? {
 }
 
 pub spec fn position(event: Event, before: [Held]) -> Int {
-  (number_in(event) else before.size) - 1
+  if number_in(event) is some(number) { return number - 1 }
+  before.find_where(version => version.status is :current) else -1
 }
 
 pub spec fn number_in(event: Event) -> VersionNumber? {

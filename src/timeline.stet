@@ -18,6 +18,13 @@ pub type Timeline {
   pub readonly keeps_versions: Bool,
   pub readonly versions: List<Version> = [],
   pub readonly requests: List<(Moment, Request)> = [],
+
+  // The positions of the versions, oldest first. A rollback takes deleted ones off the end, so that
+  // no later rollback has to search through them again.
+  stack: List<Size> = [],
+
+  // How many versions were uploaded before the latest plain delete. They can't be current again.
+  hidden: Size = 0,
 }
   claim @keeps_versions or every version in @versions { version.retired() is none }
 
@@ -105,7 +112,7 @@ fn Timeline.apply(edit self, event: Event, table: PriceTable) {
   claim @keeps_versions == old @keeps_versions
   claim succeeds == rules.can_happen(event, (old self).held(), table)
   claim if succeeds {
-    @held() == rules.after(event, (old self).held(), @keeps_versions, table)
+    @held() == rules.after(event, (old self).held(), old @hidden, @keeps_versions, table)
   }
 
   // What `replay` needs, to show that the event is billed as the rules say.
@@ -117,6 +124,7 @@ fn Timeline.apply(edit self, event: Event, table: PriceTable) {
     :put(put) => {
       class = class_named(table, put.class)
       if @current() is some(index) { @displace(index, put.at) }
+      @stack.push(@versions.size)
       @versions.push(Version.new(put.bytes, class, put.at))
       @requests.push((put.at, :write(class)))
     }
@@ -134,18 +142,22 @@ fn Timeline.apply(edit self, event: Event, table: PriceTable) {
       if bytes > version.size { fail Mistake.read_too_large(version.size) }
       @requests.push((read.at, :read(version.latest.class, read.count, bytes, read.internal)))
     }
-    :delete(delete) => {
-      // Clients retry deletes, so one that finds nothing left to delete is free.
-      if delete.version is none and @current() is none and not @versions.is_empty() { return }
+    :delete(delete) if delete.version is none => {
+      if @versions.is_empty() { fail Mistake.no_current_version }
 
-      index = @find(delete.version)
-      if delete.version is none {
+      // Clients retry deletes, so one that finds nothing current is free.
+      if @current() is some(index) {
         @displace(index, delete.at)
-      } else {
-        @versions[index].delete(delete.at)
+        @requests.push((delete.at, :delete(@versions[index].latest.class)))
       }
 
+      @hidden = @versions.size
+    }
+    :delete(delete) => {
+      index = @find(delete.version)
+      @versions[index].delete(delete.at)
       @requests.push((delete.at, :delete(@versions[index].latest.class)))
+      if @current() == index { @roll_back(delete.at) }
     }
   }
 }
@@ -154,10 +166,15 @@ fn class_named(table: PriceTable, name: Str) -> ClassId {
   table.find_class(name) else fail Mistake.unknown_class(name)
 }
 
-// Only the newest version can be current. An old one never becomes current again.
 fn Timeline.current(self) -> Size? {
-  newest = try @versions.last()
-  if newest.retired() is none and newest.deleted() is none { @versions.size - 1 } else { none }
+  newest = try @stack.last()
+  if newest >= @hidden { newest } else { none }
+}
+
+// Finds the version to take the place of a current one that has just been deleted by its number.
+fn Timeline.roll_back(edit self, at: Moment) {
+  while @stack.last() is some(index) and @versions[index].deleted() is not none { _ = @stack.pop() }
+  if @current() is some(index) { @versions[index].bring_back(at) }
 }
 
 // Returns the position of the version that an event is about, which has to exist still.

@@ -27,6 +27,18 @@ test "a put after a delete leaves the time at which the version became old" {
     == [(day(1), none), (none, none)]
 }
 
+test "without versioning, there's nothing to roll back to" {
+  events = [put(0, 5, "hot"), put(1, 5, "hot"), delete(2, version: 2), get(3)]
+  expect refusal(plain(events)) == "4: the object has no current version"
+  expect refusal(versioned(events)) == "accepted"
+}
+
+test "a rollback doesn't free the version's number" {
+  events = [put(0, 5, "hot"), put(1, 5, "hot"), delete(2, version: 2), put(3, 5, "hot")]
+  expect refusal(versioned(events + [get(4, version: 2)])) == "5: version 2 has been deleted"
+  expect refusal(versioned(events + [get(4, version: 3)])) == "accepted"
+}
+
 test "a move to the same class does nothing" {
   timeline = replay(plain([put(0, 5, "cool"), move(1, "cool")]), sample_table())
   expect timeline.versions[0].stays() == [Stay { class: cool, from: day(0), until: none }]
@@ -53,7 +65,8 @@ test "a delete with no number does nothing if nothing is current" {
   events = [put(0, 5, "hot"), each(delete(1), delete(1, version: 1))]
   once = Object { key: "a", keeps_versions, events }
   again = Object { ..once, events: events + [delete(1), delete(2)] }
-  expect replay(again, sample_table()) == replay(once, sample_table())
+  expect replay(again, sample_table()).versions == replay(once, sample_table()).versions
+  expect replay(again, sample_table()).requests == replay(once, sample_table()).requests
 }
 
 test "a repeated delete makes no other event possible" {

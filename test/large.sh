@@ -1,5 +1,6 @@
 #!/bin/sh
-# Bills many objects, and one object with many versions. The first argument sets how many.
+# Bills many objects, one object with many versions, and one with many rollbacks. The first argument
+# sets how many.
 set -eu
 . "$(dirname "$0")/support/build.sh"
 prices=$examples/prices.json
@@ -36,3 +37,16 @@ awk -v count="$count" 'BEGIN {
   print "]}]}"
 }' > history.json
 expect_total "$count * 0.004 * 720 / 730"
+
+# Version 1 comes back past more and more deleted versions, and moves each time.
+awk -v count="$count" 'BEGIN {
+  at = "\"at\": \"2026-01-01T00:00:00Z\""
+  put = "{\"op\": \"put\", " at ", \"bytes\": 783831531520, \"class\": \"archive\"}"
+  print "{\"objects\": [{\"key\": \"one\", \"keeps_versions\": true, \"events\": [" put
+  for (i = 1; i <= count; i++) {
+    printf ",%s,{\"op\": \"delete\", %s, \"version\": %d}", put, at, i + 1
+    printf ",{\"op\": \"move\", %s, \"class\": \"%s\"}\n", at, (count - i) % 2 ? "standard" : "archive"
+  }
+  print "]}]}"
+}' > history.json
+expect_total "730 * 0.004 * 720 / 730"

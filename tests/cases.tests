@@ -1,6 +1,6 @@
 // The owner's worked cases. Each bills one object for November 2026, at the example's prices.
 import storage_bill {
-  BadEvent, Bill, Delete, Event, Fraction, History, Object, PriceTable, Put, VersionNumber,
+  BadEvent, Bill, Delete, Event, Fraction, History, Object, PriceTable, Put, Read, VersionNumber,
 }
 import time { YearMonth }
 
@@ -19,6 +19,8 @@ fn delete(date: Str, version: VersionNumber? = none) -> Event {
   :delete(Delete { at: midnight(date), version })
 }
 
+fn get(date: Str, internal: Bool = false) -> Event { :read(Read { at: midnight(date), internal }) }
+
 fn bill_for(take events: List<Event>, keeps_versions: Bool = false) -> Bill {
   history = History { objects: [Object { key: "a", keeps_versions, events }] }
   Bill(PriceTable.from_json(example_prices), history, YearMonth { year: 2026, month: 11 })
@@ -35,6 +37,60 @@ fn summary(bill: Bill) -> List<Text> {
   })
 
   lines + ["total {bill.total}"]
+}
+
+test "after a rollback, the version before is read and billed as storage" {
+  events = [put("11-01", 730), put("11-11", 365), delete("11-21", version: 2), get("11-25")]
+  expect summary(bill_for(events, keeps_versions: true)) == [
+    "standard storage 600 (13.80)",
+    "standard old_versions 240 (5.52)",
+    "transfer from 100 GB 630 (56.70)",
+    "total 76.02",
+  ]
+}
+
+test "a version that comes back keeps its class and its minimum stay" {
+  events = [
+    put("11-01", 730, "infrequent"),
+    put("11-06", 365),
+    delete("11-11", version: 2),
+    delete("11-21", version: 1),
+  ]
+  expect summary(bill_for(events, keeps_versions: true)) == [
+    "standard storage 60 (1.38)",
+    "infrequent storage 360 (4.50)",
+    "infrequent old_versions 120 (1.50)",
+    "infrequent early_removal 240 (3.00)",
+    "total 10.38",
+  ]
+}
+
+test "a version doesn't come back after a delete with no number" {
+  events = [
+    put("11-01", 730),
+    put("11-06", 365),
+    delete("11-11"),
+    delete("11-11", version: 2),
+    put("11-16", 365),
+    delete("11-21", version: 3),
+  ]
+  expect summary(bill_for(events, keeps_versions: true))
+    == ["standard storage 240 (5.52)", "standard old_versions 600 (13.80)", "total 19.32"]
+  expect bill_for(events + [get("11-25")], keeps_versions: true) fails BadEvent { number: 7, .. }
+}
+
+test "a version comes back twice, past versions that were deleted" {
+  events = [
+    put("11-01", 730),
+    put("11-03", 365),
+    put("11-05", 365),
+    delete("11-07", version: 2),
+    delete("11-09", version: 3),
+    put("11-21", 365),
+    delete("11-26", version: 4),
+  ]
+  expect summary(bill_for(events, keeps_versions: true))
+    == ["standard storage 588 (13.52)", "standard old_versions 288 (6.62)", "total 20.14"]
 }
 
 test "a repeated delete is free" {

@@ -204,7 +204,7 @@ proof fn delete_on(
   rules.cut_short(meter, events, delete.at, keeps, table, period)
   prove overlap(delete.at, none, period) == period.until.micros() - delete.at.micros()
   was = rules.subject(event, before) else return
-  prove rules.bytes_billed(meter, rules.after(event, before, keeps, table), table)
+  prove rules.bytes_billed(meter, rules.direct_effect(event, before, keeps, table), table)
     == rules.bytes_billed(meter, before, table)
       + rules.bytes_of(meter, rules.changed_by(event, was, keeps, table), table)
       - rules.bytes_of(meter, was, table)

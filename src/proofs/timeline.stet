@@ -182,7 +182,7 @@ proof fn changed_versions(
   period: Period,
 ) {
   require was.is_settled(event.at()), has_stays_of(event, was, now)
-  require now.held() == rules.after(event, was.held(), was.keeps_versions, table)
+  require now.held() == rules.after(event, was.held(), was.hidden, was.keeps_versions, table)
 
   spec more =
     rules.bytes_billed(meter, now.held(), table) - rules.bytes_billed(meter, was.held(), table)
@@ -238,7 +238,7 @@ proof fn one_more_event(was: Timeline, now: Timeline, events: [Event], table: Pr
 
   require was.is_settled(event.at()), is_billed_as(was, earlier, table)
   require was.held() == rules.held(earlier, was.keeps_versions, table)
-  require now.held() == rules.after(event, was.held(), was.keeps_versions, table)
+  require now.held() == rules.after(event, was.held(), was.hidden, was.keeps_versions, table)
   require has_stays_of(event, was, now), has_requests_of(event, was, now, table)
 
   claim is_billed_as(now, events, table)
