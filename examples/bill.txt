@@ -19,7 +19,7 @@ Total                                                                           
 
 Objects that cost more in a cheaper class this month, apart from transfer
 
-Object            In                 Cost  Better in        Cost  Because of
-video/launch.mp4  infrequent   8.02505753  standard   0.04552986  reads, retrieval
-logs/october.tar  archive     12.89400356  standard   8.51743562  early removal, moves in
-icons/logo.svg    infrequent   0.00000150  standard   0.00000004  small-object padding
+Object            In                 Cost      To date  Better in        Cost     To date  Because of
+video/launch.mp4  infrequent   8.02505753   8.10027301  standard   0.04552986  0.18391295  reads, retrieval
+logs/october.tar  archive     12.89400356  12.92627158  standard   8.51743562  8.54970363  early removal, moves in
+icons/logo.svg    infrequent   0.00000150   0.00002367  standard   0.00000004  0.00000539  small-object padding

@@ -106,8 +106,22 @@ pub spec fn is_right_for(
     and found.cost.is_worth(cost, unit)
     and found.better_cost.is_worth(better_cost, unit)
     and found.extra.is_worth(cost - better_cost, unit)
+    and found.cost_to_date.is_worth(
+      invoice.cost(object, none, table, to_date(object, period)),
+      unit,
+    )
+    and found.better_cost_to_date.is_worth(
+      cost_in(object, class, table, to_date(object, period)),
+      unit,
+    )
     and found.used_classes == used_below(object, class, table, period)
     and found.causes == causes(object, raised(object, class, table), table, period)
+}
+
+// From the object's first event to the end of the period.
+pub spec fn to_date(object: Object, period: Period) -> Period {
+  first = object.events.first() else return period
+  Period { from: min(first.at(), period.until), until: period.until }
 }
 
 // The charges that would have been lower in the other history.

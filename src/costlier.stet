@@ -15,7 +15,8 @@ import ./timeline { Timeline }
 import ./usage { Charge, Usage }
 import ./versions { Period }
 
-// Costs are exact, for the billed month. They leave out transfer, which is the same in any class.
+// Costs are exact, and for the billed month unless they say otherwise. They leave out transfer,
+// which is the same in any class.
 pub type Costlier {
   pub readonly key: Text,
   pub readonly used_classes: List<Text>,  // The cheaper classes that it was billed for.
@@ -24,16 +25,26 @@ pub type Costlier {
   pub readonly better_cost: Fraction,
   pub readonly extra: Fraction,       // The difference.
   pub readonly causes: List<Charge>,  // The charges that would have been lower.
+
+  // From the object's first event to the end of the billed month. Either may be the larger.
+  pub readonly cost_to_date: Fraction,
+  pub readonly better_cost_to_date: Fraction,
 }
   claim @better_cost.numerator.value() * @cost.denominator.value()
     < @cost.numerator.value() * @better_cost.denominator.value()
 
-data Alternative { class: ClassId, used: Usage, cost: Fraction }
+data Alternative { class: ClassId, replayed: Timeline, used: Usage, cost: Fraction }
 
-// `used` is the object's real usage in the period. If several classes would have cost less, the
-// result has the best, and the first in the table if they tie.
-pub fn check(object: Object, used: Usage, table: PriceTable, period: Period) -> Costlier? {
-  proved require used.is_of(object, table, period)
+// `replayed` is the object's real timeline, and `used` its usage in the period. If several classes
+// would have cost less, the result has the best, and the first in the table if they tie.
+pub fn check(
+  object: Object,
+  replayed: Timeline,
+  used: Usage,
+  table: PriceTable,
+  period: Period,
+) -> Costlier? {
+  proved require replayed.is_of(object, table), used.is_of(object, table, period)
   claim (result is not none) == comparison.is_costlier(object, table, period)
   claim if result is some(found) {
     found.key == object.key and comparison.is_right(found, object, table, period)
@@ -43,6 +54,7 @@ pub fn check(object: Object, used: Usage, table: PriceTable, period: Period) -> 
   cost = cost_of(used, table)
   if not better.cost.is_less(cost) { return none }
 
+  to_date = Period { from: object.events[0].at(), until: period.until }
   spec chosen = better
   found = Costlier {
     key: object.key,
@@ -52,6 +64,8 @@ pub fn check(object: Object, used: Usage, table: PriceTable, period: Period) -> 
     better_cost: better.cost,
     extra: cost.checked_sub(better.cost) else panic("the better cost is the lower one"),
     causes: Charge.all.filter(charge => is_lower(charge, better.used, than: used, table)),
+    cost_to_date: cost_of(Usage.of(replayed, table, to_date), table),
+    better_cost_to_date: cost_of(Usage.of(better.replayed, table, to_date), table),
   }
 
   proof all_is_right(found, chosen, object, used, table, period)
@@ -74,13 +88,14 @@ fn best_alternative(
 
     proof below_as_due(used, object, class, table, period)
     if classes_below(class, used, table).is_empty() { continue }
-    other = Usage.of(replay_in(class, copy object, table), table, period)
+    replayed = replay_in(class, copy object, table)
+    other = Usage.of(replayed, table, period)
     cost = cost_of(other, table)
     spec parts = comparison.cost_in(object, class, table, period)
     prove other.is_of(comparison.raised(object, class, table), table, period)
     prove cost.is_worth(parts, invoice.parts_per_unit(table))
     if best is some(found) and not cost.is_less(found.cost) { continue }
-    best = Alternative { class, used: other, cost }
+    best = Alternative { class, replayed, used: other, cost }
   }
 
   best
@@ -111,12 +126,7 @@ fn classes_below(class: ClassId, used: Usage, table: PriceTable) -> List<Text> {
 
 // Replays the history with `class` in place of every cheaper one.
 fn replay_in(class: ClassId, take object: Object, table: PriceTable) -> Timeline {
-  spec raised = comparison.raised(old object, class, table)
-  claim every period: Period {
-    every meter: Meter {
-      meter.of_timeline(result, table, period) == rules.due(meter, raised, table, period)
-    }
-  }
+  claim result.is_of(comparison.raised(old object, class, table), table)
 
   for edit event in object.events {
     match edit event {

@@ -34,6 +34,8 @@ data CostlierJson {
   better_class: Text,
   better_cost: Text,
   extra: Text,
+  cost_to_date: Text,
+  better_cost_to_date: Text,
   causes: List<Text>,
 }
 
@@ -80,6 +82,8 @@ fn costlier_json(found: Costlier) -> CostlierJson {
     better_class: found.better_class,
     better_cost: found.better_cost.to_fixed(12),
     extra: found.extra.to_fixed(12),
+    cost_to_date: found.cost_to_date.to_fixed(12),
+    better_cost_to_date: found.better_cost_to_date.to_fixed(12),
     causes: found.causes.map(cause => Text(cause.name)),
   }
 }

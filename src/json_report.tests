@@ -22,10 +22,11 @@ test "a line of transfer gives its tier" {
   expect bill.at("total").text() == "171.00" and bill.at("month").text() == "2026-06"
 }
 
-test "a costlier object has both costs and their difference" {
+test "a costlier object has both costs, their difference and both costs to date" {
   expect report([put(-9, 1_000, "cool")]).at("costlier").json()
     == `[{"key":"a","used_classes":["cool"],"cost":"0.000001280000","better_class":"hot",`
-      + `"better_cost":"0.000000020000","extra":"0.000001260000","causes":["padding"]}]`
+      + `"better_cost":"0.000000020000","extra":"0.000001260000","cost_to_date":"0.005001664000",`
+      + `"better_cost_to_date":"0.005000026000","causes":["padding"]}]`
 }
 
 test "a report has the table's currency, a count of requests, and every named object" {

@@ -141,6 +141,7 @@ type World {
   events: List<Event> = [],
   billed: Map<(Class, Text), i128> = Map(),  // Storage is in byte-microseconds.
   sent: Int = 0,
+  cost_to_date: i128 = 0,
 }
 
 fn World.terms(self, class: Class) -> read StorageClass { @table.classes[Int(class)] }
@@ -151,19 +152,23 @@ fn World.is_below(self, class: Class, other: Class) -> Bool {
 
 fn World.is_in_month(self) -> Bool { 0 <= @now.floor_div(a_day) < @month.days }
 
+fn World.is_after_month(self) -> Bool { @now.floor_div(a_day) >= @month.days }
+
 fn World.moment(self) -> Moment {
   Moment.checked_from_micros(@month.start * a_day + @now) else panic("a script is short")
 }
 
 fn World.bill(edit self, class: Class, charge: Str, quantity: i128) {
-  if @is_in_month() and quantity > 0 { @billed.get_or_insert((class, charge), 0) += quantity }
+  if @is_after_month() or quantity <= 0 { return }
+  @cost_to_date += cost(@table, class, charge, quantity)
+  if @is_in_month() { @billed.get_or_insert((class, charge), 0) += quantity }
 }
 
 // Stops at each midnight, so that no piece of the time is in two months.
 fn World.wait_until(edit self, end: Int) {
   while @now < end {
     piece = min(end - @now, a_day - @now.floor_mod(a_day))
-    if @is_in_month() {
+    if not @is_after_month() {
       for each in copy @stored {
         charge = if each.is_old { "old_versions" } else { "storage" }
         @bill(each.class, charge, i128(each.size) * piece)
@@ -359,6 +364,8 @@ data Named {
   better_class: Text,
   better_cost: i128,
   extra: i128,
+  cost_to_date: i128,
+  better_cost_to_date: i128,
   causes: List<Text>,
 }
 
@@ -379,6 +386,8 @@ fn expected_name(key: Str, script: Script, real: World, setting: Setting) -> Nam
       better_class: class.name,
       better_cost: other.cost(),
       extra: real.cost() - other.cost(),
+      cost_to_date: real.cost_to_date,
+      better_cost_to_date: other.cost_to_date,
       causes: charges.filter(charge => other.cost(charge) < real.cost(charge)),
     }
   }
@@ -453,6 +462,8 @@ fn expect_agreement(setting: Setting, scripts: [Script]) {
     better_class: found.better_class,
     better_cost: in_parts(found.better_cost, table),
     extra: in_parts(found.extra, table),
+    cost_to_date: in_parts(found.cost_to_date, table),
+    better_cost_to_date: in_parts(found.better_cost_to_date, table),
     causes: found.causes.map(cause => "{cause.name}"),
   })
 }

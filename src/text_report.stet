@@ -39,21 +39,25 @@ fn description(item: Item) -> List<Text> {
 }
 
 fn costlier_section(named: [Costlier]) -> Text {
-  var rows: List<List<Text>> = [["Object", "In", "Cost", "Better in", "Cost", "Because of"]]
+  var rows: List<List<Text>> = [
+    ["Object", "In", "Cost", "To date", "Better in", "Cost", "To date", "Because of"],
+  ]
   for found in named {
     // A small object's costs are far below a cent.
     rows.push([
       found.key,
       found.used_classes.join(", "),
       found.cost.to_fixed(8),
+      found.cost_to_date.to_fixed(8),
       found.better_class,
       found.better_cost.to_fixed(8),
+      found.better_cost_to_date.to_fixed(8),
       found.causes.map(cause => cause.label).join(", "),
     ])
   }
 
   "Objects that cost more in a cheaper class this month, apart from transfer\n\n"
-    + in_columns(rows, [:left, :left, :right, :left, :right, :left])
+    + in_columns(rows, [:left, :left, :right, :right, :left, :right, :right, :left])
 }
 
 // A row with a very long name is laid out by itself, or every other row would be padded to match.

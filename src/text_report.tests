@@ -14,18 +14,19 @@ test "a report has the table's currency, the last tier, and every class of a nam
   expect rows[0] == "Storage bill for 2026-06, in EUR"
   expect rows.has("transfer, over 1000 GB 1002.000000 GB 0.05 each 50.10")
   expect rows.last_items(2) == [
-    "moved cool, archive 0.09840000 hot 0.02080000 early removal, reads, moves in, retrieval",
-    "small cool 0.00000128 hot 0.00000002 small-object padding",
+    "moved cool, archive 0.09840000 0.10400000 hot 0.02080000 0.03180000 "
+      + "early removal, reads, moves in, retrieval",
+    "small cool 0.00000128 0.00500166 hot 0.00000002 0.00500003 small-object padding",
   ]
 }
 
 test "a long key doesn't widen the other objects' rows" {
   long = "k".repeat(1_024)
   expect report(["a", long, "b"]).lines().last_items(4) == [
-    "Object  In          Cost  Better in        Cost  Because of",
-    "a       cool  0.00000128  hot        0.00000002  small-object padding",
-    "{long}  cool  0.00000128  hot  0.00000002  small-object padding",
-    "b       cool  0.00000128  hot        0.00000002  small-object padding",
+    "Object  In          Cost     To date  Better in        Cost     To date  Because of",
+    "a       cool  0.00000128  0.00500166  hot        0.00000002  0.00500003  small-object padding",
+    "{long}  cool  0.00000128  0.00500166  hot  0.00000002  0.00500003  small-object padding",
+    "b       cool  0.00000128  0.00500166  hot        0.00000002  0.00500003  small-object padding",
   ]
 }
 
@@ -56,7 +57,11 @@ test "a row shows its own names whole, and is never much longer than they are" (
 
     shown = class.shown("class{i}")
     lines.push([shown, "small-object padding 0.000128 GB-months 0.01 each 0.00"])
-    named.push([key.shown("key{i}"), shown, "0.00000128 hot 0.00000000 small-object padding"])
+    named.push([
+      key.shown("key{i}"),
+      shown,
+      "0.00000128 0.00000166 hot 0.00000000 0.00000000 small-object padding",
+    ])
   }
 
   table = PriceTable { ..sample_table(), classes }

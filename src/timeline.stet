@@ -57,17 +57,20 @@ pub BadEvent is Shown {
   fn text(self) -> Text { "object \"{@key}\", event {@number}: {@mistake}" }
 }
 
-pub fn replay(object: Object, table: PriceTable) -> Timeline {
-  // It accepts just what could have happened. In any period, the stays and requests that it finds
-  // add up to what the rules say is due.
-  claim succeeds == rules.is_possible(object.events, object.keeps_versions, table)
-  claim if succeeds {
-    every period: Period {
-      every meter: Meter {
-        meter.of_timeline(result, table, period) == rules.due(meter, object, table, period)
-      }
+// Whether, in any period, its stays and requests add up to what the rules say is due for the
+// object.
+pub spec fn Timeline.is_of(self, object: Object, table: PriceTable) -> Bool {
+  every period: Period {
+    every meter: Meter {
+      meter.of_timeline(self, table, period) == rules.due(meter, object, table, period)
     }
   }
+}
+
+pub fn replay(object: Object, table: PriceTable) -> Timeline {
+  // It accepts just what could have happened.
+  claim succeeds == rules.is_possible(object.events, object.keeps_versions, table)
+  claim if succeeds { result.is_of(object, table) }
 
   var timeline = Timeline { keeps_versions: object.keeps_versions }
   for index, event in object.events {

@@ -1,4 +1,5 @@
 // The owner's worked cases. Each bills one object for November 2026, at the example's prices.
+import json
 import storage_bill {
   BadEvent, Bill, Delete, Event, Fraction, History, Object, PriceTable, Put, Read, VersionNumber,
 }
@@ -104,4 +105,24 @@ test "a repeated delete is free" {
 
 test "a history can't begin with a delete" {
   expect bill_for([delete("11-01"), put("11-02", 730)]) fails BadEvent { number: 1, .. }
+}
+
+test "an object that the archive has saved money is still named, and its costs to date show that" {
+  bill = bill_for([put("08-04", 1_024, "archive"), delete("11-01")])
+  named = json.parse(storage_bill.render_json(bill)).at("costlier").item(0)
+  expect named.at("better_class").text() == "standard"
+  expect named.at("cost").text() == "0.134663013699"
+  expect named.at("better_cost").text() == "0.000000000000"
+  expect named.at("cost_to_date").text() == "12.119691232877"
+  expect named.at("better_cost_to_date").text() == "68.913802260274"
+}
+
+test "costs to date stop at the end of the billed month" {
+  reads = ["11-10", "11-10", "12-01", "12-01"].map(date => get(date, internal: true))
+  text = storage_bill.render_text(bill_for([put("10-01", 730, "infrequent")] + reads))
+  expect text.lines().last_items(2) == [
+    "Object  In                 Cost      To date  Better in         Cost      To date  Because of",
+    "a       infrequent  23.60000200  32.90001200  standard   16.56000080  33.67200580  "
+      + "reads, retrieval",
+  ]
 }
