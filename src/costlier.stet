@@ -55,6 +55,12 @@ pub fn check(
   if not better.cost.is_less(cost) { return none }
 
   to_date = Period { from: object.events[0].at(), until: period.until }
+  used_to_date = Usage.of(replayed, table, to_date)
+  better_to_date = Usage.of(better.replayed, table, to_date)
+  prove to_date == comparison.to_date(object, period)
+  prove used_to_date.is_of(object, table, to_date)
+  prove better_to_date.is_of(comparison.raised(object, better.class, table), table, to_date)
+
   spec chosen = better
   found = Costlier {
     key: object.key,
@@ -64,8 +70,8 @@ pub fn check(
     better_cost: better.cost,
     extra: cost.checked_sub(better.cost) else panic("the better cost is the lower one"),
     causes: Charge.all.filter(charge => is_lower(charge, better.used, than: used, table)),
-    cost_to_date: cost_of(Usage.of(replayed, table, to_date), table),
-    better_cost_to_date: cost_of(Usage.of(better.replayed, table, to_date), table),
+    cost_to_date: cost_of(used_to_date, table),
+    better_cost_to_date: cost_of(better_to_date, table),
   }
 
   proof all_is_right(found, chosen, object, used, table, period)

@@ -22,8 +22,9 @@ test "a single microsecond is counted" {
 }
 
 test "an old version is billed apart from the time when it was current" {
-  var version = stored(10, hot, from: -5, until: 25)
+  var version = Version.new(10, hot, day(-5))
   version.retire(day(5))
+  version.delete(day(25))
   expect byte_days(version) == ["50", "200", "0", "0"]
 }
 

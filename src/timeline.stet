@@ -77,6 +77,9 @@ pub fn replay(object: Object, table: PriceTable) -> Timeline {
     // The timeline so far is billed as the rules bill the events so far.
     invariant is_billed_as(timeline, object.events[..index], table)
     invariant timeline.held() == rules.held(object.events[..index], object.keeps_versions, table)
+    invariant timeline.hidden == rules.hidden_by(object.events[..index])
+    invariant timeline.versions.size == object.events[..index].count(each => each is :put(_))
+    invariant timeline.is_stacked() and timeline.knows_current()
     invariant index == 0 or timeline.is_settled(object.events[index - 1].at())
 
     spec before = timeline
@@ -94,7 +97,7 @@ pub fn replay(object: Object, table: PriceTable) -> Timeline {
 }
 
 fn Timeline.apply(edit self, event: Event, table: PriceTable) {
-  proved require @is_settled(event.at())
+  proved require @is_settled(event.at()), @is_stacked(), @knows_current()
 
   // No version is forgotten or changes its size. If the object keeps versions, nothing ends one but
   // a delete that gives its number.
@@ -120,9 +123,15 @@ fn Timeline.apply(edit self, event: Event, table: PriceTable) {
 
   // What `replay` needs, to show that the event is billed as the rules say.
   claim if succeeds { @is_settled(event.at()) }
+  claim if succeeds { @is_stacked() and @knows_current() }
+  claim if succeeds {
+    @hidden == if rules.is_plain_delete(event) { @versions.size } else { old @hidden }
+  }
+
   claim if succeeds { has_requests_of(event, old self, self, table) }
   claim if succeeds { has_stays_of(event, old self, self) }
 
+  proof current_is_subject(self, event)
   match event {
     :put(put) => {
       class = class_named(table, put.class)
@@ -176,7 +185,19 @@ fn Timeline.current(self) -> Size? {
 
 // Finds the version to take the place of a current one that has just been deleted by its number.
 fn Timeline.roll_back(edit self, at: Moment) {
-  while @stack.last() is some(index) and @versions[index].deleted() is not none { _ = @stack.pop() }
+  proved require @is_stacked(),
+    every version in @versions { as_held(version).status is not :current }
+  claim @held() == rules.rolled_back((old self).held(), @hidden)
+  claim @is_stacked() and @knows_current()
+  claim @versions.size == (old @versions).size
+  claim every i, was in old @versions { @versions[i] == was or is_comeback(was, @versions[i], at) }
+
+  while @stack.last() is some(index) and @versions[index].deleted() is not none {
+    invariant @is_stacked()
+
+    _ = @stack.pop()
+  }
+
   if @current() is some(index) { @versions[index].bring_back(at) }
 }
 

@@ -1,6 +1,5 @@
 import ./history { History, Read }
 import ./samples { cool, day, delete, get, move, plain, put, sample_table, versioned }
-import ./versions { Stay }
 
 // Returns when each version became old, and when it was deleted.
 fn endings(object: Object) -> List<(Moment?, Moment?)> {
@@ -41,7 +40,8 @@ test "a rollback doesn't free the version's number" {
 
 test "a move to the same class does nothing" {
   timeline = replay(plain([put(0, 5, "cool"), move(1, "cool")]), sample_table())
-  expect timeline.versions[0].stays() == [Stay { class: cool, from: day(0), until: none }]
+  expect timeline.versions[0].stays().map(stay => (stay.class, stay.from, stay.until))
+    == [(cool, day(0), none)]
   expect timeline.requests.size == 1
 }
 

@@ -16,14 +16,27 @@ fn Period.micros_between(self, from: Moment, until: Moment?) -> Count {
 }
 
 // An unbroken time in one class.
-pub data Stay {
-  class: ClassId,
-  from: Moment,
-  until: Moment?,  // It's none if the version is still there.
-  // When the version last became old, if it didn't come back in this stay.
-  retired: Moment? = none,
-  old_times: List<Period> = [],  // The parts of this stay for which it was old, and then came back.
+pub type Stay {
+  pub readonly class: ClassId,
+  pub readonly from: Moment,
+  pub readonly until: Moment?,  // It's none if the version is still there.
+
+  // When the version last became old, unless it then came back in this stay or before it.
+  pub readonly retired: Moment? = none,
+
+  // The parts of this stay for which it was old, and after which it came back.
+  pub readonly old_times: List<Period> = [],
 } where from <= (until else from)
+  // Those parts fit in the stay, and come before the time for which it's old now.
+  claim every period: Period {
+    @old_times.sum(time => overlap(time.from, time.until, period))
+      <= overlap(@from, end_of(@old_times, @from), period)
+  }
+  claim @from <= end_of(@old_times, @from)
+  claim if @until is some(end) { end_of(@old_times, @from) <= end }
+  claim if @retired is some(since) { end_of(@old_times, @from) <= max(since, @from) }
+
+fn end_of(times: [Period], start: Moment) -> Moment { times.last()?.until else start }
 
 pub spec fn Stay.covers(self, moment: Moment) -> Bool {
   @from <= moment and (if @until is some(end) { moment < end } else { true })
@@ -39,6 +52,8 @@ pub fn Stay.micros_in(self, period: Period) -> Count {
 // Returns for how much of that the version was old.
 pub fn Stay.old_micros_in(self, period: Period) -> Int {
   claim result == @time_as_old(period)
+  claim 0 <= result <= overlap(@from, @until, period)
+  claim never panics
 
   ended = @old_times.sum(time => period.micros_between(time.from, time.until))
   if @retired is some(since) {
@@ -114,27 +129,35 @@ pub fn Version.stays(self) -> List<Stay> {
   @earlier + [@latest]
 }
 
+fn Version.can_change(self, at: Moment) -> Bool {
+  @deleted() is none and end_of(@latest.old_times, @latest.from) <= at
+}
+
 pub fn Version.move_to(edit self, class: ClassId, at: Moment) {
-  require @deleted() is none, @latest.from <= at
+  require @can_change(at)
   claim @latest == Stay { class, from: at, until: none, retired: (old self).retired() }
 
   @earlier.push(Stay { ..@latest, until: at })
-  @latest = Stay { class, from: at, until: none, retired: @retired() }
+  @latest = Stay { class, from: at, until: none, retired: @latest.retired }
 }
 
 // Makes it an old version. It stays where it is, and its minimum stay goes on running.
-pub fn Version.retire(edit self, at: Moment) { @latest.retired = at }
+pub fn Version.retire(edit self, at: Moment) {
+  require @can_change(at)
+
+  @latest.retired = at
+}
 
 // Makes an old version current again, which doesn't end its stay either.
 pub fn Version.bring_back(edit self, at: Moment) {
-  require @deleted() is none
+  require @can_change(at)
 
   since = @latest.retired.take() else panic("only an old version comes back")
   @latest.old_times.push(Period { from: max(since, @latest.from), until: at })
 }
 
 pub fn Version.delete(edit self, at: Moment) {
-  require @deleted() is none, @latest.from <= at
+  require @can_change(at)
 
   @latest = Stay { ..@latest, until: at }
 }

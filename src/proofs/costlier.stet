@@ -131,6 +131,7 @@ spec fn is_best_of(
     else return every class in 0..count { not comparison.is_compared(object, class, table, period) }
   found.class < count
     and comparison.is_best(object, found.class, count, table, period)
+    and found.replayed.is_of(comparison.raised(object, found.class, table), table)
     and found.used.is_of(comparison.raised(object, found.class, table), table, period)
     and found.cost.is_worth(
       comparison.cost_in(object, found.class, table, period),
@@ -149,6 +150,7 @@ proof fn all_is_right(
   spec unit = invoice.parts_per_unit(table)
   spec cost = invoice.cost(object, none, table, period)
   spec better_cost = comparison.cost_in(object, better.class, table, period)
+  spec to_date = comparison.to_date(object, period)
   spec bottom = found.cost.denominator.value() * better.cost.denominator.value()
 
   require used.is_of(object, table, period),
@@ -156,6 +158,11 @@ proof fn all_is_right(
   require found.key == object.key, found.better_class == table.classes[better.class].name
   require found.cost.is_worth(cost, unit), found.better_cost == better.cost, better_cost < cost
   require found.extra.is_worth(found.cost.over(better.cost) - better.cost.over(found.cost), bottom)
+  require found.cost_to_date.is_worth(invoice.cost(object, none, table, to_date), unit)
+  require found.better_cost_to_date.is_worth(
+    comparison.cost_in(object, better.class, table, to_date),
+    unit,
+  )
   require found.used_classes
     == range_list(0, table.classes.size).flat_map(id => name_if_used(id, used, better.class, table))
   require found.causes

@@ -166,6 +166,53 @@ proof fn with_delete(
   delete_on(:class(id, :padding), delete, events, keeps, table, period)
   delete_on(:class(id, :early_removal), delete, events, keeps, table, period)
   all_added(delete, id, before, keeps, table, period)
+  rollback_is_free(delete, id, events, keeps, table, period)
+}
+
+// What a version that comes back after a delete adds to a meter.
+spec fn added_back(
+  meter: Meter,
+  delete: Delete,
+  events: [Event],
+  keeps: Bool,
+  table: PriceTable,
+  period: Period,
+) -> Int {
+  opaque
+  before = rules.held(events, keeps, table)
+  direct = rules.direct_effect(:delete(delete), before, keeps, table)
+  after = rules.after(:delete(delete), before, rules.hidden_by(events), keeps, table)
+  more = rules.bytes_billed(meter, after, table) - rules.bytes_billed(meter, direct, table)
+  more * (period.until.micros() - delete.at.micros())
+}
+
+proof fn rollback_is_free(
+  delete: Delete,
+  id: ClassId,
+  events: [Event],
+  keeps: Bool,
+  table: PriceTable,
+  period: Period,
+) {
+  claim added_back(:class(id, :storage), delete, events, keeps, table, period)
+    == -added_back(:class(id, :old_versions), delete, events, keeps, table, period)
+  claim added_back(:class(id, :padding), delete, events, keeps, table, period) == 0
+  claim added_back(:class(id, :early_removal), delete, events, keeps, table, period) == 0
+
+  direct = rules.direct_effect(:delete(delete), rules.held(events, keeps, table), keeps, table)
+  same_bytes_rolled_back(id, direct, rules.hidden_by(events), table)
+}
+
+proof fn same_bytes_rolled_back(id: ClassId, was: [Held], hidden: Int, table: PriceTable) {
+  spec now = rules.rolled_back(was, hidden)
+  claim rules.bytes_billed(:class(id, :storage), now, table)
+      + rules.bytes_billed(:class(id, :old_versions), now, table)
+    == rules.bytes_billed(:class(id, :storage), was, table)
+      + rules.bytes_billed(:class(id, :old_versions), was, table)
+  claim rules.bytes_billed(:class(id, :padding), now, table)
+    == rules.bytes_billed(:class(id, :padding), was, table)
+  claim rules.bytes_billed(:class(id, :early_removal), now, table)
+    == rules.bytes_billed(:class(id, :early_removal), was, table)
 }
 
 // What a delete adds to a meter, which is less than nothing for the time that it saves.
@@ -200,6 +247,7 @@ proof fn delete_on(
   claim rules.due_until(meter, events + [event], none, keeps, table, period)
     == rules.due_until(meter, events, none, keeps, table, period)
       + added(meter, delete, before, keeps, table, period)
+      + added_back(meter, delete, events, keeps, table, period)
 
   rules.cut_short(meter, events, delete.at, keeps, table, period)
   prove overlap(delete.at, none, period) == period.until.micros() - delete.at.micros()

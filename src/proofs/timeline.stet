@@ -22,6 +22,43 @@ spec fn Timeline.is_settled(self, now: Moment) -> Bool {
   }
 }
 
+// The stack is in order, and has every version that's still stored.
+spec fn Timeline.is_stacked(self) -> Bool {
+  @hidden <= @versions.size
+    and (every index in @stack { index < @versions.size })
+    and (every high in 0..@stack.size {
+      every low in 0..high { @stack[low] < @stack[high] }
+    })
+    and (every index, version in @versions {
+      version.latest.until is not none or @stack.has(index)
+    })
+}
+
+// The version that `current` finds is neither old nor deleted, and every other is one of those.
+spec fn Timeline.knows_current(self) -> Bool {
+  every index, version in @versions {
+    (as_held(version).status is :current) == (@current() == index)
+  }
+}
+
+proof fn current_is_subject(timeline: Timeline, event: Event) {
+  require timeline.is_stacked(), timeline.knows_current()
+  claim if rules.number_in(event) is none {
+    rules.position(event, timeline.held())
+      == if timeline.current() is some(index) { Int(index) } else { -1 }
+  }
+
+  held = timeline.held()
+  if timeline.current() is some(index) {
+    prove index < held.size
+    prove held[index].status is :current
+  }
+
+  if held.find_where(version => version.status is :current) is some(index) {
+    prove as_held(timeline.versions[index]).status is :current
+  }
+}
+
 spec fn has_requests_of(event: Event, was: Timeline, now: Timeline, table: PriceTable) -> Bool {
   every period: Period {
     every meter: Meter {
@@ -33,45 +70,70 @@ spec fn has_requests_of(event: Event, was: Timeline, now: Timeline, table: Price
   }
 }
 
-// The event changed just the version that it's about, and a put added one.
+// Whatever the event did to a version, it did at its own time. A put added one.
 spec fn has_stays_of(event: Event, was: Timeline, now: Timeline) -> Bool {
   count = was.versions.size
   now.versions.size == count + (if event is :put(_) { 1 } else { 0 })
     and (every i in 0..count {
-      if i == rules.position(event, was.held()) and rules.subject(event, was.held()) is not none {
-        is_change(was.versions[i], now.versions[i], event.at())
-      } else {
-        now.versions[i] == was.versions[i]
-      }
+      now.versions[i] == was.versions[i] or is_change(was.versions[i], now.versions[i], event.at())
     })
     and (every i in count..now.versions.size { is_new(now.versions[i], event.at()) })
 }
 
 spec fn is_new(version: Version, at: Moment) -> Bool {
-  version.earlier.is_empty() and version.latest.from == at and as_held(version).status is :current
+  version.earlier.is_empty() and begins(version.latest, at) and version.latest.retired is none
 }
 
-// At that time, a version was moved, deleted or made an old one, or else it was left alone.
+spec fn begins(stay: Stay, at: Moment) -> Bool {
+  stay.from == at and stay.until is none and stay.old_times.is_empty()
+}
+
+spec fn is_ended(was: Stay, now: Stay, at: Moment) -> Bool {
+  now.class == was.class
+    and now.from == was.from
+    and now.until == at
+    and now.retired == was.retired
+    and now.old_times == was.old_times
+}
+
+spec fn is_retired(was: Stay, now: Stay, at: Moment) -> Bool {
+  now.class == was.class
+    and now.from == was.from
+    and now.until is none
+    and was.retired is none
+    and now.retired == at
+    and now.old_times == was.old_times
+}
+
+// At that time, a version was moved, deleted, made an old one or brought back.
 spec fn is_change(was: Version, now: Version, at: Moment) -> Bool {
   if now.size != was.size or was.latest.until is not none { return false }
   if now.latest.class != was.latest.class {
     left = now.earlier.last() else return false
     return now.earlier == was.earlier + [left]
-      and left.class == was.latest.class
-      and left.from == was.latest.from
-      and left.until == at
-      and now.latest.from == at
-      and now.latest.until is none
+      and is_ended(was.latest, left, at)
+      and begins(now.latest, at)
       and now.latest.retired == was.latest.retired
   }
 
   now.earlier == was.earlier
+    and (is_ended(was.latest, now.latest, at)
+      or is_retired(was.latest, now.latest, at)
+      or is_comeback(was, now, at))
+}
+
+spec fn is_comeback(was: Version, now: Version, at: Moment) -> Bool {
+  since = was.latest.retired else return false
+  time = now.latest.old_times.last() else return false
+  now.size == was.size
+    and now.earlier == was.earlier
+    and now.latest.class == was.latest.class
     and now.latest.from == was.latest.from
-    and if now.latest.retired == was.latest.retired {
-      now.latest.until is none or now.latest.until == at
-    } else {
-      was.latest.retired is none and now.latest.retired == at and now.latest.until is none
-    }
+    and was.latest.until is none
+    and as_held(now).status is :current
+    and now.latest.old_times == was.latest.old_times + [time]
+    and time.from == max(since, was.latest.from)
+    and time.until == at
 }
 
 proof fn new_version(
@@ -115,8 +177,10 @@ proof fn changed_version(
     fresh_stay(meter, now, table, period)
   } else if now.latest.until is not none {
     ended_stay(meter, was, now.latest, at, table, period)
-  } else if now.latest.retired != was.latest.retired {
+  } else if was.latest.retired is none {
     retired_stay(meter, was, now, at, table, period)
+  } else {
+    resumed_stay(meter, was, now, at, table, period)
   }
 }
 
@@ -124,7 +188,7 @@ proof fn changed_version(
 proof fn fresh_stay(meter: Meter, version: Version, table: PriceTable, period: Period) {
   spec at = version.latest.from
 
-  require version.latest.until is none, (version.latest.retired else at) <= at
+  require begins(version.latest, at), (version.latest.retired else at) <= at
 
   claim meter.of_stay(version.latest, version.size, table, period)
     == rules.bytes_of(meter, as_held(version), table) * overlap(at, none, period)
@@ -140,7 +204,7 @@ proof fn ended_stay(
   period: Period,
 ) {
   require version.latest.until is none, (version.latest.retired else at) <= at
-  require ended.class == version.latest.class, ended.from == version.latest.from, ended.until == at
+  require is_ended(version.latest, ended, at)
   claim meter.of_stay(ended, version.size, table, period)
     == meter.of_stay(version.latest, version.size, table, period)
       - rules.bytes_of(meter, as_held(version), table) * overlap(at, none, period)
@@ -164,13 +228,116 @@ proof fn retired_stay(
   table: PriceTable,
   period: Period,
 ) {
-  require now.size == was.size, now.latest == was.latest, was.latest.until is none
-  require was.latest.from <= at, was.latest.retired is none, now.latest.retired == at
+  require now.size == was.size, is_retired(was.latest, now.latest, at)
+  require was.latest.from <= at, was.latest.until is none
 
   spec more =
     rules.bytes_of(meter, as_held(now), table) - rules.bytes_of(meter, as_held(was), table)
   claim meter.of_stay(now.latest, now.size, table, period)
     == meter.of_stay(was.latest, was.size, table, period) + more * overlap(at, none, period)
+}
+
+// To come back turns the time after that from old to current.
+proof fn resumed_stay(
+  meter: Meter,
+  was: Version,
+  now: Version,
+  at: Moment,
+  table: PriceTable,
+  period: Period,
+) {
+  require is_comeback(was, now, at)
+
+  spec more =
+    rules.bytes_of(meter, as_held(now), table) - rules.bytes_of(meter, as_held(was), table)
+  claim meter.of_stay(now.latest, now.size, table, period)
+    == meter.of_stay(was.latest, was.size, table, period) + more * overlap(at, none, period)
+
+  prove now.latest.time_as_old(period) == was.latest.time_as_old(period) - overlap(at, none, period)
+}
+
+// What's added to each version for some time, and a fee for one of them, is added to their sum.
+proof fn changes_add_up(
+  meter: Meter,
+  was: [Version],
+  now: [Version],
+  time: Int,
+  payer: Int,
+  fee: Int,
+  table: PriceTable,
+  period: Period,
+) {
+  require now.size == was.size
+  require every i in 0..was.size {
+    fee_in(meter, was[i], now[i], time, table, period) == if i == payer { fee } else { 0 }
+  }
+
+  spec more = rules.bytes_billed(meter, now.map(version => as_held(version)), table)
+    - rules.bytes_billed(meter, was.map(version => as_held(version)), table)
+  claim meter.of_versions(now, table, period)
+    == meter.of_versions(was, table, period)
+      + more * time
+      + if 0 <= payer < was.size { fee } else { 0 }
+
+  if was.size > 0 {
+    last = was.size - 1
+    changes_add_up(meter, was[..last], now[..last], time, payer, fee, table, period)
+    prove fee_in(meter, was[last], now[last], time, table, period)
+      == if last == payer { fee } else { 0 }
+    last_version(meter, was, table, period)
+    last_version(meter, now, table, period)
+  }
+}
+
+proof fn last_version(meter: Meter, all: [Version], table: PriceTable, period: Period) {
+  require all.size > 0
+
+  spec last = all.size - 1
+  claim meter.of_versions(all, table, period)
+    == meter.of_versions(all[..last], table, period) + meter.of_version(all[last], table, period)
+  claim rules.bytes_billed(meter, all.map(version => as_held(version)), table)
+    == rules.bytes_billed(meter, all[..last].map(version => as_held(version)), table)
+      + rules.bytes_of(meter, as_held(all[last]), table)
+}
+
+// What a change adds to a meter, apart from the bytes that it adds for the time that's left.
+spec fn fee_in(
+  meter: Meter,
+  was: Version,
+  now: Version,
+  time: Int,
+  table: PriceTable,
+  period: Period,
+) -> Int {
+  opaque
+  more = rules.bytes_of(meter, as_held(now), table) - rules.bytes_of(meter, as_held(was), table)
+  meter.of_version(now, table, period) - meter.of_version(was, table, period) - more * time
+}
+
+// Only the version that an event is about can leave its class.
+proof fn who_pays(
+  meter: Meter,
+  event: Event,
+  before: [Held],
+  i: Int,
+  hidden: Int,
+  keeps: Bool,
+  table: PriceTable,
+) {
+  require 0 <= i < before.size
+
+  spec after = rules.after(event, before, hidden, keeps, table)
+  claim after.size >= before.size
+  claim (if before[i].status is not :deleted and rules.leaves(before[i], after[i]) {
+    rules.unserved(meter, before[i], event.at(), table)
+  } else {
+    0
+  })
+    == if i == rules.position(event, before) {
+      rules.removal_fee(meter, event, before, keeps, table)
+    } else {
+      0
+    }
 }
 
 proof fn changed_versions(
@@ -196,29 +363,23 @@ proof fn changed_versions(
   index = rules.position(event, was.held())
   if event is :put(_) {
     new_version(meter, now.versions[count], event.at(), table, period)
-    prove now.versions == now.versions[..count] + [now.versions[count]]
+    last_version(meter, now.versions, table, period)
   }
 
-  if rules.subject(event, was.held()) is not none {
-    changed_version(meter, was.versions[index], now.versions[index], event.at(), table, period)
-    prove now.versions[..count] == was.versions.with_item_at(index, now.versions[index])
-    prove as_held(now.versions[index])
-      == rules.changed_by(event, as_held(was.versions[index]), was.keeps_versions, table)
-    prove meter.of_versions(now.versions[..count], table, period)
-      == meter.of_versions(was.versions, table, period)
-        + meter.of_version(now.versions[index], table, period)
-        - meter.of_version(was.versions[index], table, period)
-    prove more
-      == rules.bytes_of(meter, as_held(now.versions[index]), table)
-        - rules.bytes_of(meter, as_held(was.versions[index]), table)
-        + if event is :put(_) {
-          rules.bytes_of(meter, as_held(now.versions[count]), table)
-        } else {
-          0
-        }
-  } else {
-    prove now.versions[..count] == was.versions
+  time = overlap(event.at(), none, period)
+  due = if period.from <= event.at() < period.until { fee } else { 0 }
+  prove every i in 0..count {
+    fee_in(meter, was.versions[i], now.versions[i], time, table, period)
+      == if i == index { due } else { 0 }
+  } by {
+    who_pays(meter, event, was.held(), i, was.hidden, was.keeps_versions, table)
+    prove was.held()[i] == as_held(was.versions[i]) and now.held()[i] == as_held(now.versions[i])
+    if now.versions[i] != was.versions[i] {
+      changed_version(meter, was.versions[i], now.versions[i], event.at(), table, period)
+    }
   }
+
+  changes_add_up(meter, was.versions, now.versions[..count], time, index, due, table, period)
 }
 
 spec fn is_billed_as(timeline: Timeline, events: [Event], table: PriceTable) -> Bool {
@@ -230,6 +391,23 @@ spec fn is_billed_as(timeline: Timeline, events: [Event], table: PriceTable) -> 
   }
 }
 
+// What the last event adds to all that would be due without it.
+proof fn last_event(meter: Meter, events: [Event], keeps: Bool, table: PriceTable, period: Period) {
+  require events.size > 0
+
+  spec event = events[events.size - 1]
+  spec earlier = events[..events.size - 1]
+  spec before = rules.held(earlier, keeps, table)
+  spec more = rules.bytes_billed(meter, rules.held(events, keeps, table), table)
+    - rules.bytes_billed(meter, before, table)
+  claim rules.due_until(meter, events, none, keeps, table, period)
+    == rules.due_until(meter, earlier, none, keeps, table, period)
+      + more * overlap(event.at(), none, period)
+      + if period.has(event.at()) { rules.fees(meter, event, before, keeps, table) } else { 0 }
+
+  rules.cut_short(meter, earlier, event.at(), keeps, table, period)
+}
+
 proof fn one_more_event(was: Timeline, now: Timeline, events: [Event], table: PriceTable) {
   require events.size > 0, now.keeps_versions == was.keeps_versions
 
@@ -237,12 +415,14 @@ proof fn one_more_event(was: Timeline, now: Timeline, events: [Event], table: Pr
   spec earlier = events[..events.size - 1]
 
   require was.is_settled(event.at()), is_billed_as(was, earlier, table)
+  require was.hidden == rules.hidden_by(earlier)
   require was.held() == rules.held(earlier, was.keeps_versions, table)
   require now.held() == rules.after(event, was.held(), was.hidden, was.keeps_versions, table)
   require has_stays_of(event, was, now), has_requests_of(event, was, now, table)
 
   claim is_billed_as(now, events, table)
 
+  prove now.held() == rules.held(events, was.keeps_versions, table)
   prove every period: Period {
     every meter: Meter {
       meter.of_timeline(now, table, period)
@@ -251,5 +431,6 @@ proof fn one_more_event(was: Timeline, now: Timeline, events: [Event], table: Pr
   } by {
     changed_versions(meter, event, was, now, table, period)
     rules.cut_short(meter, earlier, event.at(), was.keeps_versions, table, period)
+    last_event(meter, events, was.keeps_versions, table, period)
   }
 }
