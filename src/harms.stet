@@ -60,6 +60,101 @@ spec fn stored(
     + rules.due_until(:class(id, :old_versions), events, until, keeps, table, period)
 }
 
+// At most one of my versions is current. It's the newest that's stored, and I haven't deleted the
+// object since its upload.
+pub proof fn only_the_newest_is_current(events: [Event], keeps: Bool, table: PriceTable) {
+  spec held = rules.held(events, keeps, table)
+  claim held.size == events.count(event => event is :put(_))
+  claim rules.hidden_by(events) <= held.size
+  claim has_only_newest_current(held, rules.hidden_by(events))
+
+  if events.last() is some(last) {
+    earlier = events[..events.size - 1]
+    only_the_newest_is_current(earlier, keeps, table)
+    newest_stays_current(
+      last,
+      rules.held(earlier, keeps, table),
+      rules.hidden_by(earlier),
+      keeps,
+      table,
+    )
+  }
+}
+
+spec fn has_only_newest_current(versions: [Held], hidden: Int) -> Bool {
+  every i, version in versions {
+    if version.status is :current {
+      i >= hidden and every newer in i + 1..versions.size { versions[newer].status is :deleted }
+    }
+  }
+}
+
+// If I retry a delete, with no put in between, I'm billed the same in every period, whatever I do
+// afterward.
+pub proof fn a_retry_is_free(
+  meter: Meter,
+  earlier: [Event],
+  retry: Event,
+  later: [Event],
+  until: Moment?,
+  keeps: Bool,
+  table: PriceTable,
+  period: Period,
+) {
+  require is_retry(retry, earlier)
+  claim rules.due_until(meter, earlier + [retry] + later, until, keeps, table, period)
+    == rules.due_until(meter, earlier + later, until, keeps, table, period)
+
+  a_retry_changes_nothing(earlier, retry, later, keeps, table)
+  if later.last() is some(last) {
+    rest = later[..later.size - 1]
+    a_retry_is_free(meter, earlier, retry, rest, last.at(), keeps, table, period)
+    a_retry_changes_nothing(earlier, retry, rest, keeps, table)
+    prove earlier + [retry] + later == earlier + [retry] + rest + [last]
+    prove earlier + later == earlier + rest + [last]
+    due_with(meter, earlier + [retry] + rest, last, until, keeps, table, period)
+    due_with(meter, earlier + rest, last, until, keeps, table, period)
+  } else {
+    prove earlier + [retry] + later == earlier + [retry] and earlier + later == earlier
+    nothing_to_retry(earlier, retry, keeps, table)
+    idle_event(meter, earlier, retry, until, keeps, table, period)
+  }
+}
+
+// Nor does the retry get my history refused, so long as it's in order.
+pub proof fn a_retry_is_accepted(
+  earlier: [Event],
+  retry: Event,
+  later: [Event],
+  keeps: Bool,
+  table: PriceTable,
+) {
+  require is_retry(retry, earlier), rules.is_possible(earlier + later, keeps, table)
+  require earlier[earlier.size - 1].at() <= retry.at(),
+    later.is_empty() or retry.at() <= later[0].at()
+  claim rules.is_possible(earlier + [retry] + later, keeps, table)
+
+  if later.last() is some(last) {
+    rest = later[..later.size - 1]
+    prove earlier + [retry] + later == earlier + [retry] + rest + [last]
+    prove earlier + later == earlier + rest + [last]
+    possible_with(earlier + rest, last, keeps, table)
+    a_retry_is_accepted(earlier, retry, rest, keeps, table)
+    a_retry_changes_nothing(earlier, retry, rest, keeps, table)
+    possible_with(earlier + [retry] + rest, last, keeps, table)
+  } else {
+    prove earlier + [retry] + later == earlier + [retry] and earlier + later == earlier
+    has_an_upload(earlier, keeps, table)
+    possible_with(earlier, retry, keeps, table)
+  }
+}
+
+spec fn is_retry(retry: Event, earlier: [Event]) -> Bool {
+  rules.is_plain_delete(retry) and any i, event in earlier {
+    rules.is_plain_delete(event) and every j in i..earlier.size { earlier[j] is not :put(_) }
+  }
+}
+
 // Two periods in a row bill me for just what they would as one, so nothing is billed in both.
 pub proof fn nothing_is_billed_twice(
   meter: Meter,

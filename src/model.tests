@@ -482,3 +482,17 @@ test "both reports show the model's amounts, and their total" (setting: Setting,
   shown = document.at("lines").items().map(line => line.at("amount").text())
   expect shown + [document.at("total").text()] == amounts
 }
+
+test "a retried delete changes nothing on a bill" (
+  setting: Setting,
+  script: Script,
+  between: List<(Wait, Action)>,
+  later: List<(Wait, Action)>,
+) {
+  delete = (Wait.no_time, Action.delete(:current))
+  earlier = script.steps + [delete] + between.filter(((_, action)) => action is not :put(_, _))
+  once = live(Script { ..script, steps: earlier + later }, setting, none)
+  twice = live(Script { ..script, steps: earlier + [delete] + later }, setting, none)
+  expect twice.events.size == once.events.size + 1
+  expect real_bill([twice], setting) == real_bill([once], setting)
+}

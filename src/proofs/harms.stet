@@ -282,3 +282,131 @@ proof fn all_added(
   prove padding == -max(0, terms.minimum_bytes - was.size) * time
   prove removal == max(was.size, terms.minimum_bytes) * rest
 }
+
+proof fn newest_stays_current(
+  event: Event,
+  before: [Held],
+  hidden: Int,
+  keeps: Bool,
+  table: PriceTable,
+) {
+  require hidden <= before.size, has_only_newest_current(before, hidden)
+
+  spec after = rules.after(event, before, hidden, keeps, table)
+  claim after.size == before.size + if event is :put(_) { 1 } else { 0 }
+  claim has_only_newest_current(
+    after,
+    if rules.is_plain_delete(event) { before.size } else { hidden },
+  )
+}
+
+proof fn all_are_hidden(earlier: [Event], retry: Event) {
+  require is_retry(retry, earlier)
+  claim rules.hidden_by(earlier) == earlier.count(event => event is :put(_))
+
+  if not rules.is_plain_delete(earlier[earlier.size - 1]) {
+    all_are_hidden(earlier[..earlier.size - 1], retry)
+  }
+}
+
+proof fn nothing_to_retry(earlier: [Event], retry: Event, keeps: Bool, table: PriceTable) {
+  require is_retry(retry, earlier)
+  claim rules.subject(retry, rules.held(earlier, keeps, table)) is none
+
+  all_are_hidden(earlier, retry)
+  only_the_newest_is_current(earlier, keeps, table)
+}
+
+// With the retry or without it, the rules go on from the same state.
+proof fn a_retry_changes_nothing(
+  earlier: [Event],
+  retry: Event,
+  later: [Event],
+  keeps: Bool,
+  table: PriceTable,
+) {
+  require is_retry(retry, earlier)
+  claim is_same_state(earlier + [retry] + later, earlier + later, keeps, table)
+
+  if later.last() is some(last) {
+    rest = later[..later.size - 1]
+    a_retry_changes_nothing(earlier, retry, rest, keeps, table)
+    prove earlier + [retry] + later == earlier + [retry] + rest + [last]
+    prove earlier + later == earlier + rest + [last]
+    same_state_with(earlier + [retry] + rest, earlier + rest, last, keeps, table)
+  } else {
+    prove earlier + [retry] + later == earlier + [retry] and earlier + later == earlier
+    all_are_hidden(earlier, retry)
+    nothing_to_retry(earlier, retry, keeps, table)
+  }
+}
+
+spec fn is_same_state(a: [Event], b: [Event], keeps: Bool, table: PriceTable) -> Bool {
+  rules.held(a, keeps, table) == rules.held(b, keeps, table)
+    and rules.hidden_by(a) == rules.hidden_by(b)
+    and a.count(event => event is :put(_)) == b.count(event => event is :put(_))
+}
+
+proof fn same_state_with(a: [Event], b: [Event], next: Event, keeps: Bool, table: PriceTable) {
+  require is_same_state(a, b, keeps, table)
+  claim is_same_state(a + [next], b + [next], keeps, table)
+}
+
+proof fn due_with(
+  meter: Meter,
+  events: [Event],
+  next: Event,
+  until: Moment?,
+  keeps: Bool,
+  table: PriceTable,
+  period: Period,
+) {
+  spec once = rules.fees(meter, next, rules.held(events, keeps, table), keeps, table)
+  spec bytes = rules.bytes_billed(meter, rules.held(events + [next], keeps, table), table)
+  claim rules.due_until(meter, events + [next], until, keeps, table, period)
+    == rules.due_until(meter, events, next.at(), keeps, table, period)
+      + (if period.has(next.at()) { once } else { 0 })
+      + bytes * overlap(next.at(), until, period)
+}
+
+// An event that's about no version adds nothing.
+proof fn idle_event(
+  meter: Meter,
+  events: [Event],
+  idle: Event,
+  until: Moment?,
+  keeps: Bool,
+  table: PriceTable,
+  period: Period,
+) {
+  require idle is not :put(_), rules.subject(idle, rules.held(events, keeps, table)) is none
+  claim rules.due_until(meter, events + [idle], until, keeps, table, period)
+    == rules.due_until(meter, events, until, keeps, table, period)
+
+  due_with(meter, events, idle, until, keeps, table, period)
+  prove rules.held(events + [idle], keeps, table) == rules.held(events, keeps, table)
+  last = events.last() else return
+  prove overlap(last.at(), idle.at(), period) + overlap(idle.at(), until, period)
+    == overlap(last.at(), until, period)
+}
+
+proof fn possible_with(events: [Event], next: Event, keeps: Bool, table: PriceTable) {
+  claim rules.is_possible(events + [next], keeps, table)
+    == (rules.is_possible(events, keeps, table)
+      and (events.is_empty() or events[events.size - 1].at() <= next.at())
+      and rules.can_happen(next, rules.held(events, keeps, table), table))
+
+  prove every i in 0..=events.size { (events + [next])[..i] == events[..i] }
+
+  if rules.is_possible(events + [next], keeps, table) {
+    possible_before(events + [next], keeps, table)
+  }
+}
+
+proof fn has_an_upload(events: [Event], keeps: Bool, table: PriceTable) {
+  require events.size > 0, rules.is_possible(events, keeps, table)
+  claim rules.held(events, keeps, table).size > 0
+
+  only_the_newest_is_current(events, keeps, table)
+  prove events[0] is :put(_)
+}
