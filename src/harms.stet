@@ -2,11 +2,14 @@
 // check those rules in turn, against statements that were written from the customer's side.
 part proofs/harms
 
-import ./history { Delete, Event, VersionNumber }
+import ./comparison
+import ./history { Delete, Event, Object, VersionNumber }
+import ./invoice
 import ./meters { Meter }
 import ./prices { ClassId, PriceTable }
 import ./rules { Held }
 import ./storage
+import ./usage { Charge }
 import ./versions { Period, overlap }
 
 // The time from a version's upload to its deletion, whatever classes it was in.
@@ -175,6 +178,27 @@ pub proof fn nothing_is_billed_twice(
     prove overlap(last.at(), until, a) + overlap(last.at(), until, b)
       == overlap(last.at(), until, Period { from: a.from, until: b.until })
   }
+}
+
+// My costs to date are the sums of what the two histories cost in each month, from any that starts
+// by my first event up to the billed one.
+pub proof fn costs_to_date_add_up(object: Object, class: Int, months: [Period], table: PriceTable) {
+  require rules.is_possible(object.events, object.keeps_versions, table), object.events.size > 0
+  require are_in_a_row(months), months[0].from <= object.events[0].at()
+
+  spec to_date = comparison.to_date(object, months[months.size - 1])
+  claim invoice.cost(object, none, table, to_date)
+    == months.sum(month => invoice.cost(object, none, table, month))
+  claim comparison.cost_in(object, class, table, to_date)
+    == months.sum(month => comparison.cost_in(object, class, table, month))
+
+  first_is_earliest(object.events, object.keeps_versions, table)
+  cost_by_months(object, object.events[0].at(), months, table)
+  cost_by_months(comparison.raised(object, class, table), object.events[0].at(), months, table)
+}
+
+spec fn are_in_a_row(months: [Period]) -> Bool {
+  months.size > 0 and every i in 1..months.size { months[i - 1].until == months[i].from }
 }
 
 // What I do after a period doesn't change my bill for it.

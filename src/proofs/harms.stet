@@ -410,3 +410,122 @@ proof fn has_an_upload(events: [Event], keeps: Bool, table: PriceTable) {
   only_the_newest_is_current(events, keeps, table)
   prove events[0] is :put(_)
 }
+
+proof fn first_is_earliest(events: [Event], keeps: Bool, table: PriceTable) {
+  require events.size > 0, rules.is_possible(events, keeps, table)
+  claim every event in events { events[0].at() <= event.at() }
+
+  possible_before(events, keeps, table)
+  if events.size > 1 { first_is_earliest(events[..events.size - 1], keeps, table) }
+}
+
+proof fn nothing_is_due_yet(
+  meter: Meter,
+  events: [Event],
+  until: Moment?,
+  keeps: Bool,
+  table: PriceTable,
+  period: Period,
+) {
+  require period.from == period.until
+    or (period.until <= (until else period.until)
+      and every event in events { period.until <= event.at() })
+  claim rules.due_until(meter, events, until, keeps, table, period) == 0
+
+  last = events.last() else return
+  nothing_is_due_yet(meter, events[..events.size - 1], last.at(), keeps, table, period)
+  prove overlap(last.at(), until, period) == 0
+}
+
+proof fn costs_nothing_yet(object: Object, table: PriceTable, period: Period) {
+  require period.from == period.until or every event in object.events { period.until <= event.at() }
+  claim invoice.cost(object, none, table, period) == 0
+
+  prove every meter: Meter { rules.due(meter, object, table, period) == 0 } by {
+    nothing_is_due_yet(meter, object.events, none, object.keeps_versions, table, period)
+  }
+}
+
+proof fn costs_add_up(object: Object, table: PriceTable, a: Period, b: Period) {
+  require a.until == b.from
+
+  spec both = Period { from: a.from, until: b.until }
+  claim invoice.cost(object, none, table, a) + invoice.cost(object, none, table, b)
+    == invoice.cost(object, none, table, both)
+
+  ids = range_list(0, table.classes.size)
+  prove every id in ids {
+    class_cost(id, object, table, a) + class_cost(id, object, table, b)
+      == class_cost(id, object, table, both)
+  } by {
+    prove every charge in Charge.all {
+      charge_cost(id, charge, object, table, a) + charge_cost(id, charge, object, table, b)
+        == charge_cost(id, charge, object, table, both)
+    } by {
+      nothing_is_billed_twice(
+        :class(id, charge),
+        object.events,
+        none,
+        object.keeps_versions,
+        table,
+        a,
+        b,
+      )
+    }
+  }
+
+  cost_by_class(object, table, a)
+  cost_by_class(object, table, b)
+  cost_by_class(object, table, both)
+}
+
+proof fn cost_by_class(object: Object, table: PriceTable, period: Period) {
+  claim invoice.cost(object, none, table, period)
+    == range_list(0, table.classes.size).sum(id => class_cost(id, object, table, period))
+}
+
+spec fn class_cost(id: ClassId, object: Object, table: PriceTable, period: Period) -> Int {
+  Charge.all.sum(charge => charge_cost(id, charge, object, table, period))
+}
+
+spec fn charge_cost(
+  id: ClassId,
+  charge: Charge,
+  object: Object,
+  table: PriceTable,
+  period: Period,
+) -> Int {
+  rules.due(:class(id, charge), object, table, period) * invoice.counted(id, charge, none, table)
+}
+
+spec fn since(start: Moment, until: Moment) -> Period { Period { from: min(start, until), until } }
+
+proof fn one_more_month(object: Object, start: Moment, month: Period, table: PriceTable) {
+  require every event in object.events { start <= event.at() }
+  claim invoice.cost(object, none, table, since(start, month.until))
+    == invoice.cost(object, none, table, since(start, month.from))
+      + invoice.cost(object, none, table, month)
+
+  if start <= month.from {
+    costs_add_up(object, table, since(start, month.from), month)
+  } else {
+    unused = Period { from: month.from, until: min(start, month.until) }
+    costs_nothing_yet(object, table, since(start, month.from))
+    costs_nothing_yet(object, table, unused)
+    costs_add_up(object, table, unused, since(start, month.until))
+  }
+}
+
+proof fn cost_by_months(object: Object, start: Moment, months: [Period], table: PriceTable) {
+  require are_in_a_row(months), months[0].from <= start
+  require every event in object.events { start <= event.at() }
+  claim invoice.cost(object, none, table, since(start, months[months.size - 1].until))
+    == months.sum(month => invoice.cost(object, none, table, month))
+
+  one_more_month(object, start, months[months.size - 1], table)
+  if months.size > 1 {
+    cost_by_months(object, start, months[..months.size - 1], table)
+  } else {
+    costs_nothing_yet(object, table, since(start, months[0].from))
+  }
+}
