@@ -74,13 +74,6 @@ pub proof fn only_the_newest_is_current(events: [Event], keeps: Bool, table: Pri
   if events.last() is some(last) {
     earlier = events[..events.size - 1]
     only_the_newest_is_current(earlier, keeps, table)
-    newest_stays_current(
-      last,
-      rules.held(earlier, keeps, table),
-      rules.hidden_by(earlier),
-      keeps,
-      table,
-    )
   }
 }
 
@@ -108,17 +101,11 @@ pub proof fn a_retry_is_free(
   claim rules.due_until(meter, earlier + [retry] + later, until, keeps, table, period)
     == rules.due_until(meter, earlier + later, until, keeps, table, period)
 
-  a_retry_changes_nothing(earlier, retry, later, keeps, table)
   if later.last() is some(last) {
     rest = later[..later.size - 1]
     a_retry_is_free(meter, earlier, retry, rest, last.at(), keeps, table, period)
     a_retry_changes_nothing(earlier, retry, rest, keeps, table)
-    prove earlier + [retry] + later == earlier + [retry] + rest + [last]
-    prove earlier + later == earlier + rest + [last]
-    due_with(meter, earlier + [retry] + rest, last, until, keeps, table, period)
-    due_with(meter, earlier + rest, last, until, keeps, table, period)
   } else {
-    prove earlier + [retry] + later == earlier + [retry] and earlier + later == earlier
     nothing_to_retry(earlier, retry, keeps, table)
     idle_event(meter, earlier, retry, until, keeps, table, period)
   }
@@ -139,16 +126,8 @@ pub proof fn a_retry_is_accepted(
 
   if later.last() is some(last) {
     rest = later[..later.size - 1]
-    prove earlier + [retry] + later == earlier + [retry] + rest + [last]
-    prove earlier + later == earlier + rest + [last]
-    possible_with(earlier + rest, last, keeps, table)
     a_retry_is_accepted(earlier, retry, rest, keeps, table)
     a_retry_changes_nothing(earlier, retry, rest, keeps, table)
-    possible_with(earlier + [retry] + rest, last, keeps, table)
-  } else {
-    prove earlier + [retry] + later == earlier + [retry] and earlier + later == earlier
-    has_an_upload(earlier, keeps, table)
-    possible_with(earlier, retry, keeps, table)
   }
 }
 
@@ -192,7 +171,6 @@ pub proof fn costs_to_date_add_up(object: Object, class: Int, months: [Period], 
   claim comparison.cost_in(object, class, table, to_date)
     == months.sum(month => comparison.cost_in(object, class, table, month))
 
-  first_is_earliest(object.events, object.keeps_versions, table)
   cost_by_months(object, object.events[0].at(), months, table)
   cost_by_months(comparison.raised(object, class, table), object.events[0].at(), months, table)
 }
@@ -213,8 +191,6 @@ pub proof fn the_past_is_fixed(
   require period.until <= later.at()
   claim rules.due_until(meter, events + [later], none, keeps, table, period)
     == rules.due_until(meter, events, none, keeps, table, period)
-
-  rules.cut_short(meter, events, later.at(), keeps, table, period)
 }
 
 // With its early removal charge, deleting a version never costs me more than deleting it later.

@@ -76,11 +76,17 @@ pub fn replay(object: Object, table: PriceTable) -> Timeline {
   for index, event in object.events {
     // The timeline so far is billed as the rules bill the events so far.
     invariant is_billed_as(timeline, object.events[..index], table)
-    invariant timeline.held() == rules.held(object.events[..index], object.keeps_versions, table)
-    invariant timeline.hidden == rules.hidden_by(object.events[..index])
-    invariant timeline.versions.size == object.events[..index].count(each => each is :put(_))
-    invariant timeline.is_stacked() and timeline.knows_current()
     invariant index == 0 or timeline.is_settled(object.events[index - 1].at())
+
+    // It holds the versions that the rules do.
+    invariant timeline.held() == rules.held(object.events[..index], object.keeps_versions, table)
+    invariant timeline.versions.size == object.events[..index].count(each => each is :put(_))
+
+    // It hides the same ones from a rollback.
+    invariant timeline.hidden == rules.hidden_by(object.events[..index])
+
+    // Its stack leads to the current version, and to any that could come back.
+    invariant timeline.is_stacked() and timeline.knows_current()
 
     spec before = timeline
     {

@@ -283,23 +283,6 @@ proof fn all_added(
   prove removal == max(was.size, terms.minimum_bytes) * rest
 }
 
-proof fn newest_stays_current(
-  event: Event,
-  before: [Held],
-  hidden: Int,
-  keeps: Bool,
-  table: PriceTable,
-) {
-  require hidden <= before.size, has_only_newest_current(before, hidden)
-
-  spec after = rules.after(event, before, hidden, keeps, table)
-  claim after.size == before.size + if event is :put(_) { 1 } else { 0 }
-  claim has_only_newest_current(
-    after,
-    if rules.is_plain_delete(event) { before.size } else { hidden },
-  )
-}
-
 proof fn all_are_hidden(earlier: [Event], retry: Event) {
   require is_retry(retry, earlier)
   claim rules.hidden_by(earlier) == earlier.count(event => event is :put(_))
@@ -313,7 +296,6 @@ proof fn nothing_to_retry(earlier: [Event], retry: Event, keeps: Bool, table: Pr
   require is_retry(retry, earlier)
   claim rules.subject(retry, rules.held(earlier, keeps, table)) is none
 
-  all_are_hidden(earlier, retry)
   only_the_newest_is_current(earlier, keeps, table)
 }
 
@@ -331,11 +313,8 @@ proof fn a_retry_changes_nothing(
   if later.last() is some(last) {
     rest = later[..later.size - 1]
     a_retry_changes_nothing(earlier, retry, rest, keeps, table)
-    prove earlier + [retry] + later == earlier + [retry] + rest + [last]
-    prove earlier + later == earlier + rest + [last]
     same_state_with(earlier + [retry] + rest, earlier + rest, last, keeps, table)
   } else {
-    prove earlier + [retry] + later == earlier + [retry] and earlier + later == earlier
     all_are_hidden(earlier, retry)
     nothing_to_retry(earlier, retry, keeps, table)
   }
@@ -384,39 +363,6 @@ proof fn idle_event(
     == rules.due_until(meter, events, until, keeps, table, period)
 
   due_with(meter, events, idle, until, keeps, table, period)
-  prove rules.held(events + [idle], keeps, table) == rules.held(events, keeps, table)
-  last = events.last() else return
-  prove overlap(last.at(), idle.at(), period) + overlap(idle.at(), until, period)
-    == overlap(last.at(), until, period)
-}
-
-proof fn possible_with(events: [Event], next: Event, keeps: Bool, table: PriceTable) {
-  claim rules.is_possible(events + [next], keeps, table)
-    == (rules.is_possible(events, keeps, table)
-      and (events.is_empty() or events[events.size - 1].at() <= next.at())
-      and rules.can_happen(next, rules.held(events, keeps, table), table))
-
-  prove every i in 0..=events.size { (events + [next])[..i] == events[..i] }
-
-  if rules.is_possible(events + [next], keeps, table) {
-    possible_before(events + [next], keeps, table)
-  }
-}
-
-proof fn has_an_upload(events: [Event], keeps: Bool, table: PriceTable) {
-  require events.size > 0, rules.is_possible(events, keeps, table)
-  claim rules.held(events, keeps, table).size > 0
-
-  only_the_newest_is_current(events, keeps, table)
-  prove events[0] is :put(_)
-}
-
-proof fn first_is_earliest(events: [Event], keeps: Bool, table: PriceTable) {
-  require events.size > 0, rules.is_possible(events, keeps, table)
-  claim every event in events { events[0].at() <= event.at() }
-
-  possible_before(events, keeps, table)
-  if events.size > 1 { first_is_earliest(events[..events.size - 1], keeps, table) }
 }
 
 proof fn nothing_is_due_yet(
@@ -434,7 +380,6 @@ proof fn nothing_is_due_yet(
 
   last = events.last() else return
   nothing_is_due_yet(meter, events[..events.size - 1], last.at(), keeps, table, period)
-  prove overlap(last.at(), until, period) == 0
 }
 
 proof fn costs_nothing_yet(object: Object, table: PriceTable, period: Period) {
@@ -511,7 +456,6 @@ proof fn one_more_month(object: Object, start: Moment, month: Period, table: Pri
   } else {
     unused = Period { from: month.from, until: min(start, month.until) }
     costs_nothing_yet(object, table, since(start, month.from))
-    costs_nothing_yet(object, table, unused)
     costs_add_up(object, table, unused, since(start, month.until))
   }
 }

@@ -49,14 +49,7 @@ proof fn current_is_subject(timeline: Timeline, event: Event) {
   }
 
   held = timeline.held()
-  if timeline.current() is some(index) {
-    prove index < held.size
-    prove held[index].status is :current
-  }
-
-  if held.find_where(version => version.status is :current) is some(index) {
-    prove as_held(timeline.versions[index]).status is :current
-  }
+  if timeline.current() is some(index) { prove held[index].status is :current }
 }
 
 spec fn has_requests_of(event: Event, was: Timeline, now: Timeline, table: PriceTable) -> Bool {
@@ -218,6 +211,16 @@ proof fn ended_stay(
   prove overlap(ended.from, at, period) == overlap(ended.from, none, period) - rest
   prove ended.time_as_old(period)
     == version.latest.time_as_old(period) - if version.latest.retired is none { 0 } else { rest }
+
+  // Taking one charge at a time keeps the search short.
+  :class(class, charge) = meter else return
+  if class != ended.class or class >= table.classes.size { return }
+  spec saved = meter.of_stay(version.latest, version.size, table, period)
+    - meter.of_stay(ended, version.size, table, period)
+  prove charge is :early_removal
+      or saved == rules.bytes_of(meter, as_held(version), table) * rest by {
+    cases charge
+  }
 }
 
 proof fn retired_stay(
@@ -314,32 +317,6 @@ spec fn fee_in(
   meter.of_version(now, table, period) - meter.of_version(was, table, period) - more * time
 }
 
-// Only the version that an event is about can leave its class.
-proof fn who_pays(
-  meter: Meter,
-  event: Event,
-  before: [Held],
-  i: Int,
-  hidden: Int,
-  keeps: Bool,
-  table: PriceTable,
-) {
-  require 0 <= i < before.size
-
-  spec after = rules.after(event, before, hidden, keeps, table)
-  claim after.size >= before.size
-  claim (if before[i].status is not :deleted and rules.leaves(before[i], after[i]) {
-    rules.unserved(meter, before[i], event.at(), table)
-  } else {
-    0
-  })
-    == if i == rules.position(event, before) {
-      rules.removal_fee(meter, event, before, keeps, table)
-    } else {
-      0
-    }
-}
-
 proof fn changed_versions(
   meter: Meter,
   event: Event,
@@ -372,8 +349,6 @@ proof fn changed_versions(
     fee_in(meter, was.versions[i], now.versions[i], time, table, period)
       == if i == index { due } else { 0 }
   } by {
-    who_pays(meter, event, was.held(), i, was.hidden, was.keeps_versions, table)
-    prove was.held()[i] == as_held(was.versions[i]) and now.held()[i] == as_held(now.versions[i])
     if now.versions[i] != was.versions[i] {
       changed_version(meter, was.versions[i], now.versions[i], event.at(), table, period)
     }
@@ -391,23 +366,6 @@ spec fn is_billed_as(timeline: Timeline, events: [Event], table: PriceTable) -> 
   }
 }
 
-// What the last event adds to all that would be due without it.
-proof fn last_event(meter: Meter, events: [Event], keeps: Bool, table: PriceTable, period: Period) {
-  require events.size > 0
-
-  spec event = events[events.size - 1]
-  spec earlier = events[..events.size - 1]
-  spec before = rules.held(earlier, keeps, table)
-  spec more = rules.bytes_billed(meter, rules.held(events, keeps, table), table)
-    - rules.bytes_billed(meter, before, table)
-  claim rules.due_until(meter, events, none, keeps, table, period)
-    == rules.due_until(meter, earlier, none, keeps, table, period)
-      + more * overlap(event.at(), none, period)
-      + if period.has(event.at()) { rules.fees(meter, event, before, keeps, table) } else { 0 }
-
-  rules.cut_short(meter, earlier, event.at(), keeps, table, period)
-}
-
 proof fn one_more_event(was: Timeline, now: Timeline, events: [Event], table: PriceTable) {
   require events.size > 0, now.keeps_versions == was.keeps_versions
 
@@ -422,7 +380,6 @@ proof fn one_more_event(was: Timeline, now: Timeline, events: [Event], table: Pr
 
   claim is_billed_as(now, events, table)
 
-  prove now.held() == rules.held(events, was.keeps_versions, table)
   prove every period: Period {
     every meter: Meter {
       meter.of_timeline(now, table, period)
@@ -431,6 +388,5 @@ proof fn one_more_event(was: Timeline, now: Timeline, events: [Event], table: Pr
   } by {
     changed_versions(meter, event, was, now, table, period)
     rules.cut_short(meter, earlier, event.at(), was.keeps_versions, table, period)
-    last_event(meter, events, was.keeps_versions, table, period)
   }
 }
