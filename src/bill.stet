@@ -98,10 +98,9 @@ pub fn Bill.new(table: PriceTable, history: History, month: YearMonth) -> Bill
       == comparison.costlier_keys(history.objects[..done], table, period)
     invariant comparison.are_right(named, history.objects, table, period)
 
-    replayed = timeline.replay(object, table)
-    own = Usage.of(replayed, table, period)
+    own = Usage.of(timeline.replay(object, table), table, period)
     used.add_all(own)
-    if costlier.check(object, replayed, own, table, period) is some(found) { named.push(found) }
+    if costlier.check(object, own, table, period) is some(found) { named.push(found) }
   }
 
   sort_by_extra(edit named)

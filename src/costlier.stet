@@ -33,18 +33,12 @@ pub type Costlier {
   claim @better_cost.numerator.value() * @cost.denominator.value()
     < @cost.numerator.value() * @better_cost.denominator.value()
 
-data Alternative { class: ClassId, replayed: Timeline, used: Usage, cost: Fraction }
+data Alternative { class: ClassId, used: Usage, cost: Fraction }
 
-// `replayed` is the object's real timeline, and `used` its usage in the period. If several classes
-// would have cost less, the result has the best, and the first in the table if they tie.
-pub fn check(
-  object: Object,
-  replayed: Timeline,
-  used: Usage,
-  table: PriceTable,
-  period: Period,
-) -> Costlier? {
-  proved require replayed.is_of(object, table), used.is_of(object, table, period)
+// `used` is the object's real usage in the period. If several classes would have cost less, the
+// result has the best, and the first in the table if they tie.
+pub fn check(object: Object, used: Usage, table: PriceTable, period: Period) -> Costlier? {
+  proved require used.is_of(object, table, period)
   claim (result is not none) == comparison.is_costlier(object, table, period)
   claim if result is some(found) {
     found.key == object.key and comparison.is_right(found, object, table, period)
@@ -54,9 +48,11 @@ pub fn check(
   cost = cost_of(used, table)
   if not better.cost.is_less(cost) { return none }
 
+  // The histories are replayed again, as keeping their timelines would take memory for every
+  // object.
   to_date = Period { from: object.events[0].at(), until: period.until }
-  used_to_date = Usage.of(replayed, table, to_date)
-  better_to_date = Usage.of(better.replayed, table, to_date)
+  used_to_date = Usage.of(replay_valid(object, table), table, to_date)
+  better_to_date = Usage.of(replay_in(better.class, copy object, table), table, to_date)
   prove to_date == comparison.to_date(object, period)
   prove used_to_date.is_of(object, table, to_date)
   prove better_to_date.is_of(comparison.raised(object, better.class, table), table, to_date)
@@ -94,14 +90,13 @@ fn best_alternative(
 
     proof below_as_due(used, object, class, table, period)
     if classes_below(class, used, table).is_empty() { continue }
-    replayed = replay_in(class, copy object, table)
-    other = Usage.of(replayed, table, period)
+    other = Usage.of(replay_in(class, copy object, table), table, period)
     cost = cost_of(other, table)
     spec parts = comparison.cost_in(object, class, table, period)
     prove other.is_of(comparison.raised(object, class, table), table, period)
     prove cost.is_worth(parts, invoice.parts_per_unit(table))
     if best is some(found) and not cost.is_less(found.cost) { continue }
-    best = Alternative { class, replayed, used: other, cost }
+    best = Alternative { class, used: other, cost }
   }
 
   best
@@ -143,6 +138,12 @@ fn replay_in(class: ClassId, take object: Object, table: PriceTable) -> Timeline
   }
 
   prove object == comparison.raised(old object, class, table)
+  replay_valid(object, table)
+}
+
+fn replay_valid(object: Object, table: PriceTable) -> Timeline {
+  claim result.is_of(object, table)
+
   timeline.replay(object, table) catch _ { panic("a valid history is valid in any class") }
 }
 

@@ -131,7 +131,6 @@ spec fn is_best_of(
     else return every class in 0..count { not comparison.is_compared(object, class, table, period) }
   found.class < count
     and comparison.is_best(object, found.class, count, table, period)
-    and found.replayed.is_of(comparison.raised(object, found.class, table), table)
     and found.used.is_of(comparison.raised(object, found.class, table), table, period)
     and found.cost.is_worth(
       comparison.cost_in(object, found.class, table, period),
