@@ -31,16 +31,19 @@ Total                                                                           
 
 Objects that cost more in a cheaper class this month, apart from transfer
 
-Object            In                 Cost  Better in        Cost  Because of
-video/launch.mp4  infrequent   8.02505753  standard   0.04552986  reads, retrieval
-logs/october.tar  archive     12.89400356  standard   8.51743562  early removal, moves in
-icons/logo.svg    infrequent   0.00000150  standard   0.00000004  small-object padding
+Object            In                 Cost      To date  Better in        Cost     To date  Because of
+video/launch.mp4  infrequent   8.02505753   8.10027301  standard   0.04552986  0.18391295  reads, retrieval
+logs/october.tar  archive     12.89400356  12.92627158  standard   8.51743562  8.54970363  early removal, moves in
+icons/logo.svg    infrequent   0.00000150   0.00002367  standard   0.00000004  0.00000539  small-object padding
 ```
+
+An object is named on the billed month alone. Each "To date" is the same cost from the object's first
+event to the end of that month, and shows whether the cheaper class has saved money over all.
 
 `--json` prints the bill as JSON, with exact quantities, such as `"13 1/3"` byte-hours. The command
 exits with 1 for an invalid table or history, 2 for a wrong command line or a file that can't be
 read, and 3 if the bill couldn't be written. It holds the history in memory: a million objects with
-three events each, all of them named, took about 12 seconds and 1.1 GB.
+three events each, all of them named, took about 14 seconds and 1.5 GB.
 
 ## The library
 In your own project, run `stet add THIS_FOLDER acme/storage_bill`, with any scope in place of `acme`,
@@ -50,7 +53,8 @@ and [examples/demo.stet](examples/demo.stet) is a whole program that calls it.
 The one call is `Bill(table, history, month)`. The result has `lines`, `total` and `costlier`. An
 invalid history fails with a `RepeatedKey` or a `BadEvent`. Build the inputs as records, or read
 them with `PriceTable.from_json` and `History.from_json`. `render_text` and `render_json` write a
-bill out.
+bill out. Each object in `costlier` has an exact `cost` and `better_cost` for the month, and a
+`cost_to_date` and `better_cost_to_date`. The JSON has the same names.
 
 ## A price table
 See [examples/prices.json](examples/prices.json). Prices have up to 10 decimal places.
@@ -77,7 +81,9 @@ event has an `op`, and an RFC 3339 time in `at`.
 
 A move, a read or a delete is about the current version, unless it gives a `version` number. If the
 object has `"keeps_versions": true`, an overwrite or a delete with no number leaves an old version,
-which is billed until a delete gives its number. [NOTES.md](NOTES.md) has the finer rules.
+which is billed until a delete gives its number. Deleting the current version by its number is a
+rollback: the newest one that's still stored becomes current, unless a delete with no number has come
+since its upload. Repeating a delete with no number is free. [NOTES.md](NOTES.md) has the finer rules.
 
 ## What's proved, and what's tested
 The billing rules are written out a second time, in a form that only claims use. src/rules.stet says
@@ -88,7 +94,8 @@ objects are named. `Bill.new` is proved to follow them.
 - A history is refused just when a key is listed twice or an event couldn't have happened.
 - The bill has one line for each class and charge that was used, and for each tier that was reached,
   and no other. Its quantity is exactly what the rules give for the events, and its price is the
-  table's. That covers storage, old versions, padding, early removal, requests and retrieval.
+  table's. That covers storage, old versions, padding, early removal, requests and retrieval, and
+  which version a rollback brings back.
 - An early removal is just the unserved part of the minimum stay, in the month when the stay ends.
 - A month's transfer is split at the tiers' boundaries, with no byte lost or counted twice.
 - Each line's amount is its quantity at its price, to the nearest cent, and half a cent goes up. The
@@ -97,15 +104,22 @@ objects are named. `Bill.new` is proved to follow them.
   history would have cost less with that other in place of every cheaper one. Its two costs, its
   extra cost, its classes and its causes are exactly those of the two histories. The better class is
   the best, and the first in the table if several tie. The largest extra cost is listed first.
+- A named object's costs to date are exactly what the same two histories cost, from its first event
+  to the end of the month.
 - A month starts at midnight UTC on its first day, and ends where the next one starts.
 - Underneath, a version is in exactly one class at each moment from its upload to its deletion, and
   in none at other times.
 
 **Proved of the rules themselves,** in src/harms.stet, in case a rule is wrong:
 - Over all the classes, an object's storage and old versions come to each version's size times its
-  time from upload to deletion. A retained version is deleted only by its number.
+  time from upload to deletion, in any period. A retained version is deleted only by its number.
+- At most one version of an object is current. It's the newest that's stored, and no delete with no
+  number has come since its upload.
+- Repeating a delete with no number, with no put in between, changes none of an object's quantities
+  in any month. If it's in order, it doesn't get the history refused.
 - Two periods in a row use just what they would as one, so nothing is billed in two months.
-- An event after the end of a month changes none of that month's quantities.
+- A cost to date is the sum of that history's costs in each month up to the billed one.
+ of a month changes none of that month's quantities.
 - If a history ends with a delete, making it earlier in the same month never adds to what's billed
   at a class's storage price, even with the early removal.
 
@@ -118,6 +132,7 @@ the claims of Stet's big integers and calendar.
   histories, with generated tables and months, and times down to a microsecond. Each line's quantity
   and amount, and every field of a named object, have to agree with it.
 - That named objects with the same extra cost keep the history's order, by the model and an example.
+- That a repeated delete leaves the named objects as they were too, by comparing generated bills.
 - Which event and mistake a refusal reports, by examples.
 - Reading JSON, by examples and with damaged input.
 - The two reports, by examples. Their amounts and totals are also compared with the model's,
