@@ -1,7 +1,9 @@
 # Notes
 
 ## Open questions about the spec
-None.
+- Should a lifecycle rule be able to get an earlier month refused? A rule changes no charge in a month
+  that ends by its `from`, but an impossible event refuses the history in every month. So if a rule
+  from December deletes a version that's read in January, there's no bill for November either.
 
 ## Rules that must always hold
 1. Each version of my object is in exactly one class at a time, from its upload to its deletion.
@@ -16,6 +18,12 @@ None.
 9. Repeating a delete with no number, with no put in between, changes nothing on any bill.
 10. A named object's costs to date are exactly the sums of what the two histories cost in each month
     up to the billed one.
+11. My lines, total and named objects are exactly those of my history with the lifecycle rules'
+    actions written out as events, and the deletes that did nothing left out.
+12. A rule acts on my version only when all its conditions hold, and no version stays as it is while
+    a rule applies to it.
+13. A rule changes no charge in a month that ends by its `from`.
+14. An event after the end of a month changes none of that month's quantities, with rules or without.
 
 ## Other rules that a user would notice
 - Months are in UTC. An event at midnight between two months belongs to the later one.
@@ -52,8 +60,33 @@ None.
 - A named object's costs to date are for its real history, and for the one with the month's better
   class. Both run from its first event to the end of the billed month, at this table's prices, and
   leave out transfer, as the month's costs do. Either may be the larger.
-- In the text bill, a row with a key or class names of over 120 bytes isn't lined up with the others.
+- In the text bill, a row with a key, a rule's name or class names of over 120 bytes isn't lined up
+  with the others.
 - There's no bill if a file has an unknown field, a key is listed twice, or an event is impossible,
   even in another month. That means one that's out of order, names an unknown class, is about a
   version that isn't there, or reads more bytes than the version has. So a delete before the first
   put is refused, as is a read or a move with no number when nothing is current.
+
+### Lifecycle rules
+- A current version's age counts from its upload, even after a rollback. An old version's counts from
+  when it last became old.
+- A move rule also waits `after_days` from the version's latest move to a higher storage price, whether
+  it was current or old then. A move between two classes of the same price starts no wait.
+- At one moment, all of an object's own events come first. Then rules act on the current version, and
+  then on the old ones, oldest first, including one that has just become old.
+- If several rules apply to a version, one acts: a delete, or else the move to the lowest storage
+  price. Among equals, it's the first listed.
+- A delete by the number of a version that a rule has removed does nothing, and is free, however
+  often it's repeated. It still has to be in order. A version that a rule only made old isn't removed.
+- A read or a move that an action made impossible refuses the history. A refusal numbers only the
+  events that were supplied.
+- A rule's delete that leaves an old version counts as an action, with that version's bytes and no
+  early removal. An early removal belongs to the rule that ended the stay, and not one that began it.
+- A rule's early removal is rounded for display as a named object's costs are.
+- A named object is compared with its written-out history. The rules aren't run again for the better
+  class.
+- There's no bill if a rule has a blank or repeated name, an unknown field or class, a negative number,
+  a move without a class or a delete with one, a positive `keep_newest` without `old`, or an `until`
+  that isn't after its `from`, even if it matches nothing. The message gives the rule's name and its
+  number, from 1. If the rule can't be read from JSON, as with an unknown field, the message gives
+  its path, such as `lifecycle[0]` for the first.
