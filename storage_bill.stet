@@ -8,6 +8,7 @@ import ./src/costlier
 import ./src/exact
 import ./src/history
 import ./src/json_report
+import ./src/lifecycle
 import ./src/prices
 import ./src/text_report
 import ./src/timeline
@@ -33,6 +34,8 @@ pub type Move = history.Move
 pub type Read = history.Read
 pub type Delete = history.Delete
 pub type VersionNumber = history.VersionNumber
+pub type Rule = lifecycle.Rule
+pub type Op = lifecycle.Op
 
 // The bill.
 pub type Bill = bill.Bill
@@ -48,6 +51,8 @@ pub type Fraction = exact.Fraction
 pub type RepeatedKey = history.RepeatedKey
 pub type BadEvent = timeline.BadEvent
 pub type Mistake = timeline.Mistake
+pub type BadRule = lifecycle.BadRule
+pub type Flaw = lifecycle.Flaw
 
 // Writes a bill for a person to read.
 pub fn render_text(priced: Bill) -> Text { text_report.render(priced) }

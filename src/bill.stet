@@ -8,6 +8,7 @@ import ./costlier { Costlier }
 import ./exact { Money }
 import ./history { History, Object, RepeatedKey }
 import ./invoice { Entry }
+import ./lifecycle { BadRule }
 import ./meters { Meter }
 import ./prices { Count, Price, PriceTable }
 import ./rates
@@ -56,9 +57,10 @@ pub type Bill {
 }
   claim @total.cents.value() == @lines.sum(line => line.amount.cents.value())
 
-// Fails if a key is listed twice, or if any event is impossible, even one outside the month.
+// Fails if a rule is invalid, a key is listed twice, or any event is impossible, even one outside
+// the month.
 pub fn Bill.new(table: PriceTable, history: History, month: YearMonth) -> Bill
-    fails RepeatedKey | BadEvent {
+    fails BadRule | RepeatedKey | BadEvent {
   // A history is refused only for those reasons.
   claim succeeds
     == (history.has_distinct_keys() and every object in history.objects {
@@ -85,6 +87,7 @@ pub fn Bill.new(table: PriceTable, history: History, month: YearMonth) -> Bill
   claim if succeeds and can_be_compared(result.costlier) { is_largest_first(result.costlier) }
   claim if succeeds { result.month == month and result.currency == table.currency }
 
+  lifecycle.check(history.lifecycle, table)
   history.check_keys()
   period = period_of(month)
   var used = Usage.empty(), named = List<Costlier>()

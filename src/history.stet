@@ -1,8 +1,9 @@
 // What a customer did with their objects.
 import json { Json }
+import ./lifecycle { Rule }
 import ./prices { Count, Positive }
 
-pub data History { objects: List<Object> }
+pub data History { objects: List<Object>, lifecycle: List<Rule> = [] }
 
 pub data Object {
   key: Text,

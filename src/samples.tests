@@ -1,6 +1,7 @@
-// A price table and short ways to write events, for the other tests.
+// A price table and short ways to write events and rules, for the other tests.
 import time
 import ./history { Delete, Event, History, Move, Object, Put, Read, VersionNumber }
+import ./lifecycle { Rule }
 import ./prices { Count, PriceTable, StorageClass, Tier }
 
 pub const gb = 1_000_000_000
@@ -75,6 +76,12 @@ pub fn get(on: Int, version: VersionNumber? = none) -> Event {
 
 pub fn delete(on: Int, version: VersionNumber? = none) -> Event {
   :delete(Delete { at: day(on), version })
+}
+
+pub fn expire(after_days: Int) -> Rule { Rule { name: "expire", after_days, op: :delete } }
+
+pub fn transition(after_days: Int, class: Str) -> Rule {
+  Rule { name: "to {class}", after_days, op: :move, class }
 }
 
 pub fn plain(take events: List<Event>) -> Object { Object { key: "a", events } }
