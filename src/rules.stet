@@ -6,9 +6,7 @@ import ./history { Event, Object, VersionNumber }
 import ./meters { Meter }
 import ./prices { ClassId, PriceTable }
 import ./storage
-import ./versions { Period, overlap }
-
-pub type Status = current | retained | deleted
+import ./versions { Period, Status, overlap }
 
 // A version as it is between two events. It has been in its class `since` then.
 pub spec data Held { size: Int, class: ClassId, since: Moment, status: Status }

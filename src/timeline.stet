@@ -6,7 +6,7 @@ import ./meters { Meter }
 import ./prices { ClassId, Count, Positive, PriceTable }
 import ./rules { Held }
 import ./storage
-import ./versions { Period, Stay, Version, overlap }
+import ./versions { Period, Status, Stay, Version, overlap }
 
 pub type Request =
   | write(class: ClassId)

@@ -80,6 +80,8 @@ pub spec fn overlap(from: Moment, until: Moment?, period: Period) -> Int {
   elapsed(period, until else period.until) - elapsed(period, from)
 }
 
+pub type Status = current | retained | deleted
+
 pub type Version {
   pub readonly size: Count,
   pub readonly created: Moment,

@@ -4,7 +4,7 @@ part of timeline
 spec fn Timeline.held(self) -> [Held] { @versions.map(version => as_held(version)) }
 
 spec fn as_held(version: Version) -> Held {
-  status: rules.Status = if version.latest.until is not none {
+  status: Status = if version.latest.until is not none {
     :deleted
   } else if version.latest.retired is not none {
     :retained
