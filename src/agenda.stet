@@ -15,7 +15,7 @@ pub data Tracked {
   since: Moment,  // When it came to that class.
   status: Status,
   uploaded: Moment,
-  became_old: Moment? = none,  // It's none unless the version is old now.
+  became_old: Moment? = none,  // It's none while the version is current.
   raised: Moment? = none,      // When it last moved to a higher storage price.
 }
 

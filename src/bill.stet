@@ -17,6 +17,7 @@ import ./timeline { BadEvent }
 import ./transfer
 import ./usage { Charge, Unit, Usage }
 import ./versions { Period }
+import ./writer
 
 // What a line is for. The last tier of transfer has no `up_to_gb`.
 pub type Item = class(name: Text, charge: Charge) | transfer(from_gb: Count, up_to_gb: Count?)
@@ -101,9 +102,12 @@ pub fn Bill.new(table: PriceTable, history: History, month: YearMonth) -> Bill
       == comparison.costlier_keys(history.objects[..done], table, period)
     invariant comparison.are_right(named, history.objects, table, period)
 
-    own = Usage.of(timeline.replay(object, table), table, period)
-    used.add_all(own)
-    if costlier.check(object, own, table, period) is some(found) { named.push(found) }
+    if history.lifecycle.is_empty() {
+      add_object(object, edit used, edit named, table, period)
+    } else {
+      written = writer.write_out(object, history.lifecycle, table)
+      add_object(written.object, edit used, edit named, table, period)
+    }
   }
 
   sort_by_extra(edit named)
@@ -111,6 +115,18 @@ pub fn Bill.new(table: PriceTable, history: History, month: YearMonth) -> Bill
   proof same_entries(used, history.objects, table, period)
   total = total_of(lines)
   Bill { month, currency: table.currency, lines, total, costlier: named }
+}
+
+fn add_object(
+  object: Object,
+  edit used: Usage,
+  edit named: List<Costlier>,
+  table: PriceTable,
+  period: Period,
+) {
+  own = Usage.of(timeline.replay(object, table), table, period)
+  used.add_all(own)
+  if costlier.check(object, own, table, period) is some(found) { named.push(found) }
 }
 
 fn sort_by_extra(edit named: List<Costlier>) {

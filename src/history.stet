@@ -54,6 +54,15 @@ pub fn Event.at(self) -> Moment {
   }
 }
 
+internal fn Event.version(self) -> VersionNumber? {
+  match self {
+    :put(_) => none
+    :move(move) => move.version
+    :read(read) => read.version
+    :delete(delete) => delete.version
+  }
+}
+
 // An object that was listed twice would be billed twice.
 pub data RepeatedKey { key: Text }
 

@@ -28,6 +28,8 @@ pub type Timeline {
 }
   claim @keeps_versions or every version in @versions { version.retired() is none }
 
+pub fn Timeline.new(keeps_versions: Bool) -> Timeline { Timeline { keeps_versions } }
+
 // Why an event can't have happened.
 pub type Mistake =
   | out_of_order
@@ -72,7 +74,7 @@ pub fn replay(object: Object, table: PriceTable) -> Timeline {
   claim succeeds == rules.is_possible(object.events, object.keeps_versions, table)
   claim if succeeds { result.is_of(object, table) }
 
-  var timeline = Timeline { keeps_versions: object.keeps_versions }
+  var timeline = Timeline(object.keeps_versions)
   for index, event in object.events {
     // The timeline so far is billed as the rules bill the events so far.
     invariant is_billed_as(timeline, object.events[..index], table)
@@ -102,7 +104,7 @@ pub fn replay(object: Object, table: PriceTable) -> Timeline {
   timeline
 }
 
-fn Timeline.apply(edit self, event: Event, table: PriceTable) {
+pub fn Timeline.apply(edit self, event: Event, table: PriceTable) {
   proved require @is_settled(event.at()), @is_stacked(), @knows_current()
 
   // No version is forgotten or changes its size. If the object keeps versions, nothing ends one but
@@ -184,7 +186,7 @@ fn class_named(table: PriceTable, name: Str) -> ClassId {
   table.find_class(name) else fail Mistake.unknown_class(name)
 }
 
-fn Timeline.current(self) -> Size? {
+pub fn Timeline.current(self) -> Size? {
   newest = try @stack.last()
   if newest >= @hidden { newest } else { none }
 }

@@ -111,6 +111,10 @@ pub fn Version.deleted(self) -> Moment? { @latest.until }
 // Returns when it last became an old version, unless it has come back since.
 pub fn Version.retired(self) -> Moment? { @latest.retired }
 
+pub fn Version.status(self) -> Status {
+  if @deleted() is not none { :deleted } else if @retired() is none { :current } else { :retained }
+}
+
 pub fn Version.stays(self) -> List<Stay> {
   // While the version exists it's in exactly one class, and at other times it's in none.
   claim every moment: Moment {
