@@ -3,6 +3,7 @@
 // This is all that a caller can use. Each type is explained where it's declared, in src/.
 pub module
 
+import ./src/activity
 import ./src/bill
 import ./src/costlier
 import ./src/exact
@@ -45,6 +46,7 @@ pub type Charge = usage.Charge
 pub type Unit = usage.Unit
 pub type Money = exact.Money
 pub type Costlier = costlier.Costlier
+pub type Activity = activity.Activity
 pub type Fraction = exact.Fraction
 
 // Why a history is refused.

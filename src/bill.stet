@@ -3,6 +3,7 @@ part proofs/bill
 
 import big { Nat }
 import time { YearMonth }
+import ./activity { Activity }
 import ./comparison
 import ./costlier { Costlier }
 import ./exact { Money }
@@ -54,7 +55,8 @@ pub type Bill {
   pub readonly currency: Text,
   pub readonly lines: List<Line>,
   pub readonly total: Money,
-  pub readonly costlier: List<Costlier>,  // The largest extra cost comes first.
+  pub readonly costlier: List<Costlier>,   // The largest extra cost comes first.
+  pub readonly lifecycle: List<Activity>,  // One for each rule, in order.
 }
   claim @total.cents.value() == @lines.sum(line => line.amount.cents.value())
 
@@ -92,6 +94,7 @@ pub fn Bill.new(table: PriceTable, history: History, month: YearMonth) -> Bill
   history.check_keys()
   period = period_of(month)
   var used = Usage.empty(), named = List<Costlier>()
+  var activities = history.lifecycle.map(rule => activity.unused(rule.name))
   for done, object in history.objects {
     invariant every each in history.objects[..done] {
       rules.is_possible(each.events, each.keeps_versions, table)
@@ -107,6 +110,7 @@ pub fn Bill.new(table: PriceTable, history: History, month: YearMonth) -> Bill
     } else {
       written = writer.write_out(object, history.lifecycle, table)
       add_object(written.object, edit used, edit named, table, period)
+      activity.add_all(edit activities, written.deeds, table, period)
     }
   }
 
@@ -114,7 +118,7 @@ pub fn Bill.new(table: PriceTable, history: History, month: YearMonth) -> Bill
   lines = class_lines(used, table) + transfer_lines(used, table)
   proof same_entries(used, history.objects, table, period)
   total = total_of(lines)
-  Bill { month, currency: table.currency, lines, total, costlier: named }
+  Bill { month, currency: table.currency, lines, total, costlier: named, lifecycle: activities }
 }
 
 fn add_object(

@@ -8,7 +8,7 @@ import ./exact { Fraction }
 import ./history { Object }
 import ./invoice
 import ./meters { Meter }
-import ./prices { ClassId, PriceTable, StorageClass }
+import ./prices { ClassId, PriceTable }
 import ./rates
 import ./rules
 import ./timeline { Timeline }
@@ -165,7 +165,7 @@ fn cost_of(used: Usage, table: PriceTable, only: Charge? = none) -> Fraction {
       == entries_priced(used.quantities.entry_list(), only, table)
 
     if charge != (only else charge) { continue }
-    cost = cost_for(table.classes[class], charge, quantity, table)
+    cost = rates.cost_for(table.classes[class], charge, quantity, table)
     spec before = sum
     sum = sum.add(cost)
     spec more = quantity.value() * invoice.counted(class, charge, only, table)
@@ -175,13 +175,4 @@ fn cost_of(used: Usage, table: PriceTable, only: Charge? = none) -> Fraction {
 
   proof priced_by_entries(used, only, table)
   sum
-}
-
-fn cost_for(class: StorageClass, charge: Charge, quantity: Nat, table: PriceTable) -> Fraction {
-  claim result.is_worth(
-    quantity.value() * invoice.unit_cost(charge, class, table),
-    invoice.parts_per_unit(table),
-  )
-
-  rates.cost(quantity, charge.price_in(class), rates.units_per_price(charge.unit, table))
 }

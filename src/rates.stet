@@ -1,9 +1,10 @@
 // Puts a price on a quantity, exactly.
 import big { Nat }
 import ./exact { Fraction }
-import ./prices { Price, PriceTable }
+import ./invoice
+import ./prices { Price, PriceTable, StorageClass }
 import ./storage
-import ./usage { Unit }
+import ./usage { Charge, Unit }
 
 // A Price is a whole number of these parts of the currency.
 const price_parts = 10_000_000_000
@@ -31,4 +32,13 @@ pub fn cost(quantity: Nat, price: Price, per: Nat) -> Fraction {
     numerator: quantity.mul(exact.whole(price.units)),
     denominator: per.mul(exact.whole(price_parts)),
   }
+}
+
+pub fn cost_for(class: StorageClass, charge: Charge, quantity: Nat, table: PriceTable) -> Fraction {
+  claim result.is_worth(
+    quantity.value() * invoice.unit_cost(charge, class, table),
+    invoice.parts_per_unit(table),
+  )
+
+  cost(quantity, charge.price_in(class), units_per_price(charge.unit, table))
 }

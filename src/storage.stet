@@ -45,7 +45,12 @@ pub fn measure(version: Version, stay: Stay, class: StorageClass, period: Period
 fn unserved_micros(stay: Stay, minimum_days: Count, period: Period) -> i128 {
   end = stay.until else return 0
   if not period.has(end) { return 0 }
-  served = end.micros() - stay.from.micros()
+  micros_left(minimum_days, stay.from, end)
+}
+
+// Returns what's left at `end` of a minimum stay that began at `start`.
+pub fn micros_left(minimum_days: Count, start: Moment, end: Moment) -> i128 {
+  served = end.micros() - start.micros()
   max(i128(minimum_days) * 24 * micros_per_hour - served, 0)
 }
 

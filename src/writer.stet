@@ -5,12 +5,16 @@ import ./lifecycle { Rule }
 import ./prices { PriceTable }
 import ./timeline { BadEvent, Mistake, Timeline }
 
-pub data WrittenOut { object: Object }
+// An action that was taken. The rule is given by its position, and the version is as it was before.
+pub data Deed { rule: Size, at: Moment, version: Tracked, ends_stay: Bool }
+
+pub data WrittenOut { object: Object, deeds: List<Deed> }
 
 type Writer {
   timeline: Timeline,
   agenda: Agenda,
   events: List<Event> = [],
+  deeds: List<Deed> = [],
   removed: Set<Int> = Set(),  // The numbers of the versions that a rule has removed.
 }
 
@@ -33,7 +37,7 @@ pub fn write_out(object: Object, lifecycle: [Rule], table: PriceTable) -> Writte
   }
 
   writer.act_until(none, scope)
-  WrittenOut { object: Object { ..object, events: take writer.events } }
+  WrittenOut { object: Object { ..object, events: take writer.events }, deeds: take writer.deeds }
 }
 
 fn Writer.is_already_done(self, event: Event) -> Bool {
@@ -52,8 +56,12 @@ fn Writer.act(edit self, action: Action, scope: Scope) {
     :delete(Delete { at: action.at, version: if action.is_on_old { number } else { none } })
   }
 
+  version = @agenda.versions[action.version]
   @write(event, scope) catch _ { panic("a rule acts only on a version that's there") }
-  if @agenda.versions[action.version].status is :deleted { @removed.add(number) }
+  is_removed = @agenda.versions[action.version].status is :deleted
+  if is_removed { @removed.add(number) }
+  ends_stay = is_removed or event is :move(_)
+  @deeds.push(Deed { rule: action.rule, at: action.at, version, ends_stay })
 }
 
 fn Writer.write(edit self, event: Event, scope: Scope) {

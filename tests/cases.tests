@@ -149,6 +149,13 @@ fn expire(after_days: Int) -> Rule { Rule { name: "expire", after_days, op: :del
 
 fn trim(after_days: Int) -> Rule { Rule { name: "trim", after_days, op: :delete, old: true } }
 
+// Returns each rule's name, actions, bytes and early removal.
+fn activities(bill: Bill) -> List<Text> {
+  bill.lifecycle.map(rule => {
+    "{rule.name} {rule.actions} {rule.bytes} ({rule.early_removal.to_fixed(2)})"
+  })
+}
+
 test "two rules move an object with their prefix twice" {
   bill = bill_of(History {
     objects: ["logs/a", "Logs/b"].map(key => Object { key, events: [put("10-07", 730)] }),
@@ -173,6 +180,7 @@ test "when two moves start together, a version goes straight to the lower price"
   bill = bill_for([put("08-01", 730)], lifecycle: lifecycle)
   expect summary(bill)
     == ["standard storage 240 (5.52)", "archive storage 480 (1.92)", "total 7.44"]
+  expect activities(bill) == ["cool 0 0 (0.00)", "freeze 1 783831531520 (0.00)"]
 }
 
 test "the newest old version is kept until there's another" {
@@ -193,6 +201,7 @@ test "a version that comes back is as old as its upload, and starts again when i
     "infrequent early_removal 336 (4.20)",
     "total 22.05",
   ]
+  expect activities(bill) == ["cool 2 1175747297280 (0.00)", "trim 1 783831531520 (4.20)"]
 }
 
 test "a version that's moved out of the archive waits before it goes back" {
@@ -204,6 +213,7 @@ test "a version that's moved out of the archive waits before it goes back" {
     "archive retrieval 730 (21.90)",
     "total 29.34",
   ]
+  expect activities(bill) == ["freeze 1 783831531520 (0.00)"]
 }
 
 test "a version can be read at the moment that it expires, and deleted afterward" {
@@ -239,6 +249,7 @@ test "a rule leaves a version that's too small, or that comes at its end" {
 
   bill = bill_of(History { objects, lifecycle: [rule] })
   expect bill.costlier.map(named => named.key) == ["2048 on 11-01"]
+  expect activities(bill) == ["freeze 1 2048 (0.00)"]
 
   unknown = History { objects: [], lifecycle: [Rule { ..rule, class: "glacier" }] }
   expect bill_of(unknown) fails BadRule {
