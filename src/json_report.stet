@@ -2,6 +2,7 @@
 // digits than many readers of JSON keep.
 import json { Json }
 import time
+import ./activity { Activity }
 import ./bill { Bill, Line }
 import ./costlier { Costlier }
 import ./exact { Fraction }
@@ -13,6 +14,7 @@ data BillJson is Json {
   lines: List<LineJson>,
   total: Text,
   costlier: List<CostlierJson>,
+  lifecycle: List<ActivityJson>?,  // It's left out if there are no rules.
 }
 
 data LineJson {
@@ -39,6 +41,8 @@ data CostlierJson {
   causes: List<Text>,
 }
 
+data ActivityJson { name: Text, actions: Text, bytes: Text, early_removal: Text }
+
 pub fn render(bill: Bill) -> Text {
   document = BillJson {
     month: bill.month,
@@ -46,6 +50,7 @@ pub fn render(bill: Bill) -> Text {
     lines: bill.lines.map(line_json),
     total: "{bill.total}",
     costlier: bill.costlier.map(costlier_json),
+    lifecycle: if bill.lifecycle.is_empty() { none } else { bill.lifecycle.map(activity_json) },
   }
 
   json.encode(document) + "\n"
@@ -85,5 +90,14 @@ fn costlier_json(found: Costlier) -> CostlierJson {
     cost_to_date: found.cost_to_date.to_fixed(12),
     better_cost_to_date: found.better_cost_to_date.to_fixed(12),
     causes: found.causes.map(cause => Text(cause.name)),
+  }
+}
+
+fn activity_json(rule: Activity) -> ActivityJson {
+  ActivityJson {
+    name: rule.name,
+    actions: "{rule.actions}",
+    bytes: "{rule.bytes}",
+    early_removal: rule.early_removal.to_fixed(12),
   }
 }

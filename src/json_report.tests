@@ -1,6 +1,6 @@
 import ./history { History, Put }
 import ./prices { PriceTable }
-import ./samples { day, gb, get, june, plain, put, sample_table, varied_history }
+import ./samples { day, expire, gb, get, june, plain, put, sample_table, varied_history }
 
 fn report(take events: List<history.Event>) -> json.Doc {
   json.parse(render(Bill(sample_table(), History { objects: [plain(events)] }, june)))
@@ -38,4 +38,14 @@ test "a report has the table's currency, a count of requests, and every named ob
       + `"price":"0.4","per":"1000","amount":"0.00"}`
   expect bill.at("costlier").items().map(found => found.at("key").text()) == ["moved", "small"]
   expect bill.at("costlier").item(0).at("used_classes").json() == `["cool","archive"]`
+}
+
+test "the rules come after the named objects, and only if there are any" {
+  expect render(Bill(sample_table(), History { objects: [] }, june))
+    .trim()
+    .ends_with(`"costlier":[]}`)
+
+  text = render(Bill(sample_table(), History { objects: [], lifecycle: [expire(1)] }, june))
+  rule = `{"name":"expire","actions":"0","bytes":"0","early_removal":"0.000000000000"}`
+  expect text.trim().ends_with(`"costlier":[],"lifecycle":[` + rule + `]}`)
 }

@@ -1,5 +1,6 @@
 // Writes a bill for a person to read.
 import unicode
+import ./activity { Activity }
 import ./bill { Bill, Item, Line }
 import ./costlier { Costlier }
 import ./exact { Fraction }
@@ -14,6 +15,7 @@ pub fn render(bill: Bill) -> Text {
 
   var text = unicode.format_table([["Storage bill for {bill.month}, in {bill.currency}"]], [])
   text.add("\n" + in_columns(rows, [:left, :left, :right, :left, :left, :right]))
+  if not bill.lifecycle.is_empty() { text.add("\n" + lifecycle_section(bill.lifecycle)) }
   if not bill.costlier.is_empty() { text.add("\n" + costlier_section(bill.costlier)) }
   text
 }
@@ -36,6 +38,15 @@ fn description(item: Item) -> List<Text> {
     :transfer(from_gb, some(up_to_gb)) => ["", "transfer, {from_gb} to {up_to_gb} GB"]
     :transfer(from_gb, none) => ["", "transfer, over {from_gb} GB"]
   }
+}
+
+fn lifecycle_section(activities: [Activity]) -> Text {
+  var rows: List<List<Text>> = [["Rule", "Actions", "Bytes", "Early removal"]]
+  for rule in activities {
+    rows.push([rule.name, "{rule.actions}", "{rule.bytes}", rule.early_removal.to_fixed(8)])
+  }
+
+  "What the lifecycle rules did this month\n\n" + in_columns(rows, [:left, :right, :right, :right])
 }
 
 fn costlier_section(named: [Costlier]) -> Text {

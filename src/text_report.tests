@@ -1,6 +1,7 @@
 import ./history { History, Object }
+import ./lifecycle { Rule }
 import ./prices { PriceTable, StorageClass }
-import ./samples { june, put, sample_table, varied_history }
+import ./samples { expire, june, plain, put, sample_table, varied_history }
 
 // Each object is named, for its padding, in the order of the keys.
 fn report(keys: [Text]) -> Text {
@@ -27,6 +28,25 @@ test "a long key doesn't widen the other objects' rows" {
     "a       cool  0.00000128  0.00500166  hot        0.00000002  0.00500003  small-object padding",
     "{long}  cool  0.00000128  0.00500166  hot  0.00000002  0.00500003  small-object padding",
     "b       cool  0.00000128  0.00500166  hot        0.00000002  0.00500003  small-object padding",
+  ]
+}
+
+test "the rules are a table after the total, which a rule's name can't widen or add a line to" {
+  long = "r".repeat(1_024)
+  lifecycle = [expire(15), Rule { ..expire(99), name: long }, Rule { ..expire(99), name: "a\nb" }]
+  history = History { objects: [plain([put(0, 1_000, "cool")])], lifecycle }
+  rows = render(Bill(sample_table(), history, june)).lines().map(row => Text(row))
+  total = rows.find_where(row => row.starts_with("Total")) else panic("there's a total")
+  expect rows[total + 1..total + 10] == [
+    "",
+    "What the lifecycle rules did this month",
+    "",
+    "Rule    Actions  Bytes  Early removal",
+    "expire        1   1000     0.00000064",
+    "{long}  0  0  0.00000000",
+    "a\u{fffd}b           0      0     0.00000000",
+    "",
+    "Objects that cost more in a cheaper class this month, apart from transfer",
   ]
 }
 

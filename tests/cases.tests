@@ -173,6 +173,8 @@ test "two rules move an object with their prefix twice" {
   [named] = bill.costlier else panic("one object is named")
   expect named.key == "logs/a" and named.better_class == "infrequent"
   expect named.cost.to_fixed(8) == "13.20003000" and named.better_cost.to_fixed(8) == "10.26001000"
+  expect json.parse(storage_bill.render_json(bill)).at("lifecycle").item(1).json()
+    == `{"name":"freeze","actions":"1","bytes":"783831531520","early_removal":"6.000000000000"}`
 }
 
 test "when two moves start together, a version goes straight to the lower price" {

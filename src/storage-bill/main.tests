@@ -60,6 +60,21 @@ test "invalid input exits with 1, and prints no bill" with scenarios {
   })
 }
 
+test "an invalid rule exits with 1, and the message says which it is" with scenarios {
+  source = `{"objects": [], "lifecycle": [{"name": "old", "after_days": -1, "op": "delete"}]}`
+  with_examples(() => {
+    write_file("history", source)
+    expect run_command(november) == refused(
+      1,
+      `history: lifecycle rule 1, "old": after_days, min_bytes and keep_newest can't be negative`,
+    )
+
+    write_file("history", source.replace("-1", `1, "suffix": ".log"`))
+    expect run_command(november)
+      == refused(1, `history: "lifecycle[0]": line 1: the name at column 64 isn't allowed here`)
+  })
+}
+
 test "a missing file or a wrong command line exits with 2" with scenarios {
   with_examples(() => {
     expect run_command("prices x --month 2026-11") == refused(2, `"x": no such file or folder`)
