@@ -7,6 +7,7 @@ import ./bill { Bill }
 import ./exact { Fraction }
 import ./history { Delete, Event, History, Move, Object, Put, Read }
 import ./json_report
+import ./lifecycle { Rule }
 import ./prices { Price, PriceTable, StorageClass, Tier }
 import ./text_report
 
@@ -121,24 +122,62 @@ data Script {
   steps: List<(Wait, Action)>,
 }
 
+table Days | count: Int {
+  zero     | 0
+  ten      | 10
+  thirty   | 30
+}
+
+table Prefix | text: Str {
+  all        | ""
+  logs       | "logs/"
+  one        | "logs/0"
+}
+
+type Kept = Int where 0 <= it <= 3
+
+// A lifecycle rule. It deletes if there's no `to`, and is for old versions if it has a
+// `keep_newest`.
+data Policy {
+  to: Class?,
+  after: Days,
+  keep_newest: Kept? = none,
+  prefix: Prefix = :all,
+  min_bytes: Bytes? = none,
+  window: Window? = none,
+}
+
+type Window = from(Start) | until(Start) | between(Start, Wait)
+
 data Stored {
   number: Int,
   size: Int,
   class: Class,
+  real_class: Class,  // Where it would be with no floor, which is what the rules go by.
   time_in_class: Int = 0,
+  age: Int = 0,
+  time_as_old: Int = 0,
+  time_since_raised: Int? = none,
   is_old: Bool = false,
   may_come_back: Bool = true,
 }
+
+data Acted { rule: Text, bytes: i128, early_removal: i128 }
 
 type World {
   table: PriceTable,
   month: Month,
   keeps_versions: Bool,
   floor: Class?,  // Any cheaper class is replaced by this one.
+  key: Text,
+  lifecycle: List<Rule>,
   now: Int,
   puts: Int = 0,
   stored: List<Stored> = [],
   events: List<Event> = [],
+  written_out: List<Event> = [],
+  removed_by_rules: List<Int> = [],
+  acted: List<Acted> = [],                   // In the billed month.
   billed: Map<(Class, Text), i128> = Map(),  // Storage is in byte-microseconds.
   sent: Int = 0,
   cost_to_date: i128 = 0,
@@ -154,9 +193,15 @@ fn World.is_in_month(self) -> Bool { 0 <= @now.floor_div(a_day) < @month.days }
 
 fn World.is_after_month(self) -> Bool { @now.floor_div(a_day) >= @month.days }
 
-fn World.moment(self) -> Moment {
-  Moment.checked_from_micros(@month.start * a_day + @now) else panic("a script is short")
+fn Month.moment(self, micros: Int) -> Moment {
+  Moment.checked_from_micros(@start * a_day + micros) else panic("a script is short")
 }
+
+fn Start.micros_in(self, month: Month) -> Int {
+  @micros + if @from_end { month.days * a_day } else { 0 }
+}
+
+fn World.moment(self) -> Moment { @month.moment(@now) }
 
 fn World.bill(edit self, class: Class, charge: Str, quantity: i128) {
   if @is_after_month() or quantity <= 0 { return }
@@ -164,10 +209,13 @@ fn World.bill(edit self, class: Class, charge: Str, quantity: i128) {
   if @is_in_month() { @billed.get_or_insert((class, charge), 0) += quantity }
 }
 
-// Stops at each midnight, so that no piece of the time is in two months.
+// Stops at each midnight, so that no piece of the time is in two months, and wherever a rule might
+// begin to apply. The rules have their turn as each moment ends, so after its own events.
 fn World.wait_until(edit self, end: Int) {
   while @now < end {
-    piece = min(end - @now, a_day - @now.floor_mod(a_day))
+    @follow_rules()
+    stops = @rule_waits().filter(wait => wait > 0) + [end - @now, a_day - @now.floor_mod(a_day)]
+    piece = stops.min() else panic("there are stops")
     if not @is_after_month() {
       for each in copy @stored {
         charge = if each.is_old { "old_versions" } else { "storage" }
@@ -176,8 +224,79 @@ fn World.wait_until(edit self, end: Int) {
       }
     }
 
-    for edit each in @stored { each.time_in_class += piece }
+    for edit each in @stored {
+      each.time_in_class += piece
+      each.age += piece
+      each.time_as_old += piece
+      each.time_since_raised = each.time_since_raised.map(micros => micros + piece)
+    }
+
     @now += piece
+  }
+}
+
+fn World.rule_waits(self) -> List<Int> {
+  var waits = List<Int>()
+  for rule in @lifecycle {
+    if rule.from is some(from) { waits.push(from.micros() - @moment().micros()) }
+    for each in @stored {
+      for passed in [each.age, each.time_as_old, each.time_since_raised else each.age] {
+        waits.push(rule.after_days * a_day - passed)
+      }
+    }
+  }
+
+  waits
+}
+
+fn destination(rule: Rule) -> Class? { Class.from_name(try rule.class) }
+
+fn World.applies(self, rule: Rule, version: Stored) -> Bool {
+  wait = rule.after_days * a_day
+  if destination(rule) is some(to) {
+    if not @is_below(to, version.real_class) { return false }
+    if version.time_since_raised is some(passed) and passed < wait { return false }
+  }
+
+  @key.starts_with(rule.prefix)
+    and version.size >= rule.min_bytes
+    and version.is_old == rule.old
+    and @stored.count(each => each.is_old and each.number > version.number) >= rule.keep_newest
+    and not (rule.from is some(from) and @moment() < from)
+    and not (rule.until is some(until) and @moment() >= until)
+    and (if version.is_old { version.time_as_old } else { version.age }) >= wait
+}
+
+fn World.follow_rules(edit self) {
+  for each in @stored.filter(version => not version.is_old) { @follow_rules_for(each) }
+  for each in @stored.filter(version => version.is_old) { @follow_rules_for(each) }
+  expect not @stored.any(each => @lifecycle.any(rule => @applies(rule, each)))
+}
+
+fn World.follow_rules_for(edit self, version: Stored) {
+  applying = @lifecycle.filter(rule => @applies(rule, version))
+  deletes = applying.filter(rule => rule.op is :delete)
+  moves = applying
+    .filter(rule => rule.op is :move)
+    .sorted_by(rule => @terms(destination(rule) else panic("it's a move")).per_gb_month)
+  [chosen, ..] = (deletes + moves) else return
+
+  index = @stored.find(version) else panic("it's stored")
+  at = @moment()
+  charged = @cost("early_removal")
+  given: Int? = if version.is_old { version.number } else { none }
+  if destination(chosen) is some(to) {
+    @written_out.push(:move(Move { at, class: to.name, version: given }))
+    @move(index, to)
+  } else {
+    @written_out.push(:delete(Delete { at, version: given }))
+    @delete(index, has_number: version.is_old)
+    if version.is_old or not @keeps_versions { @removed_by_rules.push(version.number) }
+  }
+
+  early_removal = @cost("early_removal") - charged
+  if @is_in_month() {
+    @acted.push(Acted { rule: chosen.name, bytes: version.size, early_removal })
   }
 }
 
@@ -190,6 +309,7 @@ fn World.leave_class(edit self, leaving: Stored) {
 fn World.remove(edit self, index: Int, may_keep: Bool) {
   if may_keep and @keeps_versions {
     @stored[index].is_old = true
+    @stored[index].time_as_old = 0
   } else {
     removed = @stored.remove(index)
     @leave_class(removed)
@@ -213,34 +333,40 @@ fn World.allowed(self, class: Class) -> Class {
   if @floor is some(floor) and @is_below(class, floor) { floor } else { class }
 }
 
-// An action on a version that isn't there is left out of the history, unless it's a plain delete.
+fn World.supply(edit self, event: Event) {
+  @events.push(event)
+  @written_out.push(event)
+}
+
+// An action on a version that isn't there is left out of the history, unless it's a plain delete or
+// a delete of what a rule has removed.
 fn World.act(edit self, action: Action) {
   at = @moment()
   match action {
     :put(bytes, class) => {
       if @find(:current) is some(index) { @remove(index, may_keep: true) }
       @puts += 1
-      @stored.push(Stored { number: @puts, size: bytes.count, class: @allowed(class) })
+      @stored.push(Stored {
+        number: @puts,
+        size: bytes.count,
+        class: @allowed(class),
+        real_class: class,
+      })
+
       @bill(@allowed(class), "writes", 1)
-      @events.push(:put(Put { at, bytes: bytes.count, class: class.name }))
+      @supply(:put(Put { at, bytes: bytes.count, class: class.name }))
     }
     :move(target, class) => {
       index = @find(target) else return
-      @events.push(:move(Move { at, class: class.name, version: @number(target) }))
-      moved = @stored[index]
-      to = @allowed(class)
-      if to == moved.class { return }
-      @leave_class(moved)
-      @bill(to, "moves_in", 1)
-      if @is_below(moved.class, to) { @bill(moved.class, "retrieval", moved.size) }
-      @stored[index] = Stored { ..moved, class: to, time_in_class: 0 }
+      @supply(:move(Move { at, class: class.name, version: @number(target) }))
+      @move(index, class)
     }
     :read(target, how) => {
       wanted = @stored[@find(target) else return]
       part: Int? = if how.is_part { wanted.size / 3 } else { none }
       count = if how.is_repeated { 7 } else { 1 }
       version = @number(target)
-      @events.push(:read(Read { at, version, bytes: part, count, internal: how.internal }))
+      @supply(:read(Read { at, version, bytes: part, count, internal: how.internal }))
       for _ in 0..count {
         @bill(wanted.class, "reads", 1)
         @bill(wanted.class, "retrieval", part else wanted.size)
@@ -248,30 +374,79 @@ fn World.act(edit self, action: Action) {
       }
     }
     :delete(target) => {
+      event = Event.delete(Delete { at, version: @number(target) })
+      if @number(target) is some(given) and @removed_by_rules.has(given) { @events.push(event) }
       if target is not :current and @find(target) is none { return }
-      @events.push(:delete(Delete { at, version: @number(target) }))
-      if target is :current {
-        for edit each in @stored { each.may_come_back = false }
-      }
-
-      index = @find(target) else return
-      was_current = not @stored[index].is_old
-      @bill(@stored[index].class, "deletes", 1)
-      @remove(index, may_keep: target is :current)
-      newest = @find(:newest) else return
-      if was_current and @stored[newest].may_come_back { @stored[newest].is_old = false }
+      @supply(event)
+      @delete(@find(target), has_number: target is not :current)
     }
   }
 }
 
-fn live(script: Script, setting: Setting, floor: Class?) -> World {
+fn World.move(edit self, index: Int, class: Class) {
+  if @is_below(@stored[index].real_class, class) { @stored[index].time_since_raised = 0 }
+  @stored[index].real_class = class
+  moved = @stored[index]
+  to = @allowed(class)
+  if to == moved.class { return }
+  @leave_class(moved)
+  @bill(to, "moves_in", 1)
+  if @is_below(moved.class, to) { @bill(moved.class, "retrieval", moved.size) }
+  @stored[index] = Stored { ..moved, class: to, time_in_class: 0 }
+}
+
+fn World.delete(edit self, found: Int?, has_number: Bool) {
+  if not has_number {
+    for edit each in @stored { each.may_come_back = false }
+  }
+
+  index = found else return
+  was_current = not @stored[index].is_old
+  @bill(@stored[index].class, "deletes", 1)
+  @remove(index, may_keep: not has_number)
+  newest = @find(:newest) else return
+  if was_current and @stored[newest].may_come_back { @stored[newest].is_old = false }
+}
+
+fn Policy.rule(self, name: Str, month: Month) -> Rule {
+  rule = Rule {
+    name,
+    after_days: @after.count,
+    op: if @to is none { :delete } else { :move },
+    class: @to.map(to => Text(to.name)),
+    prefix: @prefix.text,
+    min_bytes: @min_bytes?.count else 0,
+    old: @keep_newest is not none,
+    keep_newest: @keep_newest else 0,
+  }
+
+  match @window else return rule {
+    :from(start) => Rule { ..rule, from: month.moment(start.micros_in(month)) }
+    :until(end) => Rule { ..rule, until: month.moment(end.micros_in(month)) }
+    :between(start, length) => Rule {
+      ..rule,
+      from: month.moment(start.micros_in(month)),
+      until: month.moment(start.micros_in(month) + length.micros + 1),
+    }
+  }
+}
+
+fn live(
+  script: Script,
+  setting: Setting,
+  floor: Class?,
+  policies: [Policy] = [],
+  key: Str = "logs/0",
+) -> World {
   end = setting.month.days * a_day
   var world = World {
     table: setting.table(),
     month: setting.month,
     keeps_versions: script.keeps_versions,
     floor,
-    now: script.start.micros + if script.start.from_end { end } else { 0 },
+    key,
+    lifecycle: List.filled_by(policies.size, i => policies[i].rule("rule {i}", setting.month)),
+    now: script.start.micros_in(setting.month),
   }
 
   world.act(:put(script.first.0, script.first.1))
@@ -369,7 +544,7 @@ data Named {
   causes: List<Text>,
 }
 
-fn expected_name(key: Str, script: Script, real: World, setting: Setting) -> Named? {
+fn expected_name(script: Script, real: World, setting: Setting, policies: [Policy]) -> Named? {
   var best: Named? = none
   for class in Class.all {
     below = Class.all.filter(used => {
@@ -377,10 +552,10 @@ fn expected_name(key: Str, script: Script, real: World, setting: Setting) -> Nam
     })
 
     if below.is_empty() { continue }
-    other = live(script, setting, class)
+    other = live(script, setting, class, policies, real.key)
     if other.cost() >= (best?.better_cost else real.cost()) { continue }
     best = Named {
-      key,
+      key: real.key,
       used_classes: below.map(used => "{used.name}"),
       cost: real.cost(),
       better_class: class.name,
@@ -405,12 +580,12 @@ fn in_parts(amount: Fraction, table: PriceTable) -> i128 {
 }
 
 fn real_bill(worlds: [World], setting: Setting) -> Bill {
-  objects = List.filled_by(worlds.size, i => {
-    Object { key: "{i}", keeps_versions: worlds[i].keeps_versions, events: worlds[i].events }
+  objects = worlds.map(world => {
+    Object { key: world.key, keeps_versions: world.keeps_versions, events: world.events }
   })
 
   month = YearMonth { year: setting.month.year, month: setting.month.number }
-  Bill(setting.table(), History { objects }, month)
+  Bill(setting.table(), History { objects, lifecycle: worlds[0].lifecycle }, month)
 }
 
 test "a bill agrees with the model" (setting: Setting, scripts: [Script; 3]) {
@@ -432,13 +607,88 @@ test "every short run of puts and deletes agrees with the model" {
     steps: List.filled_by(5, _ => (Wait.some_hours, each(actions))),
   }
 
-  classes: [(Rent, Terms); 3] = [(:low, :harsh), (:middle, :small_print), (:high, :easy)]
-  expect_agreement(Setting { month: :june, units: :round, classes }, [script])
+  expect_agreement(three_prices, [script])
 }
 
-fn expect_agreement(setting: Setting, scripts: [Script]) {
+const three_prices = Setting {
+  month: :june,
+  units: :round,
+  classes: [(:low, :harsh), (:middle, :small_print), (:high, :easy)],
+}
+
+test "a bill with rules agrees with the model" (
+  setting: Setting,
+  scripts: [Script; 2],
+  policies: [Policy; 4],
+) {
+  expect_agreement(setting, scripts, policies)
+}
+
+// Generated rules seldom meet a rollback, a move back up or a change in what's kept, in the month.
+test "every short run under a busy set of rules agrees with the model" {
+  actions: List<Action> = [
+    :put(:large, :blue),
+    :put(:tiny, :blue),
+    :move(:first, :blue),
+    :delete(:second),
+    :delete(:newest),
+  ]
+  waits: List<Wait> = [:ten_days, :ten_days, :no_time, :ten_days]
+  script = Script {
+    keeps_versions: true,
+    start: :last_month,
+    first: (:minimum, :blue),
+    steps: waits.map(wait => (wait, each(actions))),
+  }
+
+  expect_agreement(
+    three_prices,
+    [script],
+    [
+      Policy { to: :green, after: :ten },
+      Policy { to: none, after: :thirty },
+      Policy { to: :red, after: :ten, keep_newest: 1 },
+      Policy { to: none, after: :ten, keep_newest: 0, min_bytes: :large },
+      Policy { to: none, after: :zero, keep_newest: 3 },
+    ],
+  )
+}
+
+test "a bill with rules is that of the history with their actions written out" (
+  setting: Setting,
+  script: Script,
+  policies: [Policy; 4],
+) {
+  world = live(script, setting, none, policies)
+  bill = real_bill([world], setting)
+  written = real_bill([World { ..world, events: world.written_out, lifecycle: [] }], setting)
+  expect (bill.lines, bill.total, bill.costlier) == (written.lines, written.total, written.costlier)
+}
+
+test "neither events nor a rule from the end of the month change its bill" (
+  setting: Setting,
+  script: Script,
+  policies: [Policy; 3],
+  late: Policy,
+) {
+  world = live(script, setting, none, policies)
+  end = setting.month.moment(setting.month.days * a_day)
+  changed = World {
+    ..world,
+    events: world.events.filter(event => event.at() < end),
+    lifecycle: [Rule { ..late.rule("late", setting.month), from: end, until: none }]
+      + world.lifecycle,
+  }
+
+  bill = real_bill([world], setting)
+  other = real_bill([changed], setting)
+  expect (bill.lines, bill.costlier) == (other.lines, other.costlier)
+  expect bill.lifecycle == other.lifecycle[1..] and other.lifecycle[0].actions == 0
+}
+
+fn expect_agreement(setting: Setting, scripts: [Script], policies: [Policy] = []) {
   table = setting.table()
-  worlds = scripts.map(script => live(script, setting, none))
+  worlds = List.filled_by(scripts.size, i => live(scripts[i], setting, none, policies, "logs/{i}"))
   bill = real_bill(worlds, setting)
 
   lines = expected_lines(worlds, table)
@@ -454,7 +704,7 @@ fn expect_agreement(setting: Setting, scripts: [Script]) {
 
   named = List
     .filled_by(scripts.size, i => i)
-    .filter_map(i => expected_name("{i}", scripts[i], worlds[i], setting))
+    .filter_map(i => expected_name(scripts[i], worlds[i], setting, policies))
   expect named.sorted_by(each => -each.extra) == bill.costlier.map(found => Named {
     key: found.key,
     used_classes: found.used_classes,
@@ -466,6 +716,13 @@ fn expect_agreement(setting: Setting, scripts: [Script]) {
     better_cost_to_date: in_parts(found.better_cost_to_date, table),
     causes: found.causes.map(cause => "{cause.name}"),
   })
+
+  expect bill.lifecycle.map(rule => rule.name) == worlds[0].lifecycle.map(rule => rule.name)
+  for rule in bill.lifecycle {
+    acted = worlds.flat_map(world => world.acted.filter(each => each.rule == rule.name))
+    expect rule.actions == acted.size and number(rule.bytes) == acted.sum(each => each.bytes)
+    expect in_parts(rule.early_removal, table) == acted.sum(each => each.early_removal)
+  }
 }
 
 test "both reports show the model's amounts, and their total" (setting: Setting, script: Script) {
