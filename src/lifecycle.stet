@@ -51,8 +51,14 @@ pub BadRule is Shown {
 }
 
 pub fn check(lifecycle: [Rule], table: PriceTable) {
+  claim succeeds == are_valid(lifecycle, table)
+
   var names = Set<Text>()
   for index, rule in lifecycle {
+    invariant every name in names {
+      any i in 0..index { lifecycle[i].name == name }
+    }
+
     found: Flaw? = if names.has(rule.name) { :repeated_name } else { rule.flaw(table) }
     if found is some(flaw) { fail BadRule { name: rule.name, number: index + 1, flaw } }
     names.add(rule.name)
@@ -71,4 +77,21 @@ fn Rule.flaw(self, table: PriceTable) -> Flaw? {
   }
 
   none
+}
+
+pub spec fn are_valid(lifecycle: [Rule], table: PriceTable) -> Bool {
+  every i, rule in lifecycle {
+    rule.is_valid(table) and every before in lifecycle[..i] { before.name != rule.name }
+  }
+}
+
+spec fn Rule.is_valid(self, table: PriceTable) -> Bool {
+  not @name.is_blank()
+    and min(@after_days, min(@min_bytes, @keep_newest)) >= 0
+    and match @op {
+      :move => @class is some(name) and table.find_class(name) is not none
+      :delete => @class is none
+    }
+    and (@old or @keep_newest == 0)
+    and if @from is some(from) and @until is some(until) { from < until } else { true }
 }
