@@ -1,8 +1,11 @@
 // Adds up what each lifecycle rule did in the billed month.
 import big { Nat }
 import ./exact { Fraction }
+import ./expansion
+import ./invoice
 import ./prices { Count, PriceTable }
 import ./rates
+import ./rules
 import ./storage
 import ./versions { Period }
 import ./writer { Deed }
@@ -14,24 +17,123 @@ pub type Activity {
   pub readonly early_removal: Fraction = Fraction.zero(),  // The exact cost.
 }
 
+// Whether it's the total of the period's actions by the rule at `position`.
+spec fn Activity.is_of(
+  self,
+  position: Int,
+  deeds: [Deed],
+  table: PriceTable,
+  period: Period,
+) -> Bool {
+  own = deeds.filter(deed => deed.rule == position and period.from <= deed.at < period.until)
+  @actions == own.size
+    and @bytes.value() == own.sum(deed => deed.version.size)
+    and @early_removal.is_worth(
+      own.sum(deed => removal_cost(deed, table)),
+      invoice.parts_per_unit(table),
+    )
+}
+
+// In the parts that invoice.stet counts.
+pub spec fn removal_cost(deed: Deed, table: PriceTable) -> Int {
+  opaque
+  was = expansion.as_held(deed.version)
+  terms = table.classes.get(was.class) else return 0
+  if deed.outcome is :made_old { return 0 }
+  rules.unserved(:class(was.class, :early_removal), was, deed.at, table)
+    * invoice.unit_cost(:early_removal, terms, table)
+}
+
+pub spec fn are_of(
+  activities: [Activity],
+  deeds: [Deed],
+  table: PriceTable,
+  period: Period,
+) -> Bool {
+  every position, each in activities { each.is_of(position, deeds, table, period) }
+}
+
 pub fn unused(name: Str) -> Activity { Activity { name } }
 
 // There's an activity for each rule, in order.
-pub fn add_all(edit activities: List<Activity>, deeds: [Deed], table: PriceTable, period: Period) {
-  for deed in deeds {
+pub fn add_all(
+  edit activities: List<Activity>,
+  deeds: [Deed],
+  table: PriceTable,
+  period: Period,
+  earlier: ProofOnly<List<Deed>>,
+) {
+  proved require are_of(activities, earlier, table, period)
+  claim are_of(activities, earlier + deeds, table, period)
+  claim activities.map(each => each.name) == (old activities).map(each => each.name)
+
+  for done, deed in deeds {
+    invariant are_of(activities, earlier + deeds[..done], table, period)
+    invariant activities.map(each => each.name) == (old activities).map(each => each.name)
+
+    spec before = activities
     if period.has(deed.at) { activities[deed.rule].add(deed, table) }
+    prove every position, each in activities {
+      each.is_of(position, earlier + deeds[..done] + [deed], table, period)
+    } by {
+      one_more(before[position], each, position, earlier + deeds[..done], deed, table, period)
+    }
   }
 }
 
 fn Activity.add(edit self, deed: Deed, table: PriceTable) {
+  claim @name == old @name and @has_added(deed, old self, table)
+
   @actions += 1
   @bytes = @bytes.add(exact.whole(deed.version.size))
-  if not deed.ends_stay { return }
+  if deed.outcome is :made_old { return }
 
   class = table.classes[deed.version.class]
   unserved = exact.product(
     max(deed.version.size, class.minimum_bytes),
     storage.micros_left(class.minimum_days, deed.version.since, deed.at),
   )
-  @early_removal = @early_removal.add(rates.cost_for(class, :early_removal, unserved, table))
+  cost = rates.cost_for(class, :early_removal, unserved, table)
+  prove cost.is_worth(removal_cost(deed, table), invoice.parts_per_unit(table))
+  @early_removal = @early_removal.add(cost)
+  proof exact.grown_by(
+    old @early_removal,
+    cost,
+    @early_removal,
+    removal_cost(deed, table),
+    invoice.parts_per_unit(table),
+  )
+}
+
+spec fn Activity.has_added(self, deed: Deed, was: Activity, table: PriceTable) -> Bool {
+  @actions == was.actions + 1
+    and @bytes.value() == was.bytes.value() + deed.version.size
+    and @early_removal.exceeds(
+      was.early_removal,
+      removal_cost(deed, table),
+      invoice.parts_per_unit(table),
+    )
+}
+
+proof fn one_more(
+  was: Activity,
+  now: Activity,
+  position: Int,
+  deeds: [Deed],
+  deed: Deed,
+  table: PriceTable,
+  period: Period,
+) {
+  require was.is_of(position, deeds, table, period)
+  require if deed.rule == position and period.has(deed.at) {
+    now.has_added(deed, was, table)
+  } else {
+    identical(now, was)
+  }
+
+  claim now.is_of(position, deeds + [deed], table, period)
+
+  own = deeds.filter(each => each.rule == position and period.from <= each.at < period.until)
+  parts = exact.Parts { count: own.sum(each => removal_cost(each, table)) }
+  prove was.early_removal.has_parts(parts, invoice.parts_per_unit(table))
 }

@@ -1,4 +1,7 @@
 // Finds what the lifecycle rules do next to an object, without looking at all its versions.
+part proofs/agenda
+
+import ./actions
 import ./lifecycle { Rule }
 import ./prices { ClassId, Count, PriceTable }
 import ./storage
@@ -7,6 +10,8 @@ import ./versions { Status }
 
 // What stays the same throughout an object's history.
 pub data Scope { key: Str, keeps_versions: Bool, lifecycle: [Rule], table: read PriceTable }
+
+pub spec fn Scope.is_valid(self) -> Bool { lifecycle.are_valid(@lifecycle, @table) }
 
 // What the rules need to know of a version.
 pub data Tracked {
@@ -32,6 +37,8 @@ pub data Action {
 const delete_price = -1
 
 fn comes_before(a: Action, b: Action) -> Bool {
+  claim result == actions.precedes(a, b)
+
   (a.at, a.is_on_old, a.version, a.price, a.rule) < (b.at, b.is_on_old, b.version, b.price, b.rule)
 }
 
@@ -42,7 +49,7 @@ pub type Agenda {
   // It has a 1 for each old version.
   old_ones: Tally,
 
-  // Every action that's planned, and some that no longer are, which `next` drops.
+  // Every action that's planned, and some that no longer are, which are dropped when they come up.
   queue: Heap<Action> = Heap(),
 }
 
@@ -51,21 +58,58 @@ pub fn Agenda.new(most_versions: Size) -> Agenda { Agenda { old_ones: Tally(most
 // Goes on to the next action, if there's one before `limit`, and otherwise to `limit`. An action
 // stays the next one until `update` is told what it did.
 pub fn Agenda.next(edit self, limit: Moment?, scope: Scope) -> Action? {
-  while @queue.peek() is some(top) and @plan(top.version, top.rule, scope) != top {
+  proved require @is_up_to_date(scope), @versions.is_empty() or @now <= (limit else @now)
+  claim result == actions.next(@versions, old @now, limit, scope)
+  claim @now == (result?.at else limit else old @now)
+  claim @versions == old @versions and @is_up_to_date(scope)
+
+  var first = @first_planned(scope)
+  if first is some(action) and limit is some(end) and end <= action.at { first = none }
+  later = first?.at else limit else @now
+  prove every index: Size {
+    every position: Size {
+      actions.planned(index, position, @versions, later, scope)
+        == actions.planned(index, position, @versions, @now, scope)
+    }
+  } by {
+    actions.plan_holds(index, position, @versions, @now, later, scope)
+  }
+
+  @now = later
+  first
+}
+
+fn Agenda.first_planned(edit self, scope: Scope) -> Action? {
+  proved require @is_up_to_date(scope)
+  claim result == actions.first_planned(@versions, @now, scope)
+  claim @versions == old @versions and @now == old @now and @is_up_to_date(scope)
+
+  while @queue.peek() is some(top) {
+    invariant @is_up_to_date(scope)
+
+    if @plan(top.version, top.rule, scope) == top {
+      prove every i, other in @queue.items() { not actions.precedes(other, top) } by {
+        top_is_first(@queue.items(), i)
+      }
+
+      prove actions.is_first(top, @versions, @now, scope)
+      return top
+    }
+
     @queue.pop(comes_before)
   }
 
-  if @queue.peek() is some(first) and not (limit is some(end) and end <= first.at) {
-    @now = first.at
-    return first
-  }
-
-  @now = limit else @now
   none
 }
 
 // Records that a version has just changed, or been uploaded.
 pub fn Agenda.update(edit self, index: Size, version: Tracked, scope: Scope) {
+  require index < @old_ones.size, index <= @versions.size
+  proved require @is_up_to_date(scope)
+  claim @versions == with_version(old @versions, index, version)
+  claim @now == old @now and @is_up_to_date(scope)
+
+  spec before = @versions
   was_old = @versions.get(index) is some(was) and was.status is :retained
   is_old = version.status is :retained
   if index == @versions.size { @versions.push(version) } else { @versions[index] = version }
@@ -74,20 +118,60 @@ pub fn Agenda.update(edit self, index: Size, version: Tracked, scope: Scope) {
   }
 
   for position, rule in scope.lifecycle {
+    invariant @is_counted() and @is_ordered()
+    invariant @versions == with_version(before, index, version)
+    invariant has_all(@queue.items(), before, @now, scope)
+    invariant every i: Size {
+      every done: Size {
+        done >= position or is_in(@queue.items(), actions.planned(i, done, @versions, @now, scope))
+      }
+    }
+
     @enqueue(index, position, scope)
 
     // With one more old version, just one other can come to have enough newer ones.
     if is_old and not was_old and rule.keep_newest > 0 {
       @enqueue(@first_with_at_most(rule.keep_newest, index), position, scope)
     }
+
+    prove every i: Size {
+      is_in(@queue.items(), actions.planned(i, position, @versions, @now, scope))
+    } by {
+      if i != index {
+        other_plans(before, index, version, i, position, @now, scope)
+      }
+    }
   }
+}
+
+pub spec fn with_version(versions: [Tracked], index: Size, version: Tracked) -> [Tracked] {
+  if index < versions.size { versions.with_item_at(index, version) } else { versions + [version] }
 }
 
 // Returns the first version that has at most that many newer old ones, or else `last`.
 fn Agenda.first_with_at_most(self, newer: Int, last: Size) -> Size {
+  proved require @is_counted(), last < @versions.size
+  claim every i in 0..last {
+    if is_old_at(i, @versions) and actions.newer_old(i, @versions) == newer { result == i }
+  }
+
   var low: Size = 0, high = last
   while low < high {
+    invariant low <= high <= last
+    invariant every i in 0..last {
+      if is_old_at(i, @versions) and actions.newer_old(i, @versions) == newer { low <= i <= high }
+    }
+
     middle = (low + high) / 2
+    proof tally_counts_newer(self, middle)
+    prove every i in 0..last {
+      if is_old_at(i, @versions) {
+        (i <= middle) == (actions.newer_old(middle, @versions) <= actions.newer_old(i, @versions))
+      }
+    } by {
+      if i != middle { older_has_more(min(i, middle), max(i, middle), @versions) }
+    }
+
     if @old_ones.total_after(middle) <= newer { high = middle } else { low = middle + 1 }
   }
 
@@ -95,12 +179,20 @@ fn Agenda.first_with_at_most(self, newer: Int, last: Size) -> Size {
 }
 
 fn Agenda.enqueue(edit self, index: Size, position: Size, scope: Scope) {
+  proved require scope.is_valid(), @is_counted(), @is_ordered()
+  claim @is_ordered() and every action in (old @queue).items() { @queue.items().has(action) }
+  claim is_in(@queue.items(), actions.planned(index, position, @versions, @now, scope))
+
   if @plan(index, position, scope) is some(action) { @queue.push(action, comes_before) }
 }
 
 // Returns what the rule at `position` will do to the version at `index`, if nothing changes.
 fn Agenda.plan(self, index: Size, position: Size, scope: Scope) -> Action? {
+  proved require scope.is_valid(), @is_counted()
+  claim result == actions.planned(index, position, @versions, @now, scope)
+
   version = @versions[index]
+  proof tally_counts_newer(self, index)
   rule = scope.lifecycle[position]
   if version.status != (if rule.old { Status.retained } else { Status.current }) { return none }
   if version.size < rule.min_bytes or not scope.key.starts_with(rule.prefix) { return none }

@@ -7,6 +7,7 @@ import ./activity { Activity }
 import ./comparison
 import ./costlier { Costlier }
 import ./exact { Money }
+import ./expansion
 import ./history { History, Object, RepeatedKey }
 import ./invoice { Entry }
 import ./lifecycle { BadRule }
@@ -18,7 +19,7 @@ import ./timeline { BadEvent }
 import ./transfer
 import ./usage { Charge, Unit, Usage }
 import ./versions { Period }
-import ./writer
+import ./writer { Deed }
 
 // What a line is for. The last tier of transfer has no `up_to_gb`.
 pub type Item = class(name: Text, charge: Charge) | transfer(from_gb: Count, up_to_gb: Count?)
@@ -64,31 +65,50 @@ pub type Bill {
 // the month.
 pub fn Bill.new(table: PriceTable, history: History, month: YearMonth) -> Bill
     fails BadRule | RepeatedKey | BadEvent {
+  // These are the history's objects, with the lifecycle rules' actions written out.
+  spec objects = expansion.objects(history, table)
+
   // A history is refused only for those reasons.
   claim succeeds
-    == (history.has_distinct_keys() and every object in history.objects {
+    == (lifecycle.are_valid(history.lifecycle, table)
+      and history.has_distinct_keys()
+      and every object in history.objects { expansion.is_accepted(object, history, table) })
+  claim if succeeds {
+    every object in objects {
       rules.is_possible(object.events, object.keeps_versions, table)
-    })
+    }
+  }
 
   // It has a line for each thing that's due by the rules, at the table's price, and no other line.
   claim if succeeds {
-    entries(result.lines) == invoice.entries(history.objects, table, period_of(month))
+    entries(result.lines) == invoice.entries(objects, table, period_of(month))
   }
 
   // It names each costlier object once, and no other, and all that it says of each is true.
   claim if succeeds {
     is_permutation(
       result.costlier.map(found => found.key),
-      comparison.costlier_keys(history.objects, table, period_of(month)),
+      comparison.costlier_keys(objects, table, period_of(month)),
     )
   }
 
   claim if succeeds {
-    comparison.are_right(result.costlier, history.objects, table, period_of(month))
+    comparison.are_right(result.costlier, objects, table, period_of(month))
   }
 
   claim if succeeds and can_be_compared(result.costlier) { is_largest_first(result.costlier) }
   claim if succeeds { result.month == month and result.currency == table.currency }
+
+  // It lists every lifecycle rule, in order, with the totals of its actions in the month.
+  claim if succeeds {
+    result.lifecycle.map(each => each.name) == history.lifecycle.map(rule => rule.name)
+      and activity.are_of(
+        result.lifecycle,
+        deeds_on(history.objects, history, table),
+        table,
+        period_of(month),
+      )
+  }
 
   lifecycle.check(history.lifecycle, table)
   history.check_keys()
@@ -96,27 +116,40 @@ pub fn Bill.new(table: PriceTable, history: History, month: YearMonth) -> Bill
   var used = Usage.empty(), named = List<Costlier>()
   var activities = history.lifecycle.map(rule => activity.unused(rule.name))
   for done, object in history.objects {
-    invariant every each in history.objects[..done] {
+    invariant every each in history.objects[..done] { expansion.is_accepted(each, history, table) }
+    invariant activities.map(each => each.name) == history.lifecycle.map(rule => rule.name)
+    invariant activity.are_of(
+      activities,
+      deeds_on(history.objects[..done], history, table),
+      table,
+      period,
+    )
+    invariant every each in objects[..done] {
       rules.is_possible(each.events, each.keeps_versions, table)
     }
 
-    invariant is_due(used, history.objects[..done], table, period)
+    invariant is_due(used, objects[..done], table, period)
     invariant named.map(found => found.key)
-      == comparison.costlier_keys(history.objects[..done], table, period)
-    invariant comparison.are_right(named, history.objects, table, period)
+      == comparison.costlier_keys(objects[..done], table, period)
+    invariant comparison.are_right(named, objects, table, period)
 
     if history.lifecycle.is_empty() {
+      proof expansion.no_rules_change_nothing(object, history, table)
+      prove object == objects[done]
       add_object(object, edit used, edit named, table, period)
     } else {
       written = writer.write_out(object, history.lifecycle, table)
+      prove written.object == objects[done]
+      prove written.deeds == expansion.deeds_of(object, history, table)
       add_object(written.object, edit used, edit named, table, period)
-      activity.add_all(edit activities, written.deeds, table, period)
+      spec earlier = deeds_on(history.objects[..done], history, table)
+      activity.add_all(edit activities, written.deeds, table, period, proof_only(earlier))
     }
   }
 
   sort_by_extra(edit named)
   lines = class_lines(used, table) + transfer_lines(used, table)
-  proof same_entries(used, history.objects, table, period)
+  proof same_entries(used, objects, table, period)
   total = total_of(lines)
   Bill { month, currency: table.currency, lines, total, costlier: named, lifecycle: activities }
 }
@@ -128,6 +161,22 @@ fn add_object(
   table: PriceTable,
   period: Period,
 ) {
+  claim succeeds == rules.is_possible(object.events, object.keeps_versions, table)
+  claim if succeeds {
+    every meter: Meter {
+      used.on(meter) == (old used).on(meter) + rules.due(meter, object, table, period)
+    }
+  }
+
+  claim if succeeds and comparison.is_costlier(object, table, period) {
+    named.last() is some(found)
+      and named == old named + [found]
+      and found.key == object.key
+      and comparison.is_right(found, object, table, period)
+  } else {
+    named == old named
+  }
+
   own = Usage.of(timeline.replay(object, table), table, period)
   used.add_all(own)
   if costlier.check(object, own, table, period) is some(found) { named.push(found) }
@@ -227,4 +276,8 @@ spec fn entries(lines: [Line]) -> [Entry] {
     price: line.price.units,
     per: line.per.value(),
   })
+}
+
+spec fn deeds_on(objects: [Object], history: History, table: PriceTable) -> [Deed] {
+  objects.flat_map(object => expansion.deeds_of(object, history, table))
 }

@@ -24,7 +24,7 @@ pub type Timeline {
   stack: List<Size> = [],
 
   // How many versions were uploaded before the latest plain delete. They can't be current again.
-  hidden: Size = 0,
+  pub readonly hidden: Size = 0,
 }
   claim @keeps_versions or every version in @versions { version.retired() is none }
 
@@ -139,6 +139,14 @@ pub fn Timeline.apply(edit self, event: Event, table: PriceTable) {
   claim if succeeds { has_requests_of(event, old self, self, table) }
   claim if succeeds { has_stays_of(event, old self, self) }
 
+  // It changes only the version that the event is about, and one that it makes current.
+  claim every i, before in old @versions { @versions[i].created == before.created }
+  claim if succeeds {
+    every i, before in old @versions {
+      @versions[i] == before or (old self).subject(event) == i or @current() == i
+    }
+  }
+
   proof current_is_subject(self, event)
   match event {
     :put(put) => {
@@ -189,6 +197,11 @@ fn class_named(table: PriceTable, name: Str) -> ClassId {
 pub fn Timeline.current(self) -> Size? {
   newest = try @stack.last()
   if newest >= @hidden { newest } else { none }
+}
+
+// Returns the position of the version that an event is about, or that a put overwrites.
+pub fn Timeline.subject(self, event: Event) -> Size? {
+  if event.version() is some(number) { Size.of(number - 1) } else { @current() }
 }
 
 // Finds the version to take the place of a current one that has just been deleted by its number.

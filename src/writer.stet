@@ -1,12 +1,19 @@
 // Writes out the lifecycle rules' actions on an object, as ordinary events among its own.
+part proofs/writer
+
 import ./agenda { Action, Agenda, Scope, Tracked }
+import ./expansion { Progress }
 import ./history { Delete, Event, Move, Object }
-import ./lifecycle { Rule }
+import ./lifecycle { Rule, are_valid }
 import ./prices { PriceTable }
+import ./rules
 import ./timeline { BadEvent, Mistake, Timeline }
+import ./versions { Version }
+
+pub type Outcome = moved | made_old | removed
 
 // An action that was taken. The rule is given by its position, and the version is as it was before.
-pub data Deed { rule: Size, at: Moment, version: Tracked, ends_stay: Bool }
+pub data Deed { rule: Size, at: Moment, number: Int, version: Tracked, outcome: Outcome }
 
 pub data WrittenOut { object: Object, deeds: List<Deed> }
 
@@ -17,9 +24,26 @@ type Writer {
   deeds: List<Deed> = [],
   removed: Set<Int> = Set(),  // The numbers of the versions that a rule has removed.
 }
+  claim every number: Int { @removed.has(number) == expansion.is_removed(number, @deeds) }
 
-// The rules have to be valid.
 pub fn write_out(object: Object, lifecycle: [Rule], table: PriceTable) -> WrittenOut {
+  spec given = Scope { key: object.key, keeps_versions: object.keeps_versions, lifecycle, table }
+  spec whole = expansion.complete(object.events, given)
+
+  proved require are_valid(lifecycle, table)
+  claim succeeds == expansion.is_possible(object.events, given)
+  claim if succeeds {
+    result.object.events == whole.events and result.deeds == whole.deeds
+  }
+
+  claim if succeeds {
+    result.object == Object { ..object, events: result.object.events }
+  }
+
+  claim if succeeds {
+    rules.is_possible(whole.events, object.keeps_versions, table)
+  }
+
   scope = Scope { key: object.key, keeps_versions: object.keeps_versions, lifecycle, table }
   var writer = Writer {
     timeline: Timeline(object.keeps_versions),
@@ -27,6 +51,16 @@ pub fn write_out(object: Object, lifecycle: [Rule], table: PriceTable) -> Writte
   }
 
   for index, event in object.events {
+    invariant writer.is_sound(scope)
+    invariant writer.progress() == expansion.through(object.events[..index], scope)
+    invariant if index == 0 {
+      writer.events.is_empty()
+    } else {
+      writer.agenda.now == object.events[index - 1].at()
+    }
+
+    invariant expansion.is_possible(object.events[..index], scope)
+
     {
       if index > 0 and event.at() < object.events[index - 1].at() { fail Mistake.out_of_order }
       writer.act_until(event.at(), scope)
@@ -45,42 +79,73 @@ fn Writer.is_already_done(self, event: Event) -> Bool {
 }
 
 fn Writer.act_until(edit self, limit: Moment?, scope: Scope) {
-  while @agenda.next(limit, scope) is some(action) { @act(action, scope) }
+  proved require @is_sound(scope), @events.is_empty() or @agenda.now <= (limit else @agenda.now)
+  claim @is_sound(scope)
+  claim @progress() == expansion.run((old self).progress(), limit, scope)
+
+  loop {
+    invariant @is_sound(scope)
+    invariant @events.is_empty() or @agenda.now <= (limit else @agenda.now)
+    invariant expansion.run(@progress(), limit, scope)
+      == expansion.run((old self).progress(), limit, scope)
+
+    action = @agenda.next(limit, scope) else return
+    @act(action, scope)
+  }
 }
 
 fn Writer.act(edit self, action: Action, scope: Scope) {
+  proved require @is_sound(scope), @agenda.now == action.at
+  claim @is_sound(scope)
+  claim @progress() == expansion.acted((old self).progress(), action, scope)
+
+  rule = scope.lifecycle[action.rule]
   number = action.version + 1
-  event: Event = if scope.lifecycle[action.rule].class is some(class) {
-    :move(Move { at: action.at, class, version: number })
+  (event, outcome): (Event, Outcome) = if rule.class is some(class) {
+    (:move(Move { at: action.at, class, version: number }), :moved)
+  } else if rule.old {
+    (:delete(Delete { at: action.at, version: number }), :removed)
   } else {
-    :delete(Delete { at: action.at, version: if action.is_on_old { number } else { none } })
+    (:delete(Delete { at: action.at }), if scope.keeps_versions { :made_old } else { :removed })
   }
 
   version = @agenda.versions[action.version]
   @write(event, scope) catch _ { panic("a rule acts only on a version that's there") }
-  is_removed = @agenda.versions[action.version].status is :deleted
-  if is_removed { @removed.add(number) }
-  ends_stay = is_removed or event is :move(_)
-  @deeds.push(Deed { rule: action.rule, at: action.at, version, ends_stay })
+  @deeds.push(Deed { rule: action.rule, at: action.at, number, version, outcome })
+  if outcome is :removed { @removed.add(number) }
 }
 
 fn Writer.write(edit self, event: Event, scope: Scope) {
-  subject: Size? = if event.version() is some(number) {
-    Size.of(number - 1)
-  } else {
-    @timeline.current()
+  proved require @is_sound(scope), @agenda.now == event.at()
+  claim succeeds == rules.can_happen(event, expansion.held(old @events, scope), scope.table)
+  claim if succeeds { @is_sound(scope) }
+  claim if succeeds {
+    @events == old @events + [event] and @agenda.now == event.at()
   }
 
+  spec was = @timeline
+  spec before = @agenda.versions
+  subject = @timeline.subject(event)
   @timeline.apply(event, scope.table)
   @events.push(event)
 
   // An event can change only the version that it's about, and the one that it makes current.
   if subject is some(index) { @track(index, scope) }
   if @timeline.current() is some(index) and index != subject { @track(index, scope) }
+  proof aged_alike(before, @agenda.versions, event, was, @timeline, scope.table)
 }
 
 // Tells the agenda what has just happened to a version.
 fn Writer.track(edit self, index: Size, scope: Scope) {
+  proved require @agenda.is_up_to_date(scope)
+  claim @agenda.is_up_to_date(scope) and @agenda.now == old @agenda.now
+  claim index < @timeline.versions.size and index <= (old @agenda.versions).size
+  claim @agenda.versions == agenda.with_version(
+    old @agenda.versions,
+    index,
+    retracked(old @agenda.versions, index, @timeline.versions[index], @agenda.now, scope.table),
+  )
+
   version = @timeline.versions[index]
   before = @agenda.versions.get(index)
   is_raised = before is some(was) and scope.table.is_cheaper(was.class, than: version.latest.class)

@@ -42,3 +42,29 @@ pub proof fn one_is_less(low: Fraction, other: Fraction, high: Fraction) {
   prove if low.over(high) < high.over(low) { low.over(high) * o < high.over(low) * o }
   prove if not (low.over(other) < other.over(low)) { low.over(other) * h >= other.over(low) * h }
 }
+
+// Unlike a plain Int's, this count has no limit in an `every`.
+pub spec data Parts { count: Int }
+
+internal spec fn Fraction.has_parts(self, parts: Parts, unit: Int) -> Bool {
+  @is_worth(parts.count, unit)
+}
+
+// Whether it's `more` parts larger than another, if that's a whole number of them.
+internal spec fn Fraction.exceeds(self, other: Fraction, more: Int, unit: Int) -> Bool {
+  every parts: Parts {
+    if other.has_parts(parts, unit) { @is_worth(parts.count + more, unit) }
+  }
+}
+
+pub proof fn grown_by(a: Fraction, b: Fraction, sum: Fraction, more: Int, unit: Int) {
+  require b.is_worth(more, unit)
+  require sum.is_worth(a.over(b) + b.over(a), a.denominator.value() * b.denominator.value())
+  claim sum.exceeds(a, more, unit)
+
+  prove every parts: Parts {
+    if a.has_parts(parts, unit) { sum.is_worth(parts.count + more, unit) }
+  } by {
+    sum_in_parts(a, b, sum, parts.count, more, unit)
+  }
+}

@@ -1,7 +1,7 @@
 // Shows that a timeline's stays and requests add up to what the rules say of its events.
 part of timeline
 
-spec fn Timeline.held(self) -> [Held] { @versions.map(version => as_held(version)) }
+pub spec fn Timeline.held(self) -> [Held] { @versions.map(version => as_held(version)) }
 
 spec fn as_held(version: Version) -> Held {
   status: Status = if version.latest.until is not none {
@@ -16,7 +16,7 @@ spec fn as_held(version: Version) -> Held {
 }
 
 // Nothing has happened since `now`.
-spec fn Timeline.is_settled(self, now: Moment) -> Bool {
+pub spec fn Timeline.is_settled(self, now: Moment) -> Bool {
   every version in @versions {
     version.latest.from <= now and (version.latest.retired else now) <= now
   }
@@ -39,6 +39,16 @@ spec fn Timeline.knows_current(self) -> Bool {
   every index, version in @versions {
     (as_held(version).status is :current) == (@current() == index)
   }
+}
+
+// It has the versions that these events leave, and is ready for another.
+pub spec fn Timeline.follows(self, events: [Event], table: PriceTable) -> Bool {
+  rules.is_possible(events, @keeps_versions, table)
+    and @held() == rules.held(events, @keeps_versions, table)
+    and @versions.size == events.count(each => each is :put(_))
+    and @hidden == rules.hidden_by(events)
+    and @is_stacked()
+    and @knows_current()
 }
 
 proof fn current_is_subject(timeline: Timeline, event: Event) {
@@ -64,7 +74,7 @@ spec fn has_requests_of(event: Event, was: Timeline, now: Timeline, table: Price
 }
 
 // Whatever the event did to a version, it did at its own time. A put added one.
-spec fn has_stays_of(event: Event, was: Timeline, now: Timeline) -> Bool {
+pub spec fn has_stays_of(event: Event, was: Timeline, now: Timeline) -> Bool {
   count = was.versions.size
   now.versions.size == count + (if event is :put(_) { 1 } else { 0 })
     and (every i in 0..count {
@@ -74,7 +84,10 @@ spec fn has_stays_of(event: Event, was: Timeline, now: Timeline) -> Bool {
 }
 
 spec fn is_new(version: Version, at: Moment) -> Bool {
-  version.earlier.is_empty() and begins(version.latest, at) and version.latest.retired is none
+  version.created == at
+    and version.earlier.is_empty()
+    and begins(version.latest, at)
+    and version.latest.retired is none
 }
 
 spec fn begins(stay: Stay, at: Moment) -> Bool {
