@@ -745,11 +745,13 @@ test "a retried delete changes nothing on a bill" (
   script: Script,
   between: List<(Wait, Action)>,
   later: List<(Wait, Action)>,
+  drawn: [Policy; 3],
 ) {
+  policies = drawn[..each(0, 3)]
   delete = (Wait.no_time, Action.delete(:current))
   earlier = script.steps + [delete] + between.filter(((_, action)) => action is not :put(_, _))
-  once = live(Script { ..script, steps: earlier + later }, setting, none)
-  twice = live(Script { ..script, steps: earlier + [delete] + later }, setting, none)
+  once = live(Script { ..script, steps: earlier + later }, setting, none, policies)
+  twice = live(Script { ..script, steps: earlier + [delete] + later }, setting, none, policies)
   expect twice.events.size == once.events.size + 1
   expect real_bill([twice], setting) == real_bill([once], setting)
 }
