@@ -156,18 +156,3 @@ pub spec fn next(versions: [Tracked], now: Moment, limit: Moment?, scope: Scope)
   action = try first_planned(versions, now, scope)
   if limit is some(end) and end <= action.at { none } else { action }
 }
-
-// For proofs: a plan stays the same until its time.
-pub proof fn plan_holds(
-  index: Size,
-  position: Size,
-  versions: [Tracked],
-  now: Moment,
-  later: Moment,
-  scope: Scope,
-) {
-  spec plan = planned(index, position, versions, now, scope)
-  claim if now <= later <= (plan?.at else later) {
-    planned(index, position, versions, later, scope) == plan
-  }
-}

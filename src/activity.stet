@@ -1,4 +1,6 @@
 // Adds up what each lifecycle rule did in the billed month.
+part proofs/activity
+
 import big { Nat }
 import ./exact { Fraction }
 import ./expansion
@@ -69,7 +71,6 @@ pub fn add_all(
 
   for done, deed in deeds {
     invariant are_of(activities, earlier + deeds[..done], table, period)
-    invariant activities.map(each => each.name) == (old activities).map(each => each.name)
 
     spec before = activities
     if period.has(deed.at) { activities[deed.rule].add(deed, table) }
@@ -103,37 +104,4 @@ fn Activity.add(edit self, deed: Deed, table: PriceTable) {
     removal_cost(deed, table),
     invoice.parts_per_unit(table),
   )
-}
-
-spec fn Activity.has_added(self, deed: Deed, was: Activity, table: PriceTable) -> Bool {
-  @actions == was.actions + 1
-    and @bytes.value() == was.bytes.value() + deed.version.size
-    and @early_removal.exceeds(
-      was.early_removal,
-      removal_cost(deed, table),
-      invoice.parts_per_unit(table),
-    )
-}
-
-proof fn one_more(
-  was: Activity,
-  now: Activity,
-  position: Int,
-  deeds: [Deed],
-  deed: Deed,
-  table: PriceTable,
-  period: Period,
-) {
-  require was.is_of(position, deeds, table, period)
-  require if deed.rule == position and period.has(deed.at) {
-    now.has_added(deed, was, table)
-  } else {
-    identical(now, was)
-  }
-
-  claim now.is_of(position, deeds + [deed], table, period)
-
-  own = deeds.filter(each => each.rule == position and period.from <= each.at < period.until)
-  parts = exact.Parts { count: own.sum(each => removal_cost(each, table)) }
-  prove was.early_removal.has_parts(parts, invoice.parts_per_unit(table))
 }

@@ -66,13 +66,13 @@ pub fn Agenda.next(edit self, limit: Moment?, scope: Scope) -> Action? {
   var first = @first_planned(scope)
   if first is some(action) and limit is some(end) and end <= action.at { first = none }
   later = first?.at else limit else @now
+
+  // A plan stays the same until its time.
   prove every index: Size {
     every position: Size {
       actions.planned(index, position, @versions, later, scope)
         == actions.planned(index, position, @versions, @now, scope)
     }
-  } by {
-    actions.plan_holds(index, position, @versions, @now, later, scope)
   }
 
   @now = later
@@ -118,7 +118,7 @@ pub fn Agenda.update(edit self, index: Size, version: Tracked, scope: Scope) {
   }
 
   for position, rule in scope.lifecycle {
-    invariant @is_counted() and @is_ordered()
+    // The queue has what was planned before the change, and what the rules so far plan after it.
     invariant @versions == with_version(before, index, version)
     invariant has_all(@queue.items(), before, @now, scope)
     invariant every i: Size {
@@ -164,13 +164,6 @@ fn Agenda.first_with_at_most(self, newer: Int, last: Size) -> Size {
 
     middle = (low + high) / 2
     proof tally_counts_newer(self, middle)
-    prove every i in 0..last {
-      if is_old_at(i, @versions) {
-        (i <= middle) == (actions.newer_old(middle, @versions) <= actions.newer_old(i, @versions))
-      }
-    } by {
-      if i != middle { older_has_more(min(i, middle), max(i, middle), @versions) }
-    }
 
     if @old_ones.total_after(middle) <= newer { high = middle } else { low = middle + 1 }
   }

@@ -184,7 +184,6 @@ pub proof fn each_action_takes_room(progress: Progress, action: Action, scope: S
     tracked(progress.events, scope)[action.version],
     scope,
   )
-  prove rules.subject(event, before) is not none
   prove held(progress.events + [event], scope)
     == rules.direct_effect(event, before, scope.keeps_versions, scope.table)
 }
@@ -198,12 +197,6 @@ pub proof fn no_rules_change_nothing(object: Object, history: History, table: Pr
 
   scope = scope_of(object, history, table)
   nothing_is_added(object.events, none, scope)
-  prove every i, event in object.events {
-    can_follow(event, run(through(object.events[..i], scope), event.at(), scope), scope)
-      == rules.can_happen(event, held(object.events[..i], scope), table)
-  } by {
-    nothing_is_added(object.events[..i], event.at(), scope)
-  }
 }
 
 proof fn nothing_is_added(supplied: [Event], limit: Moment?, scope: Scope) {
@@ -215,8 +208,4 @@ proof fn nothing_is_added(supplied: [Event], limit: Moment?, scope: Scope) {
   if supplied.last() is some(last) {
     nothing_is_added(supplied[..supplied.size - 1], last.at(), scope)
   }
-
-  so_far = through(supplied, scope)
-  prove so_far.events == supplied and so_far.deeds.is_empty()
-  prove actions.next(tracked(so_far.events, scope), so_far.now, limit, scope) is none
 }

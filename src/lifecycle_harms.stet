@@ -85,7 +85,6 @@ pub proof fn a_rule_is_not_retroactive(
   if supplied.last() is some(last) and period.until <= last.at() {
     earlier = supplied[..supplied.size - 1]
     a_rule_is_not_retroactive(meter, earlier, position, more, fewer, period)
-    prove supplied == earlier + [last]
     the_past_is_fixed(meter, earlier, last, more, period)
     the_past_is_fixed(meter, earlier, last, fewer, period)
   } else {

@@ -30,10 +30,6 @@ pub fn Tally.add(edit self, index: Size, change: Int) {
       @nodes[i] + (if i == node / 2 { change } else { 0 }) == @nodes[2 * i] + @nodes[2 * i + 1]
     }
 
-    invariant every i in @size..2 * @size {
-      @nodes[i] == (old @nodes)[i] + if i == @size + index { change } else { 0 }
-    }
-
     node /= 2
     @nodes[node] += change
   }
@@ -45,7 +41,6 @@ pub fn Tally.total_after(self, index: Size) -> Int {
 
   var total = 0, low = @size + index + 1, high = 2 * @size
   while low < high {
-    invariant 1 <= low <= high <= 2 * @size
     invariant total + @nodes[low..high].sum() == @counts()[index + 1..].sum()
 
     proof parents_add_up(self, (low + 1) / 2, high / 2)

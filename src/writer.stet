@@ -85,7 +85,6 @@ fn Writer.act_until(edit self, limit: Moment?, scope: Scope) {
 
   loop {
     invariant @is_sound(scope)
-    invariant @events.is_empty() or @agenda.now <= (limit else @agenda.now)
     invariant expansion.run(@progress(), limit, scope)
       == expansion.run((old self).progress(), limit, scope)
 

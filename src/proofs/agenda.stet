@@ -41,12 +41,6 @@ proof fn tally_counts_newer(agenda: Agenda, index: Size) {
   if index + 1 < agenda.old_ones.size { tally_counts_newer(agenda, index + 1) }
 }
 
-proof fn older_has_more(older: Int, newer: Int, versions: [Tracked]) {
-  require 0 <= older < newer < versions.size
-  claim actions.newer_old(older, versions)
-    >= actions.newer_old(newer, versions) + if is_old_at(newer, versions) { 1 } else { 0 }
-}
-
 proof fn top_is_first(queue: [Action], index: Size) {
   require is_heap(queue, comes_before), index < queue.size
   claim not actions.precedes(queue[index], queue[0])
@@ -78,10 +72,4 @@ proof fn other_plans(
       and index < changed
       and is_old_at(index, after)
       and actions.newer_old(index, after) == kept)
-
-  if index >= was.size { return }
-  gained = (if version.status is :retained { 1 } else { 0 })
-    - if is_old_at(changed, was) { 1 } else { 0 }
-  prove actions.newer_old(index, after)
-    == actions.newer_old(index, was) + if index < changed { gained } else { 0 }
 }

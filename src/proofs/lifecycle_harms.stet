@@ -34,12 +34,6 @@ proof fn justified_run(progress: Progress, limit: Moment?, supplied: [Event], sc
 
   first_step(progress, limit, scope)
   action = next(progress, limit, scope) else return
-  prove justifies(
-    action,
-    expansion.event_for(action, scope.lifecycle[action.rule]),
-    progress.events,
-    scope,
-  )
   justified_run(acted(progress, action, scope), limit, supplied, scope)
 }
 
@@ -62,7 +56,6 @@ proof fn none_missed_in_run(occasion: Occasion, progress: Progress, limit: Momen
   first_step(progress, limit, scope)
   planned_in_time(occasion, tracked(progress.events, scope), progress.now, scope)
   action = next(progress, limit, scope) else return
-  prove not is_missed(occasion, progress.events, action.at, scope)
   none_missed_in_run(occasion, acted(progress, action, scope), limit, scope)
 }
 
@@ -107,7 +100,6 @@ proof fn run_can_stop(meter: Meter, progress: Progress, end: Moment, scope: Scop
 
   first_step(progress, end, scope)
   if next(progress, end, scope) is some(action) {
-    first_step(progress, none, scope)
     run_can_stop(meter, acted(progress, action, scope), end, scope, period)
   } else {
     late_run_adds_nothing(meter, progress, scope, period)
@@ -140,8 +132,6 @@ proof fn same_plan(
     actions.planned(index, rule, versions, now, fewer),
     position,
   )
-
-  prove more.lifecycle[shifted(rule, position)] == fewer.lifecycle[rule]
 }
 
 proof fn same_next(
@@ -169,13 +159,6 @@ proof fn same_next(
   }
 }
 
-proof fn same_tracked(events: [Event], more: Scope, fewer: Scope) {
-  require more.keeps_versions == fewer.keeps_versions, more.table == fewer.table
-  claim tracked(events, more) == tracked(events, fewer)
-
-  if events.size > 0 { same_tracked(events[..events.size - 1], more, fewer) }
-}
-
 spec fn is_same_progress(a: Progress, b: Progress) -> Bool {
   a.events == b.events and a.now == b.now and every number: Int {
     expansion.is_removed(number, a.deeds) == expansion.is_removed(number, b.deeds)
@@ -194,10 +177,8 @@ proof fn same_run(
   claim is_same_progress(run(a, end, more), run(b, end, fewer))
   decreases room(a, more)
 
-  same_tracked(a.events, more, fewer)
   same_next(tracked(a.events, more), a.now, end, position, more, fewer)
   first_step(a, end, more)
-  first_step(b, end, fewer)
   if next(a, end, more) is some(in_more) and next(b, end, fewer) is some(in_fewer) {
     same_run(acted(a, in_more, more), acted(b, in_fewer, fewer), end, position, more, fewer)
   }
