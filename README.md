@@ -2,8 +2,8 @@
 
 A library that prices a month of stored objects across storage classes, and a small command that
 drives it. From a price table and a customer's object histories, it works out storage, small-object
-padding, early removal, old versions, requests, retrieval and tiered transfer. It itemizes the bill,
-and names the objects that cost more in a cheaper class.
+padding, early removal, old versions, requests, retrieval and tiered transfer. It applies the
+customer's lifecycle rules, itemizes the bill, and names the objects that cost more in a cheaper class.
 
 ## The command
     stet build src/storage-bill/main.stet -o tmp/storage-bill
@@ -43,18 +43,19 @@ event to the end of that month, and shows whether the cheaper class has saved mo
 `--json` prints the bill as JSON, with exact quantities, such as `"13 1/3"` byte-hours. The command
 exits with 1 for an invalid table or history, 2 for a wrong command line or a file that can't be
 read, and 3 if the bill couldn't be written. It holds the history in memory: a million objects with
-three events each, all of them named, took about 14 seconds and 1.5 GB.
+three events each, all of them named, took about 14 seconds and 1.5 GB. With ten lifecycle rules,
+200,000 objects with four actions each took about 4 seconds, and one with 100,000 versions under 2.
 
 ## The library
 In your own project, run `stet add THIS_FOLDER acme/storage_bill`, with any scope in place of `acme`,
 and write `import acme/storage_bill`. [storage_bill.stet](storage_bill.stet) lists what you can use,
 and [examples/demo.stet](examples/demo.stet) is a whole program that calls it.
 
-The one call is `Bill(table, history, month)`. The result has `lines`, `total` and `costlier`. An
-invalid history fails with a `RepeatedKey` or a `BadEvent`. Build the inputs as records, or read
-them with `PriceTable.from_json` and `History.from_json`. `render_text` and `render_json` write a
-bill out. Each object in `costlier` has an exact `cost` and `better_cost` for the month, and a
-`cost_to_date` and `better_cost_to_date`. The JSON has the same names.
+The one call is `Bill(table, history, month)`. The result has `lines`, `total`, `costlier` and
+`lifecycle`. An invalid history fails with a `BadRule`, a `RepeatedKey` or a `BadEvent`. Build the
+inputs as records, or read them with `PriceTable.from_json` and `History.from_json`. `render_text`
+and `render_json` write a bill out. Each object in `costlier` has an exact `cost` and `better_cost`
+for the month, and a `cost_to_date` and `better_cost_to_date`. The JSON has the same names.
 
 ## A price table
 See [examples/prices.json](examples/prices.json). Prices have up to 10 decimal places.
@@ -85,13 +86,52 @@ which is billed until a delete gives its number. Deleting the current version by
 rollback: the newest one that's still stored becomes current, unless a delete with no number has come
 since its upload. Repeating a delete with no number is free. [NOTES.md](NOTES.md) has the finer rules.
 
+## Lifecycle rules
+Beside `objects`, a history may have `lifecycle`, a list of rules that move and delete versions as
+they age. A caller builds each as a `Rule`.
+
+```json
+"lifecycle": [
+  {"name": "cool", "prefix": "logs/", "after_days": 30, "op": "move", "class": "infrequent"},
+  {"name": "trim", "old": true, "keep_newest": 1, "after_days": 5, "op": "delete"}
+]
+```
+
+| Field | Meaning |
+|-|-|
+| `name` | The name to print on the bill. Each rule needs its own. |
+| `after_days` | How old a version has to be, in whole days of 24 hours. The current version's age counts from its upload, and an old one's from when it last became old. |
+| `op` | `delete`, or `move` with a `class`. A move only goes to a lower storage price, and also waits `after_days` from the version's latest move to a higher one. |
+| `prefix` | Optional: only keys that begin with exactly this. |
+| `min_bytes` | Optional: only versions of at least this size, unpadded. |
+| `old` | Optional: if it's true, only old versions. Otherwise, only the current one. |
+| `keep_newest` | Optional, with `old`: only while at least this many newer old versions are stored. |
+| `from`, `until` | Optional: it acts only from the first time, and before the second. |
+
+A rule acts at the first moment that all its conditions hold, even after the object's last event. Its
+action is an ordinary move or delete, with the usual charges, and deleting the current version is a
+delete with no number. A later delete by the number of a version that a rule has removed is free, but
+a read or a move of it refuses the history. [NOTES.md](NOTES.md) says how ties are settled.
+
+The bill lists every rule, in order, with its `name`, its `actions` in the month, the unpadded `bytes`
+of the versions in those, and the cost of the `early_removal` that they were charged. That cost is
+already in the lines. A caller gets these exactly, as an `Activity`. In JSON they're strings, in a
+list `lifecycle`, and in text a table after the total. With no rules, neither report has them.
+
 ## What's proved, and what's tested
 The billing rules are written out a second time, in a form that only claims use. src/rules.stet says
 what an object's events use, src/invoice.stet what the lines are, and src/comparison.stet which
-objects are named. `Bill.new` is proved to follow them.
+objects are named. src/actions.stet says when a lifecycle rule acts, and src/expansion.stet what a
+history is with those actions written out. `Bill.new` is proved to follow them.
 
 **Proved of a bill,** for every price table, history and month:
-- A history is refused just when a key is listed twice or an event couldn't have happened.
+- A history is refused just when a lifecycle rule is invalid, a key is listed twice, or an event
+  couldn't have happened after the events and actions before it.
+- The lines, total and named objects are those of the history with the rules' actions written out as
+  events, and without the deletes of versions that a rule had removed. The rest of this list is about
+  that written-out history. With no rules, it's the one that was supplied.
+- Every lifecycle rule is listed, in order, with exactly its actions in the month, their bytes and the
+  cost of their early removals.
 - The bill has one line for each class and charge that was used, and for each tier that was reached,
   and no other. Its quantity is exactly what the rules give for the events, and its price is the
   table's. That covers storage, old versions, padding, early removal, requests and retrieval, and
@@ -110,7 +150,8 @@ objects are named. `Bill.new` is proved to follow them.
 - Underneath, a version is in exactly one class at each moment from its upload to its deletion, and
   in none at other times.
 
-**Proved of the rules themselves,** in src/harms.stet, in case a rule is wrong:
+**Proved of the rules themselves,** in src/harms.stet, in case a billing rule is wrong. These are
+about a history whose actions are already written out, or that has no lifecycle rules:
 - Over all the classes, an object's storage and old versions come to each version's size times its
   time from upload to deletion, in any period. A retained version is deleted only by its number.
 - At most one version of an object is current. It's the newest that's stored, and no delete with no
@@ -119,9 +160,16 @@ objects are named. `Bill.new` is proved to follow them.
   in any month. If it's in order, it doesn't get the history refused.
 - Two periods in a row use just what they would as one, so nothing is billed in two months.
 - A cost to date is the sum of that history's costs in each month up to the billed one.
- of a month changes none of that month's quantities.
+- An event after the end of a month changes none of that month's quantities.
 - If a history ends with a delete, making it earlier in the same month never adds to what's billed
   at a class's storage price, even with the early removal.
+
+**Proved with any lifecycle rules,** in src/lifecycle_harms.stet:
+- Each event that's billed was supplied, or is the action of a rule whose conditions all held then.
+- Once a moment's events and actions are over, no rule applies to any version.
+- An event after the end of a month changes none of that month's quantities.
+- A rule changes none of an object's quantities in a month that ends by its `from`, wherever it's
+  listed. Like a later event, it can still get the whole history refused.
 
 **Where the proofs stop.** They start from a `PriceTable` and a `History`, and end at a `Bill`. They
 cover the calls that return, so they don't rule out a panic, or running out of memory. They assume
@@ -129,11 +177,13 @@ the claims of Stet's big integers and calendar.
 
 **Only tested:**
 - That the rules are the ones in NOTES.md. A separate model lives through each day of generated
-  histories, with generated tables and months, and times down to a microsecond. Each line's quantity
-  and amount, and every field of a named object, have to agree with it.
+  histories, with generated tables, months and lifecycle rules, and times down to a microsecond. Each
+  line's quantity and amount, every field of a named object, and each rule's totals have to agree
+  with it.
 - That named objects with the same extra cost keep the history's order, by the model and an example.
-- That a repeated delete leaves the named objects as they were too, by comparing generated bills.
-- Which event and mistake a refusal reports, by examples.
+- That a repeated delete leaves the named objects as they were too, and changes nothing under
+  lifecycle rules, by comparing generated bills.
+- Which event or rule a refusal reports, and why, by examples.
 - Reading JSON, by examples and with damaged input.
 - The two reports, by examples. Their amounts and totals are also compared with the model's,
   and the text's layout is tried with generated names.

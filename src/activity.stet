@@ -57,7 +57,7 @@ pub spec fn are_of(
 
 pub fn unused(name: Str) -> Activity { Activity { name } }
 
-// There's an activity for each rule, in order.
+// There's an activity for each rule, in order. `earlier` is what has been added so far.
 pub fn add_all(
   edit activities: List<Activity>,
   deeds: [Deed],
