@@ -1,11 +1,15 @@
 # Notes
 
 ## Open questions about the spec
-- Should a lifecycle rule be able to get an earlier month refused? A rule changes no charge in a month
-  that ends by its `from`, but an impossible event refuses the history in every month. So if a rule
-  from December deletes a version that's read in January, there's no bill for November either.
+- Is it right that a bill ends where the next one starts, even after a short month? The billing day's
+  ticket says "one calendar month after it starts". With day 31, that would end the bill for 2027-02
+  with 27 March, and the next starts on the 31st, so three days would be on no bill, against rules 4,
+  5, 8 and 10. Those rules win: that bill covers 28 February to 30 March. The two only differ for
+  days 29 to 31, in a month that has no such day.
 
 ## Rules that must always hold
+Here and below, a month is the dates of one bill, from one billing day up to the next.
+
 1. Each version of my object is in exactly one class at a time, from its upload to its deletion.
 2. My byte-hours are counted without rounding, and none is billed in two months.
 3. An early removal charge covers only the part of the minimum stay that I didn't serve.
@@ -24,12 +28,19 @@
     a rule applies to it.
 13. A rule changes no charge in a month that ends by its `from`.
 14. An event after the end of a month changes none of that month's quantities, with rules or without.
+15. An impossible event refuses my history in every month, even if a rule that starts later made it
+    impossible.
+16. With no billing day, or with day 1, my bill is for the calendar month, and neither report gives
+    its dates.
+17. Every part of my bill goes by the dates that it shows.
 
 ## Other rules that a user would notice
 - Months are in UTC. An event at midnight between two months belongs to the later one.
+- A `billing_day` is refused even with no objects, if it's anything but a whole number from 1 to 31.
+  That includes `null` and a number in quotes. The message names the field.
 - Time is counted in microseconds. Finer digits of a timestamp are dropped when it's read. A leap
   second is read as the first second of the next day.
-- A GB-month is the price table's fixed number of hours, however long the calendar month is.
+- A GB-month is the price table's fixed number of hours, however long the month is.
 - Events at the same time happen in the order listed.
 - Amounts have two decimal places in every currency. Each line is rounded once, and half a cent
   goes up.
