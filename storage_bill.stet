@@ -6,6 +6,7 @@ pub module
 import ./src/activity
 import ./src/bill
 import ./src/costlier
+import ./src/cycle
 import ./src/exact
 import ./src/history
 import ./src/json_report
@@ -55,6 +56,7 @@ pub type BadEvent = timeline.BadEvent
 pub type Mistake = timeline.Mistake
 pub type BadRule = lifecycle.BadRule
 pub type Flaw = lifecycle.Flaw
+pub type BadBillingDay = cycle.BadBillingDay
 
 // Writes a bill for a person to read.
 pub fn render_text(priced: Bill) -> Text { text_report.render(priced) }

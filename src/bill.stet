@@ -2,10 +2,11 @@
 part proofs/bill
 
 import big { Nat }
-import time { YearMonth }
+import time { Date, YearMonth }
 import ./activity { Activity }
 import ./comparison
 import ./costlier { Costlier }
+import ./cycle { BadBillingDay, Cycle }
 import ./exact { Money }
 import ./expansion
 import ./history { History, Object, RepeatedKey }
@@ -53,6 +54,8 @@ fn Line.new(take item: Item, take quantity: Nat, price: Price, table: PriceTable
 
 pub type Bill {
   pub readonly month: YearMonth,
+  pub readonly first_day: Date,
+  pub readonly last_day: Date,  // It's billed too.
   pub readonly currency: Text,
   pub readonly lines: List<Line>,
   pub readonly total: Money,
@@ -60,17 +63,24 @@ pub type Bill {
   pub readonly lifecycle: List<Activity>,  // One for each rule, in order.
 }
   claim @total.cents.value() == @lines.sum(line => line.amount.cents.value())
+  claim @first_day.start_of_day() <= @last_day.start_of_day()
 
-// Fails if a rule is invalid, a key is listed twice, or any event is impossible, even one outside
-// the month.
+// The time that a bill says it covers.
+spec fn Bill.shown_period(self) -> Period {
+  Period { from: @first_day.start_of_day(), until: @last_day.start_of_day() + 24h }
+}
+
+// The month runs from the history's billing day. Fails if that day or a rule is invalid, the bill
+// would end after 9999, a key is listed twice, or any event is impossible, even in another month.
 pub fn Bill.new(table: PriceTable, history: History, month: YearMonth) -> Bill
-    fails BadRule | RepeatedKey | BadEvent {
+    fails BadBillingDay | BadRule | RepeatedKey | BadEvent {
   // These are the history's objects, with the lifecycle rules' actions written out.
   spec objects = expansion.objects(history, table)
 
   // A history is refused only for those reasons.
   claim succeeds
-    == (lifecycle.are_valid(history.lifecycle, table)
+    == (cycle.exists(month, history.billing_day)
+      and lifecycle.are_valid(history.lifecycle, table)
       and history.has_distinct_keys()
       and every object in history.objects { expansion.is_accepted(object, history, table) })
   claim if succeeds {
@@ -79,21 +89,26 @@ pub fn Bill.new(table: PriceTable, history: History, month: YearMonth) -> Bill
     }
   }
 
+  // It shows the billing day's dates, and all the claims below go by the dates that it shows.
+  claim if succeeds {
+    cycle.are_dates(result.first_day, result.last_day, month, history.billing_day)
+  }
+
   // It has a line for each thing that's due by the rules, at the table's price, and no other line.
   claim if succeeds {
-    entries(result.lines) == invoice.entries(objects, table, period_of(month))
+    entries(result.lines) == invoice.entries(objects, table, result.shown_period())
   }
 
   // It names each costlier object once, and no other, and all that it says of each is true.
   claim if succeeds {
     is_permutation(
       result.costlier.map(found => found.key),
-      comparison.costlier_keys(objects, table, period_of(month)),
+      comparison.costlier_keys(objects, table, result.shown_period()),
     )
   }
 
   claim if succeeds {
-    comparison.are_right(result.costlier, objects, table, period_of(month))
+    comparison.are_right(result.costlier, objects, table, result.shown_period())
   }
 
   claim if succeeds and can_be_compared(result.costlier) { is_largest_first(result.costlier) }
@@ -106,13 +121,14 @@ pub fn Bill.new(table: PriceTable, history: History, month: YearMonth) -> Bill
         result.lifecycle,
         deeds_on(history.objects, history, table),
         table,
-        period_of(month),
+        result.shown_period(),
       )
   }
 
+  days = Cycle(month, history.billing_day)
   lifecycle.check(history.lifecycle, table)
   history.check_keys()
-  period = period_of(month)
+  period = days.period()
   var used = Usage.empty(), named = List<Costlier>()
   var activities = history.lifecycle.map(rule => activity.unused(rule.name))
   for done, object in history.objects {
@@ -151,7 +167,16 @@ pub fn Bill.new(table: PriceTable, history: History, month: YearMonth) -> Bill
   lines = class_lines(used, table) + transfer_lines(used, table)
   proof same_entries(used, objects, table, period)
   total = total_of(lines)
-  Bill { month, currency: table.currency, lines, total, costlier: named, lifecycle: activities }
+  Bill {
+    month,
+    first_day: days.first_day,
+    last_day: days.last_day,
+    currency: table.currency,
+    lines,
+    total,
+    costlier: named,
+    lifecycle: activities,
+  }
 }
 
 fn add_object(
@@ -188,21 +213,6 @@ fn sort_by_extra(edit named: List<Costlier>) {
 
   proof extras_have_an_order(named)
   named.sort_with((a, b) => b.extra.is_less(a.extra))
-}
-
-// Months are in UTC.
-fn period_of(month: YearMonth) -> Period {
-  claim result.from == month.first_day().start_of_day()
-  claim result.until.micros() - result.from.micros()
-    == time.days_in_month(month.year, month.month) * 86_400_000_000
-
-  Period { from: month.first_day().start_of_day(), until: month.last_day().start_of_day() + 24h }
-}
-
-// Each moment is in just one month.
-pub proof fn months_meet(month: YearMonth, next: YearMonth) {
-  require next.year * 12 + next.month == month.year * 12 + month.month + 1
-  claim period_of(month).until == period_of(next).from
 }
 
 fn class_lines(used: Usage, table: PriceTable) -> List<Line> {

@@ -1,5 +1,6 @@
 import ./history { Object, Read }
-import ./samples { day, delete, gb, get, june, move, plain, put, sample_table, versioned }
+import ./lifecycle { Rule }
+import ./samples { day, delete, expire, gb, get, june, move, plain, put, sample_table, versioned }
 
 fn amounts(take objects: List<Object>, month: YearMonth = june) -> Text {
   bill = Bill(sample_table(), History { objects }, month)
@@ -66,6 +67,20 @@ test "an impossible event is refused even if it's in another month" {
     mistake: :no_current_version,
     ..,
   }
+}
+
+test "an event that a later rule made impossible is refused in an earlier month too" {
+  history = History { objects: [plain([put(0, 1, "hot"), get(91)])], billing_day: each(1, 15) }
+  expect Bill(sample_table(), history, june).month == june
+
+  with_rule = History { ..history, lifecycle: [Rule { ..expire(0), from: day(90) }] }
+  expect Bill(sample_table(), with_rule, june) fails BadEvent { number: 2, .. }
+}
+
+test "a month that's too short for the billing day is billed up to the next bill" {
+  // These are 30 and 31 July. A calendar month from 30 June would leave the first on no bill.
+  history = History { objects: [plain([put(59, 300 * gb, "hot"), delete(60)])], billing_day: 31 }
+  expect Bill(sample_table(), history, june).lines.map(line => "{line.amount}") == ["0.20", "0.01"]
 }
 
 test "an object can't be listed twice" {

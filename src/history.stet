@@ -3,7 +3,11 @@ import json { Json }
 import ./lifecycle { Rule }
 import ./prices { Count, Positive }
 
-pub data History { objects: List<Object>, lifecycle: List<Rule> = [] }
+pub data History {
+  objects: List<Object>,
+  lifecycle: List<Rule> = [],
+  billing_day: Int = 1,  // The day of the month on which a bill starts. `Bill.new` checks it.
+}
 
 pub data Object {
   key: Text,
