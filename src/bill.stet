@@ -65,6 +65,9 @@ pub type Bill {
   claim @total.cents.value() == @lines.sum(line => line.amount.cents.value())
   claim @first_day.start_of_day() <= @last_day.start_of_day()
 
+// It's true just when the billing day is 1.
+internal fn Bill.is_calendar_month(self) -> Bool { @first_day.day == 1 }
+
 // The time that a bill says it covers.
 spec fn Bill.shown_period(self) -> Period {
   Period { from: @first_day.start_of_day(), until: @last_day.start_of_day() + 24h }
@@ -93,6 +96,8 @@ pub fn Bill.new(table: PriceTable, history: History, month: YearMonth) -> Bill
   claim if succeeds {
     cycle.are_dates(result.first_day, result.last_day, month, history.billing_day)
   }
+
+  claim if succeeds { result.is_calendar_month() == (history.billing_day == 1) }
 
   // It has a line for each thing that's due by the rules, at the table's price, and no other line.
   claim if succeeds {

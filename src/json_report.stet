@@ -10,6 +10,8 @@ import ./storage
 
 data BillJson is Json {
   month: time.YearMonth,
+  first_day: time.Date?,  // Both days are left out for a calendar month.
+  last_day: time.Date?,
   currency: Text,
   lines: List<LineJson>,
   total: Text,
@@ -46,6 +48,8 @@ data ActivityJson { name: Text, actions: Text, bytes: Text, early_removal: Text 
 pub fn render(bill: Bill) -> Text {
   document = BillJson {
     month: bill.month,
+    first_day: if bill.is_calendar_month() { none } else { bill.first_day },
+    last_day: if bill.is_calendar_month() { none } else { bill.last_day },
     currency: bill.currency,
     lines: bill.lines.map(line_json),
     total: "{bill.total}",

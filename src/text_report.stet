@@ -13,7 +13,8 @@ pub fn render(bill: Bill) -> Text {
   for line in bill.lines { rows.push(line_row(line)) }
   rows.push(["Total", "", "", "", "", "{bill.total}"])
 
-  var text = unicode.format_table([["Storage bill for {bill.month}, in {bill.currency}"]], [])
+  days = if bill.is_calendar_month() { "" } else { " ({bill.first_day} to {bill.last_day})" }
+  var text = unicode.format_table([["Storage bill for {bill.month}{days}, in {bill.currency}"]], [])
   text.add("\n" + in_columns(rows, [:left, :left, :right, :left, :left, :right]))
   if not bill.lifecycle.is_empty() { text.add("\n" + lifecycle_section(bill.lifecycle)) }
   if not bill.costlier.is_empty() { text.add("\n" + costlier_section(bill.costlier)) }

@@ -7,6 +7,9 @@ import storage_bill {
 import time { YearMonth }
 
 const example_prices: Str = embed "../examples/prices.json"
+const example_history: Str = embed "../examples/history.json"
+const example_text: Str = embed "../examples/bill.txt"
+const example_json: Str = embed "../examples/bill.json"
 
 // A date is a month and a day of 2026, as in "11-25".
 fn midnight(date: Str) -> Moment {
@@ -273,6 +276,10 @@ test "a bill runs from the billing day into the next month" {
   bill = bill_of(History { objects, billing_day: 15 })
   expect dates(bill) == "2026-11-15 to 2026-12-14"
   expect summary(bill) == ["standard storage 840 (19.32)", "total 19.32"]
+  expect storage_bill.render_text(bill).lines()[0]
+    == "Storage bill for 2026-11 (2026-11-15 to 2026-12-14), in USD"
+  expect storage_bill.render_json(bill)
+    .starts_with(`{"month":"2026-11","first_day":"2026-11-15","last_day":"2026-12-14",`)
 }
 
 test "a delete at midnight on the billing day is on the bill that starts then" {
@@ -317,6 +324,14 @@ test "a bill can start on the last day of a year" {
   bill = bill_of(from_day(31, [put("10-01", 730)]), "2026-12")
   expect dates(bill) == "2026-12-31 to 2027-01-30"
   expect summary(bill) == ["standard storage 744 (17.11)", "total 17.11"]
+}
+
+test "with day 1, or no billing day, only a caller gets the dates" {
+  field = each("", `"billing_day": 1, `)
+  bill = bill_of(History.from_json(example_history.replace(`"objects"`, field + `"objects"`)))
+  expect dates(bill) == "2026-11-01 to 2026-11-30" and "{bill.total}" == "118.79"
+  expect storage_bill.render_text(bill) == example_text
+  expect storage_bill.render_json(bill) == example_json
 }
 
 test "there's no bill for an invalid billing day, or past the year 9999" {

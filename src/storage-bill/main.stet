@@ -11,7 +11,7 @@ import time
 data Options {
   prices: cli.File,       // the price table, as JSON
   history: cli.File,      // the objects' histories, as JSON
-  month: time.YearMonth,  // the month to bill, in UTC
+  month: time.YearMonth,  // the month to bill, from the history's billing day, in UTC
   json: Bool,             // print JSON, with exact quantities
 }
 

@@ -75,6 +75,33 @@ test "an invalid rule exits with 1, and the message says which it is" with scena
   })
 }
 
+fn run_with_day(billing_day: Str, month: Str = "2026-11") -> CommandResult {
+  write_file("history", `{"objects": [], "billing_day": ` + billing_day + "}")
+  run_command("prices history --month {month}")
+}
+
+test "an invalid billing day exits with 1, and the message names the field" with scenarios {
+  with_examples(() => {
+    for day in ["0", "32", "-1"] {
+      expect run_with_day(day) == refused(1, "history: billing_day must be 1 to 31, and not {day}")
+    }
+
+    for day in ["1.5", "null", `"15"`, "true", "[15]", "99999999999999999999"] {
+      outcome = run_with_day(day)
+      expect outcome.exit_code == 1 and outcome.stdout.is_empty()
+      expect outcome.stderr.starts_with(`storage-bill: history: "billing_day": `)
+    }
+  })
+}
+
+test "a bill that would end after 9999 exits with 1" with scenarios {
+  with_examples(() => {
+    expect run_with_day("1", "9999-12").exit_code == 0
+    expect run_with_day("2", "9999-12")
+      == refused(1, "history: with billing_day 2, this bill would end after the year 9999")
+  })
+}
+
 test "a missing file or a wrong command line exits with 2" with scenarios {
   with_examples(() => {
     expect run_command("prices x --month 2026-11") == refused(2, `"x": no such file or folder`)
