@@ -15,13 +15,18 @@ import ./text_report
 const an_hour = 3_600_000_000
 const a_day = 24 * an_hour
 
-// A month's start is in days from the start of 1970.
-table Month     | year: Int | number: Int | start: Int | days: Int {
-  june          | 2026      | 6           | 20_605     | 30
-  december      | 2026      | 12          | 20_788     | 31
-  february      | 2100      | 2           | 47_513     | 28
-  leap_february | 2028      | 2           | 21_215     | 29
-  before_1970   | 1969      | 12          | -31        | 31
+// A billed month starts on its billing day, which `start` gives in days from the start of 1970.
+table Month     | year: Int | number: Int | start: Int | days: Int | billing_day: Int {
+  june          | 2026      | 6           | 20_605     | 30        | 1
+  december      | 2026      | 12          | 20_788     | 31        | 1
+  february      | 2100      | 2           | 47_513     | 28        | 1
+  leap_february | 2028      | 2           | 21_215     | 29        | 1
+  before_1970   | 1969      | 12          | -31        | 31        | 1
+  second        | 2026      | 6           | 20_606     | 30        | 2
+  new_year      | 1969      | 12          | -17        | 31        | 15
+  into_short    | 2027      | 1           | 20_849     | 28        | 31
+  from_short    | 2027      | 2           | 20_877     | 31        | 31
+  from_leap_day | 2028      | 2           | 21_243     | 30        | 30
 }
 
 // Each class has any rent and any terms, so they come in any order, and may tie.
@@ -585,7 +590,8 @@ fn real_bill(worlds: [World], setting: Setting) -> Bill {
   })
 
   month = YearMonth { year: setting.month.year, month: setting.month.number }
-  Bill(setting.table(), History { objects, lifecycle: worlds[0].lifecycle }, month)
+  billing_day = setting.month.billing_day
+  Bill(setting.table(), History { objects, lifecycle: worlds[0].lifecycle, billing_day }, month)
 }
 
 test "a bill agrees with the model" (setting: Setting, scripts: [Script; 3]) {
@@ -690,6 +696,8 @@ fn expect_agreement(setting: Setting, scripts: [Script], policies: [Policy] = []
   table = setting.table()
   worlds = List.filled_by(scripts.size, i => live(scripts[i], setting, none, policies, "logs/{i}"))
   bill = real_bill(worlds, setting)
+  expect bill.first_day.day_number() == setting.month.start
+  expect bill.last_day.day_number() == setting.month.start + setting.month.days - 1
 
   lines = expected_lines(worlds, table)
   expect number(bill.total.cents) == lines.sum(line => line.cents)
