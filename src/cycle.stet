@@ -19,6 +19,7 @@ pub BadBillingDay is Shown {
 }
 
 pub fn Cycle.new(month: YearMonth, billing_day: Int) -> Cycle fails BadBillingDay {
+  claim never panics
   claim succeeds == exists(month, billing_day)
   claim if succeeds {
     are_dates(result.first_day, result.last_day, month, billing_day)
