@@ -51,11 +51,12 @@ In your own project, run `stet add THIS_FOLDER acme/storage_bill`, with any scop
 and write `import acme/storage_bill`. [storage_bill.stet](storage_bill.stet) lists what you can use,
 and [examples/demo.stet](examples/demo.stet) is a whole program that calls it.
 
-The one call is `Bill(table, history, month)`. The result has `lines`, `total`, `costlier` and
-`lifecycle`. An invalid history fails with a `BadRule`, a `RepeatedKey` or a `BadEvent`. Build the
-inputs as records, or read them with `PriceTable.from_json` and `History.from_json`. `render_text`
-and `render_json` write a bill out. Each object in `costlier` has an exact `cost` and `better_cost`
-for the month, and a `cost_to_date` and `better_cost_to_date`. The JSON has the same names.
+The one call is `Bill(table, history, month)`. The result has `first_day`, `last_day`, `lines`,
+`total`, `costlier` and `lifecycle`. An invalid history fails with a `BadBillingDay`, a `BadRule`, a
+`RepeatedKey` or a `BadEvent`. Build the inputs as records, or read them with `PriceTable.from_json`
+and `History.from_json`. `render_text` and `render_json` write a bill out. Each object in `costlier`
+has an exact `cost` and `better_cost` for the month, and a `cost_to_date` and `better_cost_to_date`.
+The JSON has the same names.
 
 ## A price table
 See [examples/prices.json](examples/prices.json). Prices have up to 10 decimal places.
@@ -85,6 +86,21 @@ object has `"keeps_versions": true`, an overwrite or a delete with no number lea
 which is billed until a delete gives its number. Deleting the current version by its number is a
 rollback: the newest one that's still stored becomes current, unless a delete with no number has come
 since its upload. Repeating a delete with no number is free. [NOTES.md](NOTES.md) has the finer rules.
+
+## The billing day
+Beside `objects`, a history may have `billing_day`, a whole number from 1 to 31. It's 1 if it's left
+out. A month's bill starts at midnight UTC on that day, or on the month's last day if it has no such
+day, and ends where the next month's starts. On this page, "the month" means those dates, for the
+transfer tiers too. There's no bill if its last day would be after the year 9999.
+
+| `billing_day` | Month | First day | Last day |
+|-|-|-|-|
+| 15 | 2026-11 | 2026-11-15 | 2026-12-14 |
+| 31 | 2027-01 | 2027-01-31 | 2027-02-27 |
+| 31 | 2027-02 | 2027-02-28 | 2027-03-30 |
+
+A caller always gets both days. Unless the billing day is 1, the JSON has `first_day` and `last_day`
+after `month`, and the text begins `Storage bill for 2026-11 (2026-11-15 to 2026-12-14), in USD`.
 
 ## Lifecycle rules
 Beside `objects`, a history may have `lifecycle`, a list of rules that move and delete versions as
@@ -125,8 +141,11 @@ objects are named. src/actions.stet says when a lifecycle rule acts, and src/exp
 history is with those actions written out. `Bill.new` is proved to follow them.
 
 **Proved of a bill,** for every price table, history and month:
-- A history is refused just when a lifecycle rule is invalid, a key is listed twice, or an event
-  couldn't have happened after the events and actions before it.
+- A history is refused just when its billing day or a lifecycle rule is invalid, a key is listed
+  twice, an event couldn't have happened after the events and actions before it, or the bill would
+  end after 9999. Only the last of those depends on the month.
+- The bill's first and last days are those of the billing day. Its lines, named objects and rules'
+  totals all go by those days, from midnight UTC on the first to the end of the last.
 - The lines, total and named objects are those of the history with the rules' actions written out as
   events, and without the deletes of versions that a rule had removed. The rest of this list is about
   that written-out history. With no rules, it's the one that was supplied.
@@ -146,7 +165,8 @@ history is with those actions written out. `Bill.new` is proved to follow them.
   the best, and the first in the table if several tie. The largest extra cost is listed first.
 - A named object's costs to date are exactly what the same two histories cost, from its first event
   to the end of the month.
-- A month starts at midnight UTC on its first day, and ends where the next one starts.
+- With any billing day, a month ends just where the next one starts. With day 1, it's the calendar
+  month.
 - Underneath, a version is in exactly one class at each moment from its upload to its deletion, and
   in none at other times.
 
@@ -177,16 +197,16 @@ the claims of Stet's big integers and calendar.
 
 **Only tested:**
 - That the rules are the ones in NOTES.md. A separate model lives through each day of generated
-  histories, with generated tables, months and lifecycle rules, and times down to a microsecond. Each
-  line's quantity and amount, every field of a named object, and each rule's totals have to agree
-  with it.
+  histories, with generated tables and lifecycle rules, ten pairs of a month and a billing day, and
+  times down to a microsecond. The dates, each line's quantity and amount, every field of a named
+  object, and each rule's totals have to agree with it.
 - That named objects with the same extra cost keep the history's order, by the model and an example.
 - That a repeated delete leaves the named objects as they were too, and changes nothing under
   lifecycle rules, by comparing generated bills.
-- Which event or rule a refusal reports, and why, by examples.
+- Which event, rule or field a refusal reports, and why, by examples.
 - Reading JSON, by examples and with damaged input.
-- The two reports, by examples. Their amounts and totals are also compared with the model's,
-  and the text's layout is tried with generated names.
+- The two reports, and the dates in them, by examples. Their amounts and totals are also compared
+  with the model's, and the text's layout is tried with generated names.
 - The command, its largest inputs, and calling the library from another project, by examples and
   the scripts in test/.
 
