@@ -159,18 +159,20 @@ history is with those actions written out. `Bill.new` is proved to follow them.
 - A month's transfer is split at the tiers' boundaries, with no byte lost or counted twice.
 - Each line's amount is its quantity at its price, to the nearest cent, and half a cent goes up. The
   total is the sum of the lines.
-- An object is named, once, just when it was billed for a cheaper class than some other, and its
-  history would have cost less with that other in place of every cheaper one. Its two costs, its
-  extra cost, its classes and its causes are exactly those of the two histories. The better class is
-  the best, and the first in the table if several tie. The largest extra cost is listed first.
-- A named object's costs to date are exactly what the same two histories cost, from its first event
-  to the end of the month.
-- With any billing day, a month ends just where the next one starts. With day 1, it's the calendar
-  month.
-- Underneath, a version is in exactly one class at each moment from its upload to its deletion, and
-  in none at other times.
+- An object is named, once, just when it would have cost less this month with a more expensive class
+  in place of every cheaper one in its history. A class is tried only if its storage price is above
+  that of one that the object was billed for this month.
+- Of the classes that are tried, the better class is the one that would have cost least this month,
+  and the first in the table if several tie. The largest extra cost is listed first.
+- A named object's costs, extra cost, classes and causes are exactly those of two histories: the real
+  one, and the one with the better class. So are its costs to date, from its first event to the end
+  of the month.
+- While the billing day stays the same, a month ends just where the next one starts. With day 1, it's
+  the calendar month. Changing the day can put some days on two bills, or on none.
+- A version is in exactly one class at each moment from its upload to its deletion, and in none at
+  other times.
 
-**Proved of the rules themselves,** in src/harms.stet, in case a billing rule is wrong. These are
+**Proved of the billing rules themselves,** in src/harms.stet, in case one of them is wrong. These are
 about a history whose actions are already written out, or that has no lifecycle rules:
 - Over all the classes, an object's storage and old versions come to each version's size times its
   time from upload to deletion, in any period. A retained version is deleted only by its number.
@@ -178,11 +180,13 @@ about a history whose actions are already written out, or that has no lifecycle 
   number has come since its upload.
 - Repeating a delete with no number, with no put in between, changes none of an object's quantities
   in any month. If it's in order, it doesn't get the history refused.
-- Two periods in a row use just what they would as one, so nothing is billed in two months.
+- An object's quantities for two months in a row add up to those for the whole time, so nothing is
+  billed in both.
 - A cost to date is the sum of that history's costs in each month up to the billed one.
 - An event after the end of a month changes none of that month's quantities.
-- If a history ends with a delete, making it earlier in the same month never adds to what's billed
-  at a class's storage price, even with the early removal.
+- If an object's last event is a delete, making it earlier in the same month never adds to a class's
+  storage, old versions, padding and early removal, taken together. With lifecycle rules it can cost
+  more, since they may then act sooner.
 
 **Proved with any lifecycle rules,** in src/lifecycle_harms.stet:
 - Each event that's billed was supplied, or is the action of a rule whose conditions all held then.
@@ -211,4 +215,6 @@ the claims of Stet's big integers and calendar.
   the scripts in test/.
 
 **Checked at run time:** the rules for a price table, such as that its classes have different names
-and its tiers rise from 0, and the ranges of a history's numbers. The proofs rely on those.
+and its tiers rise from 0, and the ranges of an event's numbers, such as that no size is negative. The
+proofs rely on those. `from_json` refuses input that breaks one, but a caller who builds such a record
+gets a panic.
