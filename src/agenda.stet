@@ -1,7 +1,9 @@
-// Finds what the lifecycle rules do next to an object, without looking at all its versions.
+// Finds what the lifecycle rules do next to an object, without looking at all its versions, or at
+// rules that can't act on it.
 part proofs/agenda
 
 import ./actions
+import ./bounds { Bounds }
 import ./lifecycle { Rule }
 import ./prices { ClassId, Count, PriceTable }
 import ./storage
@@ -45,6 +47,10 @@ fn comes_before(a: Action, b: Action) -> Bool {
 pub type Agenda {
   pub readonly versions: List<Tracked> = [],
   pub readonly now: Moment = Moment.epoch(),
+  bounds: Bounds,
+
+  // The positions of the rules that may yet act. An account can have thousands of others.
+  candidates: List<Size>,
 
   // It has a 1 for each old version.
   old_ones: Tally,
@@ -53,7 +59,37 @@ pub type Agenda {
   queue: Heap<Action> = Heap(),
 }
 
-pub fn Agenda.new(most_versions: Size) -> Agenda { Agenda { old_ones: Tally(most_versions) } }
+pub fn Agenda.new(bounds: Bounds, scope: Scope) -> Agenda {
+  proved require scope.is_valid()
+  claim result.is_up_to_date(scope) and result.versions.is_empty() and result.now == Moment.epoch()
+
+  var candidates = List<Size>()
+  for position, rule in scope.lifecycle {
+    invariant every done in 0..position {
+      if may_select(scope.lifecycle[done], bounds, scope) { candidates.has(done) }
+    }
+
+    if may_select(rule, bounds, scope) { candidates.push(position) }
+  }
+
+  Agenda { bounds, candidates, old_ones: Tally(bounds.most_versions) }
+}
+
+// It's false only if the rule is for none of the versions that the object can have.
+fn may_select(rule: Rule, bounds: Bounds, scope: Scope) -> Bool {
+  if not scope.key.starts_with(rule.prefix) { return false }
+  if rule.min_bytes > bounds.most_bytes or (rule.old and not scope.keeps_versions) { return false }
+  name = rule.class else return true
+  scope.table.find_class(name) is some(to)
+    and scope.table.classes[to].per_gb_month.units < bounds.highest_price
+}
+
+fn Tracked.is_within(self, bounds: Bounds, scope: Scope) -> Bool {
+  @size <= bounds.most_bytes
+    and (scope.keeps_versions or @status is not :retained)
+    and scope.table.classes.get(@class) is some(class)
+    and class.per_gb_month.units <= bounds.highest_price
+}
 
 // Goes on to the next action, if there's one before `limit`, and otherwise to `limit`. An action
 // stays the next one until `update` is told what it did.
@@ -104,7 +140,7 @@ fn Agenda.first_planned(edit self, scope: Scope) -> Action? {
 
 // Records that a version has just changed, or been uploaded.
 pub fn Agenda.update(edit self, index: Size, version: Tracked, scope: Scope) {
-  require index < @old_ones.size, index <= @versions.size
+  require index < @old_ones.size, index <= @versions.size, version.is_within(@bounds, scope)
   proved require @is_up_to_date(scope)
   claim @versions == with_version(old @versions, index, version)
   claim @now == old @now and @is_up_to_date(scope)
@@ -117,21 +153,24 @@ pub fn Agenda.update(edit self, index: Size, version: Tracked, scope: Scope) {
     @old_ones.add(index, if is_old { 1 } else { -1 })
   }
 
-  for position, rule in scope.lifecycle {
+  @candidates.retain(position => not scope.lifecycle[position].has_ended(@now))
+  for count in 0..@candidates.size {
     // The queue has what was planned before the change, and what the rules so far plan after it.
     invariant @versions == with_version(before, index, version)
     invariant has_all(@queue.items(), before, @now, scope)
     invariant every i: Size {
-      every done: Size {
-        done >= position or is_in(@queue.items(), actions.planned(i, done, @versions, @now, scope))
+      every done in @candidates[..count] {
+        is_in(@queue.items(), actions.planned(i, done, @versions, @now, scope))
       }
     }
 
+    position = @candidates[count]
     @enqueue(index, position, scope)
 
     // With one more old version, just one other can come to have enough newer ones.
-    if is_old and not was_old and rule.keep_newest > 0 {
-      @enqueue(@first_with_at_most(rule.keep_newest, index), position, scope)
+    kept = scope.lifecycle[position].keep_newest
+    if is_old and not was_old and kept > 0 {
+      @enqueue(@first_with_at_most(kept, index), position, scope)
     }
 
     prove every i: Size {
@@ -142,6 +181,8 @@ pub fn Agenda.update(edit self, index: Size, version: Tracked, scope: Scope) {
       }
     }
   }
+
+  proof only_candidates_plan(self, scope)
 }
 
 pub spec fn with_version(versions: [Tracked], index: Size, version: Tracked) -> [Tracked] {
@@ -200,7 +241,7 @@ fn Agenda.plan(self, index: Size, position: Size, scope: Scope) -> Action? {
   }
 
   at = max(try days_after(start, rule.after_days), max(@now, rule.from else @now))
-  if rule.until is some(until) and until <= at { return none }
+  if rule.has_ended(at) { return none }
   Action { at, is_on_old: rule.old, version: index, price, rule: position }
 }
 

@@ -15,7 +15,8 @@ fn first_action(
   table: PriceTable = sample_table(),
 ) -> (Moment, Size, Size)? {
   scope = Scope { key: "logs/a", keeps_versions: true, lifecycle, table }
-  var agenda = Agenda(tracked.size)
+  bounds = Bounds { most_versions: tracked.size, most_bytes: 999, highest_price: Int.max_value() }
+  var agenda = Agenda(bounds, scope)
   expect agenda.next(day(3), scope) is none
   for index, version in tracked { agenda.update(index, version, scope) }
   agenda.next(none, scope).map(action => (action.at, action.version, action.rule))

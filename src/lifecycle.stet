@@ -17,6 +17,8 @@ pub data Rule {
   until: Moment? = none,
 }
 
+internal fn Rule.has_ended(self, at: Moment) -> Bool { @until is some(until) and until <= at }
+
 // Why a rule is refused.
 pub type Flaw =
   | blank_name

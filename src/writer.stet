@@ -2,6 +2,7 @@
 part proofs/writer
 
 import ./agenda { Action, Agenda, Scope, Tracked }
+import ./bounds { Bounds }
 import ./expansion { Progress }
 import ./history { Delete, Event, Move, Object }
 import ./lifecycle { Rule, are_valid }
@@ -47,7 +48,7 @@ pub fn write_out(object: Object, lifecycle: [Rule], table: PriceTable) -> Writte
   scope = Scope { key: object.key, keeps_versions: object.keeps_versions, lifecycle, table }
   var writer = Writer {
     timeline: Timeline(object.keeps_versions),
-    agenda: Agenda(object.events.count(event => event is :put(_))),
+    agenda: Agenda(Bounds.of(object.events, table), scope),
   }
 
   for index, event in object.events {

@@ -39,6 +39,16 @@ test "an old version also waits after a move to a higher price" {
     == [move(8, "cool", version: 1)]
 }
 
+test "a rule is tried though only a later version, or a later class, is one that it's for" {
+  sizes = plain([put(0, 5, "hot"), put(2, 6, "hot"), put(4, 5, "hot")])
+  expect written(sizes, [Rule { ..expire(1), min_bytes: 6 }], after: 2)
+    == [delete(3), put(4, 5, "hot")]
+
+  classes = plain([put(0, 5, "archive"), move(2, "hot"), put(4, 5, "archive")])
+  expect written(classes, [transition(1, "cool")], after: 2)
+    == [move(3, "cool", version: 1), put(4, 5, "archive")]
+}
+
 test "deletes of a version that a rule has removed are left out" {
   late = [delete(5, version: 1), delete(6, version: 1)]
   expect written(plain([put(0, 5, "hot")] + late), [expire(1)], after: 1) == [delete(1)]

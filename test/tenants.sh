@@ -42,7 +42,7 @@ for kept in 3 0; do
       print "\"events\": [" puts "]}"
     }
     print "]}"
-  }' | expect_bill "113.42 3402.74 0.75 3516.91" 150
+  }' | expect_bill "113.42 3402.74 0.75 0.00 3516.91" 150
 done
 
 # An object with 100,000 versions belongs to none of them.

@@ -5,6 +5,7 @@ pub spec fn Agenda.is_up_to_date(self, scope: Scope) -> Bool {
   scope.is_valid()
     and @is_counted()
     and @is_ordered()
+    and @has_candidates(scope)
     and has_all(@queue.items(), @versions, @now, scope)
 }
 
@@ -19,6 +20,26 @@ spec fn is_old_at(index: Int, versions: [Tracked]) -> Bool {
 }
 
 spec fn Agenda.is_ordered(self) -> Bool { is_heap(@queue.items(), comes_before) }
+
+// A rule that isn't a candidate is for none of the versions, or has ended.
+spec fn Agenda.has_candidates(self, scope: Scope) -> Bool {
+  (every version in @versions { version.is_within(@bounds, scope) })
+    and every position, rule in scope.lifecycle {
+      @candidates.has(position)
+        or not may_select(rule, @bounds, scope)
+        or (@versions.size > 0 and rule.has_ended(@now))
+    }
+}
+
+proof fn only_candidates_plan(agenda: Agenda, scope: Scope) {
+  require scope.is_valid(), agenda.has_candidates(scope)
+  claim every index: Size {
+    every position: Size {
+      agenda.candidates.has(position)
+        or actions.planned(index, position, agenda.versions, agenda.now, scope) is none
+    }
+  }
+}
 
 spec fn has_all(queue: [Action], versions: [Tracked], now: Moment, scope: Scope) -> Bool {
   every index: Size {
