@@ -117,6 +117,45 @@ test "a repeated delete is free" {
   expect delete_requests(bill) == ["1"]
 }
 
+test "a retried delete by number is free, if it's in order and the version was uploaded" {
+  events = [put("11-01", 730, "infrequent"), put("11-06", 365), delete("11-11", version: 1)]
+  bill = bill_for(events + [delete("11-12", version: 1)], keeps_versions: true)
+  expect summary(bill) == [
+    "standard storage 300 (6.90)",
+    "infrequent storage 120 (1.50)",
+    "infrequent old_versions 120 (1.50)",
+    "infrequent early_removal 480 (6.00)",
+    "total 15.90",
+  ]
+  expect delete_requests(bill) == ["1"]
+
+  wrong = each(delete("11-10", version: 1), delete("11-12", version: 3))
+  expect bill_for(events + [wrong], keeps_versions: true) fails BadEvent { number: 4, .. }
+}
+
+test "a retried rollback leaves the version that came back" {
+  deletes = ["11-21", "11-22"].map(date => delete(date, version: 2))
+  events = [put("11-01", 730), put("11-11", 365)] + deletes + [get("11-25")]
+  bill = bill_for(events, keeps_versions: true)
+  expect summary(bill) == [
+    "standard storage 600 (13.80)",
+    "standard old_versions 240 (5.52)",
+    "transfer from 100 GB 630 (56.70)",
+    "total 76.02",
+  ]
+  expect delete_requests(bill) == ["1"]
+}
+
+test "a version that was overwritten can be deleted for free, but not read" {
+  events = [put("11-01", 730), put("11-11", 365), delete("11-21", version: 1)]
+  bill = bill_for(events)
+  expect summary(bill) == ["standard storage 480 (11.04)", "total 11.04"]
+  expect delete_requests(bill).is_empty()
+
+  late = Event.read(Read { at: midnight("11-22"), version: 1 })
+  expect bill_for(events + [late]) fails BadEvent { number: 4, .. }
+}
+
 test "a history can't begin with a delete" {
   expect bill_for([delete("11-01"), put("11-02", 730)]) fails BadEvent { number: 1, .. }
 }
