@@ -85,8 +85,7 @@ spec fn has_only_newest_current(versions: [Held], hidden: Int) -> Bool {
   }
 }
 
-// If I retry a delete, with no put in between, I'm billed the same in every period, whatever I do
-// afterward.
+// If I retry a delete, I'm billed the same in every period, whatever I do afterward.
 pub proof fn a_retry_is_free(
   meter: Meter,
   earlier: [Event],
@@ -97,7 +96,7 @@ pub proof fn a_retry_is_free(
   table: PriceTable,
   period: Period,
 ) {
-  require is_retry(retry, earlier)
+  require is_retry(retry, earlier, keeps)
   claim rules.due_until(meter, earlier + [retry] + later, until, keeps, table, period)
     == rules.due_until(meter, earlier + later, until, keeps, table, period)
 
@@ -119,7 +118,7 @@ pub proof fn a_retry_is_accepted(
   keeps: Bool,
   table: PriceTable,
 ) {
-  require is_retry(retry, earlier), rules.is_possible(earlier + later, keeps, table)
+  require is_retry(retry, earlier, keeps), rules.is_possible(earlier + later, keeps, table)
   require earlier[earlier.size - 1].at() <= retry.at(),
     later.is_empty() or retry.at() <= later[0].at()
   claim rules.is_possible(earlier + [retry] + later, keeps, table)
@@ -128,11 +127,20 @@ pub proof fn a_retry_is_accepted(
     rest = later[..later.size - 1]
     a_retry_is_accepted(earlier, retry, rest, keeps, table)
     a_retry_changes_nothing(earlier, retry, rest, keeps, table)
+  } else {
+    held_is_alive(earlier, keeps, table)
   }
 }
 
-spec fn is_retry(retry: Event, earlier: [Event]) -> Bool {
-  rules.is_plain_delete(retry) and any i, event in earlier {
+// With a number, it's of a version that I uploaded and that's gone. With none, it repeats such a
+// delete, with no put in between.
+spec fn is_retry(retry: Event, earlier: [Event], keeps: Bool) -> Bool {
+  :delete(delete) = retry else return false
+  if delete.version is some(number) {
+    return lives(earlier, keeps).get(number - 1) is some(life) and life.until is not none
+  }
+
+  any i, event in earlier {
     rules.is_plain_delete(event) and every j in i..earlier.size { earlier[j] is not :put(_) }
   }
 }

@@ -181,7 +181,6 @@ type World {
   stored: List<Stored> = [],
   events: List<Event> = [],
   written_out: List<Event> = [],
-  removed_by_rules: List<Int> = [],
   acted: List<Acted> = [],                   // In the billed month.
   billed: Map<(Class, Text), i128> = Map(),  // Storage is in byte-microseconds.
   sent: Int = 0,
@@ -296,7 +295,6 @@ fn World.follow_rules_for(edit self, version: Stored) {
   } else {
     @written_out.push(:delete(Delete { at, version: given }))
     @delete(index, has_number: version.is_old)
-    if version.is_old or not @keeps_versions { @removed_by_rules.push(version.number) }
   }
 
   early_removal = @cost("early_removal") - charged
@@ -344,7 +342,7 @@ fn World.supply(edit self, event: Event) {
 }
 
 // An action on a version that isn't there is left out of the history, unless it's a plain delete or
-// a delete of what a rule has removed.
+// a delete of one that was uploaded.
 fn World.act(edit self, action: Action) {
   at = @moment()
   match action {
@@ -380,8 +378,11 @@ fn World.act(edit self, action: Action) {
     }
     :delete(target) => {
       event = Event.delete(Delete { at, version: @number(target) })
-      if @number(target) is some(given) and @removed_by_rules.has(given) { @events.push(event) }
-      if target is not :current and @find(target) is none { return }
+      if @number(target) is some(given) and @find(target) is none {
+        if given <= @puts { @events.push(event) }
+        return
+      }
+
       @supply(event)
       @delete(@find(target), has_number: target is not :current)
     }
@@ -762,4 +763,29 @@ test "a retried delete changes nothing on a bill" (
   twice = live(Script { ..script, steps: earlier + [delete] + later }, setting, none, policies)
   expect twice.events.size == once.events.size + 1
   expect real_bill([twice], setting) == real_bill([once], setting)
+}
+
+test "repeating a delete by number, at any later point, changes nothing on a bill" (
+  setting: Setting,
+  script: Script,
+  later: [(Wait, Action); 3],
+  drawn: [Policy; 3],
+) {
+  delete = (Wait.no_time, Action.delete(each(Target.first, :newest)))
+  steps = script.steps + [delete]
+  policies = drawn[..each(0, 3)]
+  count = live(Script { ..script, steps }, setting, none, policies).events.size
+  world = live(Script { ..script, steps: steps + later }, setting, none, policies)
+  :delete(first) = world.events[count - 1] else panic("its version has been uploaded")
+
+  bill = real_bill([world], setting)
+  for place in count..=world.events.size {
+    earliest = world.events[place - 1].at()
+    latest = world.events.get(place)?.at() else (earliest + 24h * 20)
+    for at in [earliest, earliest + (latest - earliest) / 2, latest] {
+      var events = copy world.events
+      events.insert(place, :delete(Delete { ..first, at }))
+      expect real_bill([World { ..world, events }], setting) == bill
+    }
+  }
 }

@@ -3,8 +3,6 @@ part of harms
 
 // The rules hold just the versions that are alive.
 proof fn held_is_alive(events: [Event], keeps: Bool, table: PriceTable) {
-  require rules.is_possible(events, keeps, table)
-
   spec held = rules.held(events, keeps, table)
   spec all = lives(events, keeps)
   claim held.size == all.size
@@ -283,20 +281,24 @@ proof fn all_added(
   prove removal == max(was.size, terms.minimum_bytes) * rest
 }
 
-proof fn all_are_hidden(earlier: [Event], retry: Event) {
-  require is_retry(retry, earlier)
+proof fn all_are_hidden(earlier: [Event], retry: Event, keeps: Bool) {
+  require is_retry(retry, earlier, keeps), rules.is_plain_delete(retry)
   claim rules.hidden_by(earlier) == earlier.count(event => event is :put(_))
 
   if not rules.is_plain_delete(earlier[earlier.size - 1]) {
-    all_are_hidden(earlier[..earlier.size - 1], retry)
+    all_are_hidden(earlier[..earlier.size - 1], retry, keeps)
   }
 }
 
 proof fn nothing_to_retry(earlier: [Event], retry: Event, keeps: Bool, table: PriceTable) {
-  require is_retry(retry, earlier)
+  require is_retry(retry, earlier, keeps)
   claim rules.subject(retry, rules.held(earlier, keeps, table)) is none
 
-  only_the_newest_is_current(earlier, keeps, table)
+  if rules.is_plain_delete(retry) {
+    only_the_newest_is_current(earlier, keeps, table)
+  } else {
+    held_is_alive(earlier, keeps, table)
+  }
 }
 
 // With the retry or without it, the rules go on from the same state.
@@ -307,7 +309,7 @@ proof fn a_retry_changes_nothing(
   keeps: Bool,
   table: PriceTable,
 ) {
-  require is_retry(retry, earlier)
+  require is_retry(retry, earlier, keeps)
   claim is_same_state(earlier + [retry] + later, earlier + later, keeps, table)
 
   if later.last() is some(last) {
@@ -315,7 +317,7 @@ proof fn a_retry_changes_nothing(
     a_retry_changes_nothing(earlier, retry, rest, keeps, table)
     same_state_with(earlier + [retry] + rest, earlier + rest, last, keeps, table)
   } else {
-    all_are_hidden(earlier, retry)
+    if rules.is_plain_delete(retry) { all_are_hidden(earlier, retry, keeps) }
     nothing_to_retry(earlier, retry, keeps, table)
   }
 }
