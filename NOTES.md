@@ -19,7 +19,8 @@ Here and below, a month is the dates of one bill, from one billing day up to the
 7. An object is named as costing more in the cheaper class only if it really did in that month.
 8. At each moment that a version of mine is stored, it's billed once, as storage or as an old
    version, and at most one version of an object is current.
-9. Repeating a delete with no number, with no put in between, changes nothing on any bill.
+9. Repeating a delete by number, at any later point and in order, changes nothing on any bill. Nor
+   does repeating one with no number, with no put in between.
 10. A named object's costs to date are exactly the sums of what the two histories cost in each month
     up to the billed one.
 11. My lines, total and named objects are exactly those of my history with the lifecycle rules'
@@ -59,6 +60,9 @@ Here and below, a month is the dates of one bill, from one billing day up to the
   Numbers are never reused.
 - A delete with no number does nothing, and is free, if the object has been uploaded but has no
   current version.
+- A delete by the number of a version that was uploaded and is no longer stored does nothing, and is
+  free, whether a delete, an overwrite or a rule removed it. It still has to be in order. A version
+  that was only made old is still stored.
 - An overwrite is a write request, and not a delete request too.
 - A move ends the stay in the old class, which may be charged as early, and starts a new minimum stay.
 - Only a move to a class with a higher storage price pays for retrieval.
@@ -75,8 +79,9 @@ Here and below, a month is the dates of one bill, from one billing day up to the
   with the others.
 - There's no bill if a file has an unknown field, a key is listed twice, or an event is impossible,
   even in another month. That means one that's out of order, names an unknown class, is about a
-  version that isn't there, or reads more bytes than the version has. So a delete before the first
-  put is refused, as is a read or a move with no number when nothing is current.
+  version that hasn't been uploaded, reads or moves one that's gone, or reads more bytes than the
+  version has. So a delete before the first put is refused, as is a read or a move with no number when
+  nothing is current.
 
 ### Lifecycle rules
 - A current version's age counts from its upload, even after a rollback. An old version's counts from
@@ -87,8 +92,6 @@ Here and below, a month is the dates of one bill, from one billing day up to the
   then on the old ones, oldest first, including one that has just become old.
 - If several rules apply to a version, one acts: a delete, or else the move to the lowest storage
   price. Among equals, it's the first listed.
-- A delete by the number of a version that a rule has removed does nothing, and is free, however
-  often it's repeated. It still has to be in order. A version that a rule only made old isn't removed.
 - A read or a move that an action made impossible refuses the history. A refusal numbers only the
   events that were supplied.
 - A rule's delete that leaves an old version counts as an action, with that version's bytes and no

@@ -87,7 +87,8 @@ A move, a read or a delete is about the current version, unless it gives a `vers
 object has `"keeps_versions": true`, an overwrite or a delete with no number leaves an old version,
 which is billed until a delete gives its number. Deleting the current version by its number is a
 rollback: the newest one that's still stored becomes current, unless a delete with no number has come
-since its upload. Repeating a delete with no number is free. [NOTES.md](NOTES.md) has the finer rules.
+since its upload. Repeating a delete with no number is free, and so is a delete by the number of a
+version that's no longer stored. [NOTES.md](NOTES.md) has the finer rules.
 
 ## The billing day
 Beside `objects`, a history may have `billing_day`, a whole number from 1 to 31. It's 1 if it's left
@@ -149,8 +150,8 @@ history is with those actions written out. `Bill.new` is proved to follow them.
 - The bill's first and last days are those of the billing day. Its lines, named objects and rules'
   totals all go by those days, from midnight UTC on the first to the end of the last.
 - The lines, total and named objects are those of the history with the rules' actions written out as
-  events, and without the deletes of versions that a rule had removed. The rest of this list is about
-  that written-out history. With no rules, it's the one that was supplied.
+  events. The rest of this list is about that written-out history. With no rules, it's the one that
+  was supplied.
 - Every lifecycle rule is listed, in order, with exactly its actions in the month, their bytes and the
   cost of their early removals.
 - The bill has one line for each class and charge that was used, and for each tier that was reached,
@@ -181,7 +182,8 @@ about a history whose actions are already written out, or that has no lifecycle 
 - At most one version of an object is current. It's the newest that's stored, and no delete with no
   number has come since its upload.
 - Repeating a delete with no number, with no put in between, changes none of an object's quantities
-  in any month. If it's in order, it doesn't get the history refused.
+  in any month. Nor does a delete by the number of a version that's gone. If either is in order, it
+  doesn't get the history refused.
 - An object's quantities for two months in a row add up to those for the whole time, so nothing is
   billed in both.
 - A cost to date is the sum of that history's costs in each month up to the billed one.

@@ -50,19 +50,7 @@ pub spec fn complete(supplied: [Event], scope: Scope) -> Progress {
 pub spec fn through(supplied: [Event], scope: Scope) -> Progress {
   event = supplied.last() else return Progress { events: [], deeds: [], now: Moment.epoch() }
   ready = run(through(supplied[..supplied.size - 1], scope), event.at(), scope)
-  if does_nothing(event, ready.deeds) {
-    ready
-  } else {
-    Progress { ..ready, events: ready.events + [event] }
-  }
-}
-
-pub spec fn does_nothing(event: Event, deeds: [Deed]) -> Bool {
-  event is :delete(delete) and delete.version is some(number) and is_removed(number, deeds)
-}
-
-pub spec fn is_removed(number: Int, deeds: [Deed]) -> Bool {
-  any deed in deeds { deed.number == number and deed.outcome is :removed }
+  Progress { ..ready, events: ready.events + [event] }
 }
 
 // Whether every supplied event could have happened, after the actions before it.
@@ -74,8 +62,7 @@ pub spec fn is_possible(supplied: [Event], scope: Scope) -> Bool {
 }
 
 pub spec fn can_follow(event: Event, ready: Progress, scope: Scope) -> Bool {
-  does_nothing(event, ready.deeds)
-    or rules.can_happen(event, held(ready.events, scope), scope.table)
+  rules.can_happen(event, held(ready.events, scope), scope.table)
 }
 
 // Takes every action that comes before `limit`.
@@ -100,7 +87,7 @@ pub spec fn acted(progress: Progress, action: Action, scope: Scope) -> Progress 
     :removed
   }
 
-  deed = Deed { rule: action.rule, at: action.at, number: action.version + 1, version, outcome }
+  deed = Deed { rule: action.rule, at: action.at, version, outcome }
   Progress {
     events: progress.events + [event_for(action, rule)],
     deeds: progress.deeds + [deed],

@@ -223,8 +223,7 @@ pub spec fn can_happen(event: Event, before: [Held], table: PriceTable) -> Bool 
     :put(put) => table.find_class(put.class) is not none
     :move(move) => table.find_class(move.class) is not none and subject(event, before) is not none
     :read(read) => subject(event, before) is some(version) and (read.bytes else 0) <= version.size
-    :delete(delete) if delete.version is none => before.size > 0
-    :delete(_) => subject(event, before) is not none
+    :delete(delete) => (delete.version else 1) <= before.size  // It needn't still be stored.
   }
 }
 

@@ -108,14 +108,14 @@ pub fn Timeline.apply(edit self, event: Event, table: PriceTable) {
   proved require @is_settled(event.at()), @is_stacked(), @knows_current()
 
   // No version is forgotten or changes its size. If the object keeps versions, nothing ends one but
-  // a delete that gives its number.
+  // the first delete that gives its number.
   claim @versions.size >= (old @versions).size
   claim every i, before in old @versions { @versions[i].size == before.size }
   claim if succeeds and @keeps_versions {
     every i, before in old @versions {
       @versions[i].deleted()
         == if event is :delete(delete) and delete.version == i + 1 {
-          some(delete.at)
+          some(before.deleted() else delete.at)
         } else {
           before.deleted()
         }
@@ -182,6 +182,9 @@ pub fn Timeline.apply(edit self, event: Event, table: PriceTable) {
       @hidden = @versions.size
     }
     :delete(delete) => {
+      // If the version is gone, the delete is free, whatever removed it.
+      if delete.version is some(number) and @is_gone(number) { return }
+
       index = @find(delete.version)
       @versions[index].delete(delete.at)
       @requests.push((delete.at, :delete(@versions[index].latest.class)))
@@ -220,6 +223,11 @@ fn Timeline.roll_back(edit self, at: Moment) {
   }
 
   if @current() is some(index) { @versions[index].bring_back(at) }
+}
+
+// Whether the version was uploaded, and is no longer stored.
+fn Timeline.is_gone(self, number: VersionNumber) -> Bool {
+  @versions.get(number - 1) is some(version) and version.deleted() is not none
 }
 
 // Returns the position of the version that an event is about, which has to exist still.

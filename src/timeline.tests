@@ -55,7 +55,7 @@ test "an event that can't have happened is refused" {
   expect refusal(versioned([first, delete(2), get(3)])) == "3: the object has no current version"
   expect refusal(versioned([first, delete(2), get(3, version: 1)])) == "accepted"
   expect refusal(plain([first, get(2, version: 2)])) == "2: version 2 hasn't been put"
-  expect refusal(plain([first, first, delete(2, version: 1)])) == "3: version 1 has been deleted"
+  expect refusal(plain([first, first, get(2, version: 1)])) == "3: version 1 has been deleted"
   expect refusal(plain([first, :read(Read { at: day(2), bytes: 6 })]))
     == "2: it reads more than the version's 5 bytes"
 }
@@ -71,10 +71,12 @@ test "a delete with no number does nothing if nothing is current" {
 
 test "a repeated delete makes no other event possible" {
   keeps_versions = each(false, true)
-  events = [put(0, 5, "hot"), delete(1, version: 1), delete(3)]
+  events = [put(0, 5, "hot"), delete(1, version: 1), each(delete(3), delete(3, version: 1))]
   (event, mistake) = each(
     (delete(2), "it's earlier than the event before it"),
-    (delete(4, version: 1), "version 1 has been deleted"),
+    (delete(2, version: 1), "it's earlier than the event before it"),
+    (get(4, version: 1), "version 1 has been deleted"),
+    (move(4, "cool", version: 1), "version 1 has been deleted"),
     (delete(4, version: 2), "version 2 hasn't been put"),
     (get(4), "the object has no current version"),
     (move(4, "cool"), "the object has no current version"),

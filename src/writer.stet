@@ -14,18 +14,11 @@ import ./versions { Version }
 pub type Outcome = moved | made_old | removed
 
 // An action that was taken. The rule is given by its position, and the version is as it was before.
-pub data Deed { rule: Size, at: Moment, number: Int, version: Tracked, outcome: Outcome }
+pub data Deed { rule: Size, at: Moment, version: Tracked, outcome: Outcome }
 
 pub data WrittenOut { object: Object, deeds: List<Deed> }
 
-type Writer {
-  timeline: Timeline,
-  agenda: Agenda,
-  events: List<Event> = [],
-  deeds: List<Deed> = [],
-  removed: Set<Int> = Set(),  // The numbers of the versions that a rule has removed.
-}
-  claim every number: Int { @removed.has(number) == expansion.is_removed(number, @deeds) }
+type Writer { timeline: Timeline, agenda: Agenda, events: List<Event> = [], deeds: List<Deed> = [] }
 
 pub fn write_out(object: Object, lifecycle: [Rule], table: PriceTable) -> WrittenOut {
   spec given = Scope { key: object.key, keeps_versions: object.keeps_versions, lifecycle, table }
@@ -65,7 +58,7 @@ pub fn write_out(object: Object, lifecycle: [Rule], table: PriceTable) -> Writte
     {
       if index > 0 and event.at() < object.events[index - 1].at() { fail Mistake.out_of_order }
       writer.act_until(event.at(), scope)
-      if not writer.is_already_done(event) { writer.write(event, scope) }
+      writer.write(event, scope)
     } catch mistake {
       fail BadEvent { key: object.key, number: index + 1, mistake }
     }
@@ -73,10 +66,6 @@ pub fn write_out(object: Object, lifecycle: [Rule], table: PriceTable) -> Writte
 
   writer.act_until(none, scope)
   WrittenOut { object: Object { ..object, events: take writer.events }, deeds: take writer.deeds }
-}
-
-fn Writer.is_already_done(self, event: Event) -> Bool {
-  event is :delete(delete) and delete.version is some(number) and @removed.has(number)
 }
 
 fn Writer.act_until(edit self, limit: Moment?, scope: Scope) {
@@ -111,8 +100,7 @@ fn Writer.act(edit self, action: Action, scope: Scope) {
 
   version = @agenda.versions[action.version]
   @write(event, scope) catch _ { panic("a rule acts only on a version that's there") }
-  @deeds.push(Deed { rule: action.rule, at: action.at, number, version, outcome })
-  if outcome is :removed { @removed.add(number) }
+  @deeds.push(Deed { rule: action.rule, at: action.at, version, outcome })
 }
 
 fn Writer.write(edit self, event: Event, scope: Scope) {

@@ -49,17 +49,17 @@ test "a rule is tried though only a later version, or a later class, is one that
     == [move(3, "cool", version: 1), put(4, 5, "archive")]
 }
 
-test "deletes of a version that a rule has removed are left out" {
-  late = [delete(5, version: 1), delete(6, version: 1)]
-  expect written(plain([put(0, 5, "hot")] + late), [expire(1)], after: 1) == [delete(1)]
+test "deletes of a version that a rule has removed are accepted" {
+  late: List<Event> = [delete(5, version: 1), delete(6, version: 1)]
+  expect written(plain([put(0, 5, "hot")] + late), [expire(1)], after: 1) == [delete(1)] + late
   expect written(versioned([put(0, 5, "hot")] + late), [expire(1), trim(1)], after: 1)
-    == [delete(1), delete(2, version: 1)]
+    == [delete(1), delete(2, version: 1)] + late
 }
 
-test "a version that no rule removed can be deleted only once" {
+test "a version that no rule removed can be deleted again too" {
   events = [put(0, 5, "hot"), delete(5, version: 1), delete(6, version: 1)]
-  expect refusal(versioned(events), [expire(1)]) == "3: version 1 has been deleted"
-  expect refusal(plain(events), [expire(5)]) == "3: version 1 has been deleted"
+  expect refusal(versioned(events), [expire(1)]) == "accepted"
+  expect refusal(plain(events), [expire(5)]) == "accepted"
 }
 
 test "a refusal numbers the supplied events, including a delete that did nothing" {

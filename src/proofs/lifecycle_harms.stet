@@ -160,9 +160,7 @@ proof fn same_next(
 }
 
 spec fn is_same_progress(a: Progress, b: Progress) -> Bool {
-  a.events == b.events and a.now == b.now and every number: Int {
-    expansion.is_removed(number, a.deeds) == expansion.is_removed(number, b.deeds)
-  }
+  a.events == b.events and a.now == b.now
 }
 
 proof fn same_run(
