@@ -198,6 +198,8 @@ about a history whose actions are already written out, or that has no lifecycle 
 - An event after the end of a month changes none of that month's quantities.
 - A rule changes none of an object's quantities in a month that ends by its `from`, wherever it's
   listed. Like a later event, it can still get the whole history refused.
+- If an object's history is accepted, it still is with a delete by number repeated at any later point,
+  in order. The rules take the same actions, and its quantities are the same in every month.
 
 **Where the proofs stop.** They start from a `PriceTable` and a `History`, and end at a `Bill`. They
 cover the calls that return, so they don't rule out a panic, or running out of memory. They assume
@@ -209,8 +211,8 @@ the claims of Stet's big integers and calendar.
   times down to a microsecond. The dates, each line's quantity and amount, every field of a named
   object, and each rule's totals have to agree with it.
 - That named objects with the same extra cost keep the history's order, by the model and an example.
-- That a repeated delete leaves the named objects as they were too, and changes nothing under
-  lifecycle rules, by comparing generated bills.
+- That a repeated delete leaves the named objects as they were too, and that one with no number changes
+  nothing under lifecycle rules, by comparing generated bills.
 - Which event, rule or field a refusal reports, and why, by examples.
 - Reading JSON, by examples and with damaged input.
 - The two reports, and the dates in them, by examples. Their amounts and totals are also compared

@@ -134,7 +134,7 @@ pub proof fn a_retry_is_accepted(
 
 // With a number, it's of a version that I uploaded and that's gone. With none, it repeats such a
 // delete, with no put in between.
-spec fn is_retry(retry: Event, earlier: [Event], keeps: Bool) -> Bool {
+pub spec fn is_retry(retry: Event, earlier: [Event], keeps: Bool) -> Bool {
   :delete(delete) = retry else return false
   if delete.version is some(number) {
     return lives(earlier, keeps).get(number - 1) is some(life) and life.until is not none

@@ -281,6 +281,27 @@ proof fn all_added(
   prove removal == max(was.size, terms.minimum_bytes) * rest
 }
 
+// Once a delete by number has been accepted, any other with that number is a retry.
+pub proof fn a_repeat_is_a_retry(
+  events: [Event],
+  next: Event,
+  retry: Event,
+  keeps: Bool,
+  table: PriceTable,
+) {
+  require retry is :delete(delete) and delete.version is not none
+  require is_retry(retry, events, keeps)
+    or (is_repeat(retry, next) and rules.can_happen(next, rules.held(events, keeps, table), table))
+  claim is_retry(retry, events + [next], keeps)
+
+  held_is_alive(events, keeps, table)
+}
+
+// Whether both are deletes that give the same number.
+pub spec fn is_repeat(retry: Event, first: Event) -> Bool {
+  retry is :delete(a) and first is :delete(b) and a.version is not none and a.version == b.version
+}
+
 proof fn all_are_hidden(earlier: [Event], retry: Event, keeps: Bool) {
   require is_retry(retry, earlier, keeps), rules.is_plain_delete(retry)
   claim rules.hidden_by(earlier) == earlier.count(event => event is :put(_))
@@ -288,6 +309,13 @@ proof fn all_are_hidden(earlier: [Event], retry: Event, keeps: Bool) {
   if not rules.is_plain_delete(earlier[earlier.size - 1]) {
     all_are_hidden(earlier[..earlier.size - 1], retry, keeps)
   }
+}
+
+pub proof fn a_retry_can_happen(earlier: [Event], retry: Event, keeps: Bool, table: PriceTable) {
+  require is_retry(retry, earlier, keeps), not rules.is_plain_delete(retry)
+  claim rules.can_happen(retry, rules.held(earlier, keeps, table), table)
+
+  held_is_alive(earlier, keeps, table)
 }
 
 proof fn nothing_to_retry(earlier: [Event], retry: Event, keeps: Bool, table: PriceTable) {
@@ -302,7 +330,7 @@ proof fn nothing_to_retry(earlier: [Event], retry: Event, keeps: Bool, table: Pr
 }
 
 // With the retry or without it, the rules go on from the same state.
-proof fn a_retry_changes_nothing(
+pub proof fn a_retry_changes_nothing(
   earlier: [Event],
   retry: Event,
   later: [Event],
