@@ -34,6 +34,33 @@ test "fractions are added, subtracted and compared" {
   expect over(1, 3).is_less(over(1, 2)) and not over(1, 2).is_less(over(2, 4))
 }
 
+type Divisor = Int where 1 <= it <= 16
+
+// Every Divisor divides it.
+const common_multiple = 720_720
+
+// So a step takes no longer for the steps that came before it.
+test "a running total is exact, and keeps within a common denominator of its terms" (
+  terms: List<(Bool, u32, Divisor)>,
+) {
+  var total = Fraction.zero(), parts: i128 = 0
+  for (subtracts, top, bottom) in terms {
+    change = i128(top) * (common_multiple / bottom)
+    if subtracts {
+      difference = total.checked_sub(over(top, bottom))
+      expect (difference is none) == (change > parts)
+      total = difference else continue
+      parts -= change
+    } else {
+      total = total.add(over(top, bottom))
+      parts += change
+    }
+
+    expect total.mixed() == over(parts, common_multiple).mixed()
+    expect whole(common_multiple).div_rem(total.denominator)?.remainder == Nat.zero()
+  }
+}
+
 test "what's shown exactly reads back as the same number" (top: u64, bottom: u32) {
   denominator = i128(bottom) + 1
   var rest = i128(top)
