@@ -39,18 +39,13 @@ pub fn Fraction.add(take self, other: Fraction) -> Fraction {
     @denominator.value() * other.denominator.value(),
   )
 
-  if @denominator == other.denominator {
-    return Fraction { numerator: @numerator.add(other.numerator), denominator: @denominator }
-  }
-
-  Fraction {
-    numerator: @numerator.mul(other.denominator).add(other.numerator.mul(@denominator)),
-    denominator: @denominator.mul(other.denominator),
-  }
+  if @numerator.is_zero() { return other }  // Most of a bill's sums have only a term or two.
+  Aligned { first, second, denominator } = aligned(self, other)
+  Fraction { numerator: first.add(second), denominator }
 }
 
 // Returns none if `other` is larger.
-pub fn Fraction.checked_sub(self, other: Fraction) -> Fraction? {
+pub fn Fraction.checked_sub(take self, other: Fraction) -> Fraction? {
   claim if result is some(difference) {
     difference.is_worth(
       @over(other) - other.over(self),
@@ -60,10 +55,41 @@ pub fn Fraction.checked_sub(self, other: Fraction) -> Fraction? {
     @over(other) < other.over(self)
   }
 
-  Fraction {
-    numerator: try @numerator.mul(other.denominator).checked_sub(other.numerator.mul(@denominator)),
-    denominator: @denominator.mul(other.denominator),
+  Aligned { first, second, denominator } = aligned(self, other)
+  Fraction { numerator: try first.checked_sub(second), denominator }
+}
+
+// Two numerators over one denominator.
+data Aligned { first: Nat, second: Nat, denominator: Nat }
+
+// Uses the least common denominator. With the product, a running total would get longer, and
+// slower, at every step.
+fn aligned(take a: Fraction, b: Fraction) -> Aligned {
+  claim result.denominator.value() > 0
+  claim a.is_worth(result.first.value(), result.denominator.value())
+  claim b.is_worth(result.second.value(), result.denominator.value())
+
+  if a.denominator == b.denominator {
+    return Aligned { first: a.numerator, second: b.numerator, denominator: a.denominator }
   }
+
+  common = a.denominator.gcd(b.denominator)
+  a_scale = without_factor(b.denominator, common)
+  b_scale = without_factor(a.denominator, common)
+  Aligned {
+    first: a.numerator.mul(a_scale),
+    second: b.numerator.mul(b_scale),
+    denominator: a.denominator.mul(a_scale),
+  }
+}
+
+fn without_factor(number: Nat, factor: Nat) -> Nat {
+  claim result.value() * factor.value() == number.value()
+
+  // `gcd` has no claims, so the proofs rest on this check.
+  division = number.div_rem(factor) else panic("a common divisor isn't zero")
+  if not division.remainder.is_zero() { panic("a common divisor leaves no remainder") }
+  division.quotient
 }
 
 pub fn Fraction.is_less(self, other: Fraction) -> Bool {
@@ -94,9 +120,7 @@ pub fn Fraction.mixed(self) -> Text {
   if division.remainder.is_zero() { return "{division.quotient}" }
 
   common = division.remainder.gcd(@denominator)
-  top = division.remainder.div_rem(common) else panic("a common divisor isn't zero")
-  bottom = @denominator.div_rem(common) else panic("a common divisor isn't zero")
-  part = "{top.quotient}/{bottom.quotient}"
+  part = "{without_factor(division.remainder, common)}/{without_factor(@denominator, common)}"
   if division.quotient.is_zero() { part } else { "{division.quotient} {part}" }
 }
 
