@@ -304,6 +304,20 @@ test "a rule leaves a version that's too small, or that comes at its end" {
   }
 }
 
+test "a rule's early removal of nothing is equal to zero" {
+  [rule] = bill_for([put("10-12", 730)], lifecycle: [cool(30)]).lifecycle else panic("there's one")
+  expect rule.actions == 1 and rule.early_removal == Fraction.zero()
+}
+
+test "a named object's better cost and extra cost add up to its cost" {
+  named = bill_of(History.from_json(example_history)).costlier
+  expect named.size == 3
+  for found in named {
+    expect found.better_cost.add(found.extra) == found.cost
+    expect found.better_cost != found.cost
+  }
+}
+
 fn from_day(billing_day: Int, take events: List<Event>) -> History {
   History { objects: [Object { key: "a", events }], billing_day }
 }

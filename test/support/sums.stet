@@ -30,5 +30,5 @@ fn main() {
   Console.print("extra: {extra.to_fixed(6)}")
   Console.print("cost: {cost.to_fixed(6)}")
   Console.print("left: {left.to_fixed(6)}")
-  Console.print("that's the better cost: {left.mixed() == better_cost.mixed()}")
+  Console.print("that's the better cost: {left == better_cost}")
 }
