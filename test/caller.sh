@@ -17,3 +17,25 @@ writes: 0.00
 deletes: 0.00
 total: 11.83
 END
+
+# Takes a question about the costs `a` and `b` that would go by how they're written, and its error.
+expect_refused() {
+  cat > src/main.stet <<END
+import example/storage_bill { Fraction }
+
+fn main() {
+  (a, b) = (Fraction.zero(), Fraction.zero())
+  same = $1
+  Console.print("{same}")
+}
+END
+  stet check > out 2>&1 || true
+  grep -q "error: $2" out || { echo "a caller can ask $1"; cat out; code=1; }
+}
+
+code=0
+expect_refused 'a.numerator == b.numerator' private
+expect_refused 'a.denominator == b.denominator' private
+expect_refused 'Set.of([a, b]).size == 1' unmet-trait
+expect_refused '"{a}" == "{b}"' not-printable
+exit $code
