@@ -34,6 +34,8 @@ Here and below, a month is the dates of one bill, from one billing day up to the
 16. With no billing day, or with day 1, my bill is for the calendar month, and neither report gives
     its dates.
 17. Every part of my bill goes by the dates that it shows.
+18. Two of my exact costs are equal just when they're the same amount, however each was worked out,
+    and however I ask.
 
 ## Other rules that a user would notice
 - Months are in UTC. An event at midnight between two months belongs to the later one.

@@ -60,6 +60,23 @@ and `History.from_json`. `render_text` and `render_json` write a bill out. Each 
 has an exact `cost` and `better_cost` for the month, and a `cost_to_date` and `better_cost_to_date`.
 The JSON has the same names.
 
+An exact cost is a `Fraction`. Compare two with `==`, which goes by value, however each was worked out:
+
+```stet
+var saving = Fraction.zero()
+for found in bill.costlier {
+  if found.better_cost.add(found.extra) != found.cost { Log.line("it doesn't add up") }
+  saving = saving.add(found.extra)
+}
+
+if saving == Fraction.zero() { Console.print("nothing could have been saved") }
+```
+
+There are also `checked_sub` and `is_less`. A step of a long sum takes no longer than the first few
+do. `to_fixed(places)` and `to_money()` round a cost, and `mixed()` writes it exactly. Build one with
+`Fraction(numerator, denominator)`, and take it apart with `lowest_terms()`. It can't be the key of a
+Map or a Set, but its `lowest_terms()` can.
+
 ## A price table
 See [examples/prices.json](examples/prices.json). Prices have up to 10 decimal places.
 
@@ -201,6 +218,10 @@ about a history whose actions are already written out, or that has no lifecycle 
 - If an object's history is accepted, it still is with a delete by number repeated at any later point,
   in order. The rules take the same actions, and its quantities are the same in every month.
 
+**Proved of exact costs,** in src/exact.stet: two are `==` just when they're the same amount, and `add`,
+`checked_sub` and `is_less` are exact. That the common divisor that Stet finds for two denominators
+does divide them is checked on every call.
+
 **Where the proofs stop.** They start from a `PriceTable` and a `History`, and end at a `Bill`. They
 cover the calls that return, so they don't rule out a panic, or running out of memory. They assume
 the claims of Stet's big integers and calendar.
@@ -213,6 +234,8 @@ the claims of Stet's big integers and calendar.
 - That named objects with the same extra cost keep the history's order, by the model and an example.
 - That a repeated delete leaves the named objects as they were too, and that one with no number changes
   nothing under lifecycle rules, by comparing generated bills.
+- That a running total's denominator doesn't keep growing, and that `lowest_terms` and `mixed` go by
+  value, with generated fractions.
 - Which event, rule or field a refusal reports, and why, by examples.
 - Reading JSON, by examples and with damaged input.
 - The two reports, and the dates in them, by examples. Their amounts and totals are also compared

@@ -200,11 +200,11 @@ fn add_object(
 
   claim if succeeds and comparison.is_costlier(object, table, period) {
     named.last() is some(found)
-      and named == old named + [found]
+      and identical(named, old named + [found])
       and found.key == object.key
       and comparison.is_right(found, object, table, period)
   } else {
-    named == old named
+    identical(named, old named)
   }
 
   own = Usage.of(timeline.replay(object, table), table, period)

@@ -30,8 +30,7 @@ pub type Costlier {
   pub readonly cost_to_date: Fraction,
   pub readonly better_cost_to_date: Fraction,
 }
-  claim @better_cost.numerator.value() * @cost.denominator.value()
-    < @cost.numerator.value() * @better_cost.denominator.value()
+  claim @better_cost.over(@cost) < @cost.over(@better_cost)
 
 data Alternative { class: ClassId, used: Usage, cost: Fraction }
 

@@ -18,8 +18,23 @@ pub fn product(a: i128, b: i128) -> Nat {
   whole(a).mul(whole(b))
 }
 
-// It isn't kept in lowest terms, so `==` can tell two fractions of the same value apart.
-pub data Fraction { numerator: Nat, denominator: Nat } where not denominator.is_zero()
+// To keep it in lowest terms would slow every bill. So its fields are private, and all that it
+// tells a caller goes by its value.
+pub type Fraction { numerator: Nat, denominator: Nat } where not denominator.is_zero()
+
+Fraction is Equal {
+  fn equals(self, other: Self) -> Bool {
+    claim result == (@over(other) == other.over(self))
+
+    @numerator.mul(other.denominator).compare(other.numerator.mul(@denominator)) == 0
+  }
+}
+
+pub fn Fraction.new(take numerator: Nat, take denominator: Nat) -> Fraction {
+  require not denominator.is_zero()
+
+  Fraction { numerator, denominator }
+}
 
 pub fn Fraction.zero() -> Fraction { Fraction { numerator: Nat.zero(), denominator: whole(1) } }
 
@@ -33,6 +48,11 @@ pub spec fn Fraction.over(self, other: Fraction) -> Int {
   @numerator.value() * other.denominator.value()
 }
 
+// That product.
+pub spec fn Fraction.under(self, other: Fraction) -> Int {
+  @denominator.value() * other.denominator.value()
+}
+
 // Two costs are equal just when they're the same amount, however each was worked out.
 pub proof fn equal_just_by_value(a: Fraction, b: Fraction, x: Int, y: Int, unit: Int) {
   require a.is_worth(x, unit), b.is_worth(y, unit), unit > 0
@@ -43,10 +63,7 @@ pub proof fn equal_just_by_value(a: Fraction, b: Fraction, x: Int, y: Int, unit:
 }
 
 pub fn Fraction.add(take self, other: Fraction) -> Fraction {
-  claim result.is_worth(
-    @over(other) + other.over(self),
-    @denominator.value() * other.denominator.value(),
-  )
+  claim result.is_worth(@over(other) + other.over(self), @under(other))
 
   if @numerator.is_zero() { return other }  // Most of a bill's sums have only a term or two.
   Aligned { first, second, denominator } = aligned(self, other)
@@ -56,10 +73,7 @@ pub fn Fraction.add(take self, other: Fraction) -> Fraction {
 // Returns none if `other` is larger.
 pub fn Fraction.checked_sub(take self, other: Fraction) -> Fraction? {
   claim if result is some(difference) {
-    difference.is_worth(
-      @over(other) - other.over(self),
-      @denominator.value() * other.denominator.value(),
-    )
+    difference.is_worth(@over(other) - other.over(self), @under(other))
   } else {
     @over(other) < other.over(self)
   }
@@ -123,13 +137,19 @@ pub fn Fraction.to_fixed(self, places: Size) -> Text {
   with_point(@nearest(whole(10).pow(places)), places)
 }
 
+// Returns the numerator and the denominator. Zero is 0/1.
+pub fn Fraction.lowest_terms(self) -> (Nat, Nat) {
+  common = @numerator.gcd(@denominator)
+  (without_factor(@numerator, common), without_factor(@denominator, common))
+}
+
 // Writes the exact value in lowest terms, as in "12", "1/3" or "12 1/3".
 pub fn Fraction.mixed(self) -> Text {
   division = @numerator.div_rem(@denominator) else panic("a denominator isn't zero")
   if division.remainder.is_zero() { return "{division.quotient}" }
 
-  common = division.remainder.gcd(@denominator)
-  part = "{without_factor(division.remainder, common)}/{without_factor(@denominator, common)}"
+  (top, bottom) = Fraction(division.remainder, @denominator).lowest_terms()
+  part = "{top}/{bottom}"
   if division.quotient.is_zero() { part } else { "{division.quotient} {part}" }
 }
 

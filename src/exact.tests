@@ -21,6 +21,8 @@ test "a fraction is shown exactly, in lowest terms" {
   expect over(7_200, 3_600).mixed() == "2"
   expect over(1_200, 3_600).mixed() == "1/3"
   expect over(45_000, 3_600).mixed() == "12 1/2"
+  expect over(45_000, 3_600).lowest_terms() == (whole(25), whole(2))
+  expect over(0, 3_600).lowest_terms() == (whole(0), whole(1))
 }
 
 test "a product can be wider than any fixed-size integer" {
@@ -59,6 +61,20 @@ test "a running total is exact, and keeps within a common denominator of its ter
     expect total.mixed() == over(parts, common_multiple).mixed()
     expect whole(common_multiple).div_rem(total.denominator)?.remainder == Nat.zero()
   }
+}
+
+test "every way of comparing two fractions goes by their values" (scales: (u64, u64)) {
+  (x, y) = (each(0..4), each(0..4))
+  (p, q) = (each(1, 2, 6), each(1, 2, 6))
+  (m, n) = (i128(scales.0) + 1, i128(scales.1) + 1)
+  (a, b) = (over(m * x, m * p), over(n * y, n * q))
+
+  same = x * q == y * p
+  expect (a == b) == same and [a].has(b) == same
+  expect (a.lowest_terms() == b.lowest_terms()) == same
+  expect (a.mixed() == b.mixed()) == same
+  expect (a.is_less(b) or b.is_less(a)) != same
+  expect (a.checked_sub(b) == Fraction.zero()) == same
 }
 
 test "what's shown exactly reads back as the same number" (top: u64, bottom: u32) {

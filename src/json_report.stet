@@ -70,10 +70,10 @@ fn line_json(line: Line) -> LineJson {
   denominator = exact.whole(unit_size)
   shown = LineJson {
     charge: "transfer",
-    quantity: Fraction { numerator: line.quantity, denominator }.mixed(),
+    quantity: Fraction(line.quantity, denominator).mixed(),
     unit,
     price: line.price.text().without_trailing_zeros(),
-    per: Fraction { numerator: line.per, denominator }.mixed(),
+    per: Fraction(line.per, denominator).mixed(),
     amount: "{line.amount}",
   }
 

@@ -579,8 +579,9 @@ fn expected_name(script: Script, real: World, setting: Setting, policies: [Polic
 fn number(value: Nat) -> i128 { value.to_integer().to_i128() else panic("a script is small") }
 
 fn in_parts(amount: Fraction, table: PriceTable) -> i128 {
-  parts = amount.numerator.mul(big.Integer.from_i128(parts_per_cent(table) * 100).magnitude)
-  division = parts.div_rem(amount.denominator) else panic("a denominator isn't zero")
+  (numerator, denominator) = amount.lowest_terms()
+  parts = numerator.mul(big.Integer.from_i128(parts_per_cent(table) * 100).magnitude)
+  division = parts.div_rem(denominator) else panic("a denominator isn't zero")
   expect division.remainder.is_zero()
   number(division.quotient)
 }

@@ -28,10 +28,7 @@ pub fn units_per_price(unit: Unit, table: PriceTable) -> Nat {
 pub fn cost(quantity: Nat, price: Price, per: Nat) -> Fraction {
   require not per.is_zero()
 
-  Fraction {
-    numerator: quantity.mul(exact.whole(price.units)),
-    denominator: per.mul(exact.whole(price_parts)),
-  }
+  Fraction(quantity.mul(exact.whole(price.units)), per.mul(exact.whole(price_parts)))
 }
 
 pub fn cost_for(class: StorageClass, charge: Charge, quantity: Nat, table: PriceTable) -> Fraction {

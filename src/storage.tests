@@ -7,7 +7,7 @@ fn byte_days(version: Version) -> List<Text> {
   class = sample_table().classes[version.latest.class]
   usage = measure(version, version.latest, class, Period { from: day(0), until: day(30) })
   [usage.current, usage.retained, usage.padding, usage.unserved].map(numerator => {
-    exact.Fraction { numerator, denominator: exact.whole(micros_per_day) }.mixed()
+    exact.Fraction(numerator, exact.whole(micros_per_day)).mixed()
   })
 }
 

@@ -22,7 +22,7 @@ pub fn render(bill: Bill) -> Text {
 }
 
 fn line_row(line: Line) -> List<Text> {
-  priced_units = Fraction { numerator: line.quantity, denominator: line.per }.to_fixed(6)
+  priced_units = Fraction(line.quantity, line.per).to_fixed(6)
   price = line.price.text().without_trailing_zeros()
   measures: List<Text> = match line.item.unit() {
     :byte_microseconds => [priced_units, "GB-months", "{price} each"]

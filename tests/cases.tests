@@ -42,7 +42,7 @@ fn bill_of(history: History, month: Str = "2026-11") -> Bill {
 // Returns the quantity and amount of each line that isn't 0.00, and then the total.
 fn summary(bill: Bill) -> List<Text> {
   lines = bill.lines.filter(line => not line.amount.cents.is_zero()).map(line => {
-    quantity = Fraction { numerator: line.quantity, denominator: line.per }.mixed()
+    quantity = Fraction(line.quantity, line.per).mixed()
     match line.item {
       :class(name, charge) => "{name} {charge.name} {quantity} ({line.amount})"
       :transfer(from_gb, _) => "transfer from {from_gb} GB {quantity} ({line.amount})"

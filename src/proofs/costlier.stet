@@ -150,12 +150,14 @@ proof fn all_is_right(
   spec cost = invoice.cost(object, none, table, period)
   spec better_cost = comparison.cost_in(object, better.class, table, period)
   spec to_date = comparison.to_date(object, period)
-  spec bottom = found.cost.denominator.value() * better.cost.denominator.value()
+  spec bottom = found.cost.under(better.cost)
 
   require used.is_of(object, table, period),
     is_best_of(better, table.classes.size, object, table, period)
   require found.key == object.key, found.better_class == table.classes[better.class].name
-  require found.cost.is_worth(cost, unit), found.better_cost == better.cost, better_cost < cost
+  require found.cost.is_worth(cost, unit),
+    identical(found.better_cost, better.cost),
+    better_cost < cost
   require found.extra.is_worth(found.cost.over(better.cost) - better.cost.over(found.cost), bottom)
   require found.cost_to_date.is_worth(invoice.cost(object, none, table, to_date), unit)
   require found.better_cost_to_date.is_worth(
