@@ -398,3 +398,20 @@ test "there's no bill for an invalid billing day, or past the year 9999" {
   expect dates(bill_of(from_day(1, []), "9999-12")) == "9999-12-01 to 9999-12-31"
   expect bill_of(from_day(2, []), "9999-12") fails BadBillingDay.ends_after_9999(2)
 }
+
+test "the text bill tells keys apart that differ by a space, a control character or quotes" {
+  keys = ["a", "a ", "a\t", "a\n", "", `"a"`, `a b\c`]
+  upload = Event.put(Put { at: midnight("11-01"), bytes: 10, class: "archive" })
+  bill = bill_of(History { objects: keys.map(key => Object { key, events: [upload] }) })
+  rows = storage_bill.render_text(bill).lines().last_items(8).map(row => Text(row[..16]))
+  expect rows == [
+    `Object   In     `,
+    `a        archive`,
+    `"a "     archive`,
+    `"a\t"    archive`,
+    `"a\n"    archive`,
+    `""       archive`,
+    `"\"a\""  archive`,
+    `a b\c    archive`,
+  ]
+}
