@@ -1,3 +1,4 @@
+import json
 import ./history { History, Object }
 import ./lifecycle { Rule }
 import ./prices { PriceTable, StorageClass }
@@ -48,6 +49,74 @@ test "the rules are a table after the total, which a rule's name can't widen or 
     "",
     "Objects that cost more in a cheaper class this month, apart from transfer",
   ]
+}
+
+// Returns what a reader sees of a key, and of a rule with the same name unless that's blank.
+fn cells_for(name: Str) -> List<Text> {
+  lifecycle: List<Rule> = if name.is_blank() { [] } else { [Rule { ..expire(99), name }] }
+  objects = [Object { key: name, events: [put(-9, 1_000, "cool")] }]
+  text = render(Bill(sample_table(), History { objects, lifecycle }, june))
+  rows = text.lines()
+
+  // A row's other cells have three words for a rule, and eight for this object.
+  var cells: List<Text> = [without_words(rows[rows.size - 1], 8)]
+  if not lifecycle.is_empty() { cells.push(without_words(rows[rows.size - 6], 3)) }
+  cells
+}
+
+fn without_words(row: Str, count: Int) -> Text {
+  var rest = row
+  for _ in 0..count { rest = rest.cut_last(' ').0.trim_end() }
+  rest
+}
+
+fn read_back(cell: Str) -> Text {
+  if cell.starts_with(`"`) { json.decode<Text>(cell) } else { cell.trim_start() }
+}
+
+table Piece   | text: Str    | is_escaped: Bool {
+  letter      | "n"          | false
+  space       | " "          | false
+  quote       | "\""         | false
+  backslash   | "\\"         | false
+  wide        | "語"         | false
+  hard_space  | "\u{a0}"     | false
+  replacement | "\u{fffd}"   | false
+  tab         | "\t"         | true
+  newline     | "\n"         | true
+  delete      | "\u{7f}"     | true
+  override    | "\u{202e}"   | true
+  stray_byte  | "\u{10feff}" | true
+}
+
+test "a key or a rule's name can be read back, and is quoted only if it has to be" (
+  pieces: List<Piece>,
+) {
+  name = pieces.map(piece => piece.text).join("")
+  is_quoted = pieces.first() is none | some(:quote) | some(:space)
+    or pieces.last() is some(:space)
+    or pieces.any(piece => piece.is_escaped)
+  for cell in cells_for(name) {
+    expect read_back(cell) == name
+    expect (cell != name) == is_quoted
+  }
+}
+
+test "every character can be read back from a quoted name, and is safe to print there" {
+  plane = each(0..=16)
+  var name = " "
+  for low in 0..0x1_0000 {
+    if Char.of(u32(plane * 0x1_0000 + low)) is some(c) { name.push_char(c) }
+  }
+
+  for cell in cells_for(name) {
+    expect read_back(cell) == name
+    expect not cell.chars.any(c => c.is_unsafe_to_print())
+  }
+}
+
+test "a mark of direction, which is invisible, doesn't get a name quoted" {
+  expect cells_for("a{each("\u{61c}", "\u{200e}", "\u{200f}")}b") == ["ab", "ab"]
 }
 
 // How a name is spelled: a letter that's repeated, and how that's shown.
