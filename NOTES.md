@@ -78,7 +78,10 @@ Here and below, a month is the dates of one bill, from one billing day up to the
   class. Both run from its first event to the end of the billed month, at this table's prices, and
   leave out transfer, as the month's costs do. Either may be the larger.
 - In the text bill, a row with a key, a rule's name or class names of over 120 bytes isn't lined up
-  with the others.
+  with the others. A name's quotes and escapes count toward that.
+- Only an ordinary space, U+0020, at either end gets a name quoted. The invisible marks U+061C, U+200E
+  and U+200F are escaped in a name that's quoted anyway, and left out of any other.
+- A class's name and the currency are never quoted. A control character there is shown as �.
 - There's no bill if a file has an unknown field, a key is listed twice, or an event is impossible,
   even in another month. That means one that's out of order, names an unknown class, is about a
   version that hasn't been uploaded, reads or moves one that's gone, or reads more bytes than the

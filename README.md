@@ -40,6 +40,11 @@ icons/logo.svg    infrequent   0.00000150   0.00002367  standard   0.00000004  0
 An object is named on the billed month alone. Each "To date" is the same cost from the object's first
 event to the end of that month, and shows whether the cheaper class has saved money over all.
 
+A key or a rule's name is written as a JSON string, as in `"a "` or `"a\t"`, if it's empty, begins with
+a double quote, begins or ends with a space, or has a character that could upset a terminal, such as a
+control character. Those characters are always escaped. Letters that look alike, or are invisible, can
+still only be told apart in the JSON.
+
 `--json` prints the bill as JSON, with exact quantities, such as `"13 1/3"` byte-hours. The command
 exits with 1 for an invalid table or history, 2 for a wrong command line or a file that can't be
 read, and 3 if the bill couldn't be written. It holds the history in memory: a million objects with
@@ -239,7 +244,8 @@ the claims of Stet's big integers and calendar.
 - Which event, rule or field a refusal reports, and why, by examples.
 - Reading JSON, by examples and with damaged input.
 - The two reports, and the dates in them, by examples. Their amounts and totals are also compared
-  with the model's, and the text's layout is tried with generated names.
+  with the model's, and the text's layout is tried with generated names. Generated keys and rules'
+  names are read back from the text.
 - The command, its largest inputs, and calling the library from another project, by examples and
   the scripts in test/.
 

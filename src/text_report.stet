@@ -1,4 +1,5 @@
 // Writes a bill for a person to read.
+import json
 import unicode
 import ./activity { Activity }
 import ./bill { Bill, Item, Line }
@@ -44,7 +45,12 @@ fn description(item: Item) -> List<Text> {
 fn lifecycle_section(activities: [Activity]) -> Text {
   var rows: List<List<Text>> = [["Rule", "Actions", "Bytes", "Early removal"]]
   for rule in activities {
-    rows.push([rule.name, "{rule.actions}", "{rule.bytes}", rule.early_removal.to_fixed(8)])
+    rows.push([
+      shown_name(rule.name),
+      "{rule.actions}",
+      "{rule.bytes}",
+      rule.early_removal.to_fixed(8),
+    ])
   }
 
   "What the lifecycle rules did this month\n\n" + in_columns(rows, [:left, :right, :right, :right])
@@ -57,7 +63,7 @@ fn costlier_section(named: [Costlier]) -> Text {
   for found in named {
     // A small object's costs are far below a cent.
     rows.push([
-      found.key,
+      shown_name(found.key),
       found.used_classes.join(", "),
       found.cost.to_fixed(8),
       found.cost_to_date.to_fixed(8),
@@ -70,6 +76,36 @@ fn costlier_section(named: [Costlier]) -> Text {
 
   "Objects that cost more in a cheaper class this month, apart from transfer\n\n"
     + in_columns(rows, [:left, :left, :right, :right, :left, :right, :right, :left])
+}
+
+// Writes a key or a rule's name as a JSON string, if a table could show it as it does another.
+fn shown_name(name: Str) -> Text {
+  needs_quotes = name.is_empty()
+    or name.starts_with(`"`)
+    or name.starts_with(" ")
+    or name.ends_with(" ")
+    or name.chars.any(is_replaced_in_a_table)
+  if not needs_quotes { return name }
+
+  // `json.quote` escapes only what JSON requires, which is less than a table would lose.
+  var text = ""
+  for c in json.quote(name).chars {
+    if c.is_unsafe_to_print() { text.add(escaped(c)) } else { text.push_char(c) }
+  }
+
+  text
+}
+
+// `unicode.format_table` shows these as U+FFFD. It just leaves out the three invisible marks.
+fn is_replaced_in_a_table(c: Char) -> Bool {
+  c.is_unsafe_to_print() and c is not '\u{61c}' | '\u{200e}' | '\u{200f}'
+}
+
+// JSON's escapes are of UTF-16, where a character past U+FFFF takes two.
+fn escaped(c: Char) -> Text {
+  if Int(c) < 0x1_0000 { return "\\u{Int(c).hex(4)}" }
+  beyond = Int(c) - 0x1_0000
+  "\\u{(0xd800 + beyond / 0x400).hex(4)}\\u{(0xdc00 + beyond % 0x400).hex(4)}"
 }
 
 // A row with a very long name is laid out by itself, or every other row would be padded to match.

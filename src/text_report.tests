@@ -45,7 +45,7 @@ test "the rules are a table after the total, which a rule's name can't widen or 
     "Rule    Actions  Bytes  Early removal",
     "expire        1   1000     0.00000064",
     "{long}  0  0  0.00000000",
-    "a\u{fffd}b           0      0     0.00000000",
+    `"a\nb"        0      0     0.00000000`,
     "",
     "Objects that cost more in a cheaper class this month, apart from transfer",
   ]
@@ -132,6 +132,14 @@ data Spelling { letter: Letter, length: Length }
 fn Spelling.written(self, start: Str) -> Text { start + @letter.written.repeat(@length) }
 fn Spelling.shown(self, start: Str) -> Text { start + @letter.shown.repeat(@length) }
 
+fn Spelling.shown_as_key(self, start: Str) -> Text {
+  if @letter is :control and @length > 0 {
+    `"` + start + `\n`.repeat(@length) + `"`
+  } else {
+    @shown(start)
+  }
+}
+
 // So a report grows with the sum of its names' lengths, and not with the longest times the rows.
 test "a row shows its own names whole, and is never much longer than they are" (
   names: [(Spelling, Spelling); 3],
@@ -147,7 +155,7 @@ test "a row shows its own names whole, and is never much longer than they are" (
     shown = class.shown("class{i}")
     lines.push([shown, "small-object padding 0.000128 GB-months 0.01 each 0.00"])
     named.push([
-      key.shown("key{i}"),
+      key.shown_as_key("key{i}"),
       shown,
       "0.00000128 0.00000166 hot 0.00000000 0.00000000 small-object padding",
     ])
