@@ -4,7 +4,7 @@ set -eu
 work=$(mktemp -d)
 trap 'rm -rf "$work"' EXIT
 
-(cd "$(dirname "$0")/.." && stet build test/support/sums.stet -o "$work/sums")
+(cd "$(dirname "$0")/.." && stet build examples/sums.stet -o "$work/sums")
 timeout 20 "$work/sums" > "$work/out" || { echo "there were no sums within 20 seconds"; exit 1; }
 diff - "$work/out" <<END
 named: 120000

@@ -1,9 +1,9 @@
-// For sums.sh: adds up the exact costs of 120,000 named objects, as a caller would.
+// Adds up the exact costs of 120,000 named objects, and reconciles them. test/sums.sh runs it.
 import storage_bill { Bill, Fraction, History, Object, PriceTable }
 import time { YearMonth }
 
-const example_prices: Str = embed "../../examples/prices.json"
-const example_history: Str = embed "../../examples/history.json"
+const example_prices: Str = embed "prices.json"
+const example_history: Str = embed "history.json"
 
 fn main() {
   example = History.from_json(example_history)
