@@ -1,11 +1,7 @@
 # Notes
 
 ## Open questions about the spec
-- Is it right that a bill ends where the next one starts, even after a short month? The billing day's
-  ticket says "one calendar month after it starts". With day 31, that would end the bill for 2027-02
-  with 27 March, and the next starts on the 31st, so three days would be on no bill, against rules 4,
-  5, 8 and 10. Those rules win: that bill covers 28 February to 30 March. The two only differ for
-  days 29 to 31, in a month that has no such day.
+None.
 
 ## Rules that must always hold
 Here and below, a month is the dates of one bill, from one billing day up to the next.
@@ -39,6 +35,8 @@ Here and below, a month is the dates of one bill, from one billing day up to the
 
 ## Other rules that a user would notice
 - Months are in UTC. An event at midnight between two months belongs to the later one.
+- A bill ends where the next one starts, even if that's over a calendar month later, as it can be after
+  a month that has no such billing day.
 - A `billing_day` is refused even with no objects, if it's anything but a whole number from 1 to 31.
   That includes `null` and a number in quotes. The message names the field.
 - Time is counted in microseconds. Finer digits of a timestamp are dropped when it's read. A leap

@@ -112,6 +112,9 @@ rollback: the newest one that's still stored becomes current, unless a delete wi
 since its upload. Repeating a delete with no number is free, and so is a delete by the number of a
 version that's no longer stored. [NOTES.md](NOTES.md) has the finer rules.
 
+**A put that's listed twice is billed as two uploads,** even at the same time. The second overwrites the
+first, which can cost a whole minimum stay, or leave an old version. So take repeats out of your log.
+
 ## The billing day
 Beside `objects`, a history may have `billing_day`, a whole number from 1 to 31. It's 1 if it's left
 out. A month's bill starts at midnight UTC on that day, or on the month's last day if it has no such
@@ -153,6 +156,9 @@ A rule acts at the first moment that all its conditions hold, even after the obj
 action is an ordinary move or delete, with the usual charges, and deleting the current version is a
 delete with no number. A later delete by the number of a version that a rule has removed is free, but
 a read or a move of it refuses the history. [NOTES.md](NOTES.md) says how ties are settled.
+
+**A new rule with no `from` acts on the past too,** as if it had always been there, so it can wipe out
+storage that was really used. Give it the time when it began.
 
 The bill lists every rule, in order, with its `name`, its `actions` in the month, the unpadded `bytes`
 of the versions in those, and the cost of the `early_removal` that they were charged. That cost is
@@ -246,7 +252,7 @@ the claims of Stet's big integers and calendar.
 - The two reports, and the dates in them, by examples. Their amounts and totals are also compared
   with the model's, and the text's layout is tried with generated names. Generated keys and rules'
   names are read back from the text.
-- The command, its largest inputs, and calling the library from another project, by examples and
+- The command, its speed on large inputs, and calling the library from another project, by examples and
   the scripts in test/.
 
 **Checked at run time:** the rules for a price table, such as that its classes have different names
