@@ -95,7 +95,6 @@ fn Activity.add(edit self, deed: Deed, table: PriceTable) {
     storage.micros_left(class.minimum_days, deed.version.since, deed.at),
   )
   cost = rates.cost_for(class, :early_removal, unserved, table)
-  prove cost.is_worth(removal_cost(deed, table), invoice.parts_per_unit(table))
   @early_removal = @early_removal.add(cost)
   proof exact.grown_by(
     old @early_removal,

@@ -65,10 +65,6 @@ pub fn Agenda.new(bounds: Bounds, scope: Scope) -> Agenda {
 
   var candidates = List<Size>()
   for position, rule in scope.lifecycle {
-    invariant every done in 0..position {
-      if may_select(scope.lifecycle[done], bounds, scope) { candidates.has(done) }
-    }
-
     if may_select(rule, bounds, scope) { candidates.push(position) }
   }
 

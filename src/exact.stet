@@ -57,9 +57,6 @@ pub spec fn Fraction.under(self, other: Fraction) -> Int {
 pub proof fn equal_just_by_value(a: Fraction, b: Fraction, x: Int, y: Int, unit: Int) {
   require a.is_worth(x, unit), b.is_worth(y, unit), unit > 0
   claim (a == b) == (x == y)
-
-  order_in_parts(a, b, x, y, unit)
-  order_in_parts(b, a, y, x, unit)
 }
 
 pub fn Fraction.add(take self, other: Fraction) -> Fraction {

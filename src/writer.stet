@@ -45,6 +45,7 @@ pub fn write_out(object: Object, lifecycle: [Rule], table: PriceTable) -> Writte
   }
 
   for index, event in object.events {
+    // The timeline and the agenda have kept up with the events so far.
     invariant writer.is_sound(scope)
     invariant writer.progress() == expansion.through(object.events[..index], scope)
     invariant if index == 0 {

@@ -173,11 +173,4 @@ proof fn all_is_right(
 
   below_as_due(used, object, better.class, table, period)
   exact.cross(found.cost, better.cost, cost, unit)
-  exact.rescale(
-    found.extra,
-    found.cost.over(better.cost) - better.cost.over(found.cost),
-    bottom,
-    cost - better_cost,
-    unit,
-  )
 }

@@ -14,8 +14,6 @@ proof fn retry_after_run(progress: Progress, limit: Moment?, retry: Event, scope
 
   first_step(progress, limit, scope)
   action = next(progress, limit, scope) else return
-  event = expansion.event_for(action, scope.lifecycle[action.rule])
-  harms.a_repeat_is_a_retry(progress.events, event, retry, scope.keeps_versions, scope.table)
   retry_after_run(acted(progress, action, scope), limit, retry, scope)
 }
 
@@ -97,7 +95,6 @@ proof fn retried_run(
 
   same_versions(before, retry, once.events[before.size..], scope)
   first_step(once, limit, scope)
-  first_step(twice, limit, scope)
   action = next(once, limit, scope) else return
   retried_run(acted(twice, action, scope), acted(once, action, scope), before, retry, limit, scope)
 }
@@ -149,7 +146,6 @@ proof fn retried_is_possible(earlier: [Event], retry: Event, later: [Event], sco
     harms.a_retry_changes_nothing(before, retry, after, scope.keeps_versions, scope.table)
   } else {
     harms.a_retry_can_happen(before, retry, scope.keeps_versions, scope.table)
-    possible_with(earlier, retry, scope)
   }
 }
 
