@@ -258,4 +258,5 @@ the claims of Stet's big integers and calendar.
 **Checked at run time:** the rules for a price table, such as that its classes have different names
 and its tiers rise from 0, and the ranges of an event's numbers, such as that no size is negative. The
 proofs rely on those. `from_json` refuses input that breaks one, but a caller who builds such a record
-gets a panic.
+gets a panic. It's also checked that no version is larger, or at a higher storage price, than its
+object's events allow, which is what some lifecycle rules are set aside by.
