@@ -50,8 +50,9 @@ exits with 1 for an invalid table or history, 2 for a wrong command line or a fi
 read, and 3 if the bill couldn't be written. It holds the history in memory: a million objects with
 three events each, all of them named, took about 14 seconds and 1.5 GB. With ten lifecycle rules,
 200,000 objects with four actions each took about 4 seconds, and one with 100,000 versions under 2.
-A rule that can't act on an object is looked at once for it, and not for each version: with a rule for
-each of 1,000 prefixes, 5,000 objects with a year of nightly versions took under 3 seconds.
+Only the rules that match an object's key, sizes and classes, and haven't ended, take time for each of its
+versions. With a rule for each of 1,000 prefixes, 5,000 objects with a year of nightly versions took
+under 3 seconds.
 
 ## The library
 In your own project, run `stet add THIS_FOLDER acme/storage_bill`, with any scope in place of `acme`,
