@@ -64,17 +64,19 @@ test "a running total is exact, and keeps within a common denominator of its ter
 }
 
 test "every way of comparing two fractions goes by their values" (scales: (u64, u64)) {
-  (x, y) = (each(0..4), each(0..4))
-  (p, q) = (each(1, 2, 6), each(1, 2, 6))
   (m, n) = (i128(scales.0) + 1, i128(scales.1) + 1)
-  (a, b) = (over(m * x, m * p), over(n * y, n * q))
-
-  same = x * q == y * p
-  expect (a == b) == same and [a].has(b) == same
-  expect (a.lowest_terms() == b.lowest_terms()) == same
-  expect (a.mixed() == b.mixed()) == same
-  expect (a.is_less(b) or b.is_less(a)) != same
-  expect (a.checked_sub(b) == Fraction.zero()) == same
+  terms = [1, 2, 6].flat_map(bottom => List.filled_by(4, top => (top, bottom)))
+  for (x, p) in terms {
+    for (y, q) in terms {
+      (a, b) = (over(m * x, m * p), over(n * y, n * q))
+      same = x * q == y * p
+      expect (a == b) == same and [a].has(b) == same
+      expect (a.lowest_terms() == b.lowest_terms()) == same
+      expect (a.mixed() == b.mixed()) == same
+      expect (a.is_less(b) or b.is_less(a)) != same
+      expect (a.checked_sub(b) == Fraction.zero()) == same
+    }
+  }
 }
 
 test "what's shown exactly reads back as the same number" (top: u64, bottom: u32) {
