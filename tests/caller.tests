@@ -1,28 +1,17 @@
-// These import the library by its name, so they see only what a caller sees.
+// A caller can name the types that a bill and its refusals are made of.
 import json
 import storage_bill {
-  BadEvent, Bill, Charge, Costlier, Delete, Event, History, Line, Mistake, Money, Move, Object,
-  PriceTable, Put, Read, RepeatedKey,
+  BadEvent, Charge, Costlier, History, Line, Mistake, Money, Object, RepeatedKey,
 }
-import time { YearMonth }
-
-const example_prices: Str = embed "../examples/prices.json"
-const november = YearMonth { year: 2026, month: 11 }
-
-fn day(count: Int) -> Moment { november.first_day().start_of_day() + 24h * count }
-
-fn bill_for(take objects: List<Object>) -> Bill {
-  Bill(PriceTable.from_json(example_prices), History { objects }, november)
-}
+import ./helpers { bill_for, bill_of, delete, get, move, put }
 
 test "a caller can build each kind of event, and read the lines and the named objects" {
-  events: List<Event> = [
-    :put(Put { at: day(-9), bytes: 73 << 30, class: "standard" }),
-    :move(Move { at: day(0), class: "archive" }),
-    :read(Read { at: day(1), internal: true }),
-    :delete(Delete { at: day(10) }),
-  ]
-  bill = bill_for([Object { key: "a", events }])
+  bill = bill_for([
+    put("10-23", 73),
+    move("11-01", "archive"),
+    get("11-02", internal: true),
+    delete("11-11"),
+  ])
 
   line: Line = bill.lines[1]
   expect line.item == :class("archive", Charge.early_removal) and "{line.amount}" == "0.77"
@@ -34,8 +23,8 @@ test "a caller can build each kind of event, and read the lines and the named ob
 
 test "a caller can tell the refusals apart" {
   unused = Object { key: "a", events: [] }
-  expect bill_for([unused, unused]) fails RepeatedKey { key: "a" }
-  expect bill_for([Object { key: "a", events: [:delete(Delete { at: day(0) })] }]) fails BadEvent {
+  expect bill_of(History { objects: [unused, unused] }) fails RepeatedKey { key: "a" }
+  expect bill_for([delete("11-01")]) fails BadEvent {
     key: "a",
     number: 1,
     mistake: Mistake.no_current_version,
