@@ -1,13 +1,21 @@
 // Which days a bill covers, and what falls in them.
 import json
 import storage_bill { BadBillingDay, Bill, Event, History, Object }
-import ./helpers { activities, bill_of, cool, delete, example_history, expire, get, put, summary }
+import ./helpers {
+  activities, bill_of, cool, delete, example_history, expire, get, put, quantities, summary,
+}
 
 const example_text: Str = embed "../examples/bill.txt"
 const example_json: Str = embed "../examples/bill.json"
 
 fn from_day(billing_day: Int, take events: List<Event>) -> History {
   History { objects: [Object { key: "a", events }], billing_day }
+}
+
+// Reads a history of one put from JSON, so that its time can be any that a file could have.
+fn put_at(timestamp: Str, bytes: Int) -> History {
+  event = `{"op": "put", "class": "standard", "at": "` + timestamp + `", "bytes": ` + "{bytes}}"
+  History.from_json(`{"objects": [{"key": "a", "events": [` + event + "]}]}")
 }
 
 fn dates(bill: Bill) -> Text { "{bill.first_day} to {bill.last_day}" }
@@ -85,4 +93,21 @@ test "the rules' totals and the named objects go by the billing day" {
   expect named.better_class == "standard"
   expect costs.map(cost => cost.to_fixed(8))
     == ["17.83201000", "11.59200000", "25.56001500", "19.32000500"]
+}
+
+test "a time's digits past the microsecond are dropped, and not rounded into the next month" {
+  bill = bill_of(put_at("2026-11-30T23:59:59.9999999Z", 3_600_000_000))
+  line = json.parse(storage_bill.render_json(bill)).at("lines").item(0)
+  expect ["charge", "quantity", "unit"].map(name => line.at(name).text())
+    == ["storage", "1", "byte_hours"]
+  expect quantities(bill, :writes) == ["1"]
+}
+
+test "a leap second belongs to the next day" {
+  history = put_at("2016-12-31T23:59:60Z", 730 << 30)
+  expect bill_of(history, "2016-12").lines.is_empty()
+
+  next = bill_of(history, "2017-01")
+  expect summary(next) == ["standard storage 744 (17.11)", "total 17.11"]
+  expect quantities(next, :writes) == ["1"]
 }

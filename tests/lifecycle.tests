@@ -46,6 +46,17 @@ test "a version that's moved out of the archive waits before it goes back" {
   expect activities(bill) == ["freeze 1 783831531520 (0.00)"]
 }
 
+test "a rule acts on the past, unless it has a start" {
+  events = [put("01-01", 730)]
+  always_there = bill_for(events, lifecycle: [expire(30)])
+  expect always_there.lines.is_empty() and "{always_there.total}" == "0.00"
+  expect activities(always_there) == ["expire 0 0 (0.00)"]
+
+  started = bill_for(events, lifecycle: [Rule { ..expire(30), from: midnight("11-11") }])
+  expect summary(started) == ["standard storage 240 (5.52)", "total 5.52"]
+  expect activities(started) == ["expire 1 783831531520 (0.00)"]
+}
+
 test "a rule leaves a version that's too small, or that comes at its end" {
   rule = Rule { ..freeze(0), min_bytes: 2_048, until: midnight("11-11") }
   objects = [("11-01", 2_048), ("11-01", 2_047), ("11-11", 2_048)].map(((date, bytes)) => Object {
@@ -113,4 +124,19 @@ test "a version that comes back is as old as its upload, and starts again when i
     "total 22.05",
   ]
   expect activities(bill) == ["cool 2 1175747297280 (0.00)", "trim 1 783831531520 (4.20)"]
+}
+
+test "a version that comes back can expire at the same moment" {
+  events = [put("10-10", 730), put("10-25", 365), delete("11-11", version: 2)]
+  bill = bill_for(events, keeps_versions: true, lifecycle: [expire(30)])
+  expect summary(bill)
+    == ["standard storage 120 (2.76)", "standard old_versions 720 (16.56)", "total 19.32"]
+  expect quantities(bill, :deletes) == ["2"]
+  expect activities(bill) == ["expire 1 783831531520 (0.00)"]
+
+  with_read = events[..] + [get("11-12")]
+  expect bill_for(with_read, keeps_versions: true, lifecycle: [expire(30)]) fails BadEvent {
+    number: 4,
+    ..,
+  }
 }

@@ -1,6 +1,16 @@
-// Rollbacks, and deletes that find nothing to delete.
+// Overwrites, rollbacks, and deletes that find nothing to delete.
 import storage_bill { BadEvent, Event, Read }
 import ./helpers { bill_for, delete, get, midnight, put, quantities, summary }
+
+test "a put that's listed twice is billed as two uploads" {
+  upload = put("11-01", 730, "archive")
+  bill = bill_for([upload, upload])
+  expect summary(bill)
+    == ["archive storage 720 (2.88)", "archive early_removal 2160 (8.64)", "total 11.52"]
+  expect quantities(bill, :writes) == ["2"]
+  expect summary(bill_for([upload, upload], keeps_versions: true))
+    == ["archive storage 720 (2.88)", "archive old_versions 720 (2.88)", "total 5.76"]
+}
 
 test "after a rollback, the version before is read and billed as storage" {
   events = [put("11-01", 730), put("11-11", 365), delete("11-21", version: 2), get("11-25")]
