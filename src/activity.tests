@@ -1,7 +1,7 @@
 import ./bill { Bill }
 import ./history { History, Object }
 import ./lifecycle { Rule }
-import ./samples { delete, expire, gb, june, plain, put, sample_table, transition, versioned }
+import ./samples { delete, expire, gb, june, plain, put, sample_table, transition, trim, versioned }
 
 fn totals(object: Object, lifecycle: [Rule]) -> List<Text> {
   Bill(sample_table(), History { objects: [object], lifecycle }, june).lifecycle.map(rule => {
@@ -19,8 +19,7 @@ test "bytes aren't padded, but an early removal is, and its cost is exact" {
 }
 
 test "an early removal belongs to the rule that ends the stay, if any does" {
-  trim = Rule { ..expire(5), name: "trim", old: true }
-  expect totals(versioned([put(0, 3 * gb, "hot")]), [trim, expire(5), transition(0, "cool")])
+  expect totals(versioned([put(0, 3 * gb, "hot")]), [trim(5), expire(5), transition(0, "cool")])
     == ["trim: 1, 3000000000, 1/50", "expire: 1, 3000000000, 0", "to cool: 1, 3000000000, 0"]
   expect totals(plain([put(0, 5, "hot"), delete(1)]), [transition(0, "cool")])
     == ["to cool: 1, 5, 0"]
@@ -28,6 +27,6 @@ test "an early removal belongs to the rule that ends the stay, if any does" {
 
 test "a rule's bytes can outgrow an Int" {
   largest = put(0, Int.max_value(), "hot")
-  expect totals(versioned([largest, largest, largest]), [Rule { ..expire(1), old: true }])
-    == ["expire: 2, 18446744073709551614, 0"]
+  expect totals(versioned([largest, largest, largest]), [trim(1)])
+    == ["trim: 2, 18446744073709551614, 0"]
 }

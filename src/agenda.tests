@@ -1,4 +1,6 @@
-import ./samples { archive, cool, day, expire, hot, sample_table, transition, unordered_table }
+import ./samples {
+  archive, cool, day, expire, hot, sample_table, transition, trim, unordered_table,
+}
 
 fn current(class: ClassId = hot) -> Tracked {
   Tracked { size: 5, class, since: day(0), status: :current, uploaded: day(0) }
@@ -31,8 +33,8 @@ test "a rule is for its prefix, its sizes, and either the current version or old
   expect due(Rule { ..expire(5), prefix: each("Logs/", "ogs", "logs/ab") }) is none
   expect due(Rule { ..expire(5), min_bytes: 6 }, current(cool)) is none
   expect due(expire(5), retained()) is none
-  expect due(Rule { ..expire(5), old: true }) is none
-  expect due(Rule { ..expire(5), old: true }, retained()) == day(7)
+  expect due(trim(5)) is none
+  expect due(trim(5), retained()) == day(7)
 }
 
 test "a rule acts from its start, before its end, and never in the past" {
@@ -62,15 +64,14 @@ test "at one moment a delete comes first, then the lowest price, and then the fi
 }
 
 test "at one moment the current version comes first, and then the oldest" {
-  trim = Rule { ..expire(3), old: true }
   tracked = [retained(), retained(), current()]
-  expect first_action([trim, transition(5, "cool")], tracked) == (day(5), 2, 1)
-  expect first_action([trim], tracked) == (day(5), 0, 0)
+  expect first_action([trim(3), transition(5, "cool")], tracked) == (day(5), 2, 1)
+  expect first_action([trim(3)], tracked) == (day(5), 0, 0)
 }
 
 test "keep_newest counts only the newer versions that are old and still stored" {
-  trim = Rule { ..expire(3), old: true, keep_newest: 2 }
+  rule = trim(3, keep_newest: 2)
   gone = Tracked { ..current(), status: :deleted }
-  expect first_action([trim], [gone, retained(), gone, retained(), current()]) is none
-  expect first_action([trim], [gone, retained(), gone, retained(), retained()]) == (day(5), 1, 0)
+  expect first_action([rule], [gone, retained(), gone, retained(), current()]) is none
+  expect first_action([rule], [gone, retained(), gone, retained(), retained()]) == (day(5), 1, 0)
 }

@@ -3,6 +3,8 @@ import time
 import ./history { Delete, Event, History, Move, Object, Put, Read, VersionNumber }
 import ./lifecycle { Rule }
 import ./prices { Count, PriceTable, StorageClass, Tier }
+import ./timeline
+import ./writer
 
 pub const gb = 1_000_000_000
 pub const hot = 0
@@ -80,6 +82,10 @@ pub fn delete(on: Int, version: VersionNumber? = none) -> Event {
 
 pub fn expire(after_days: Int) -> Rule { Rule { name: "expire", after_days, op: :delete } }
 
+pub fn trim(after_days: Int, keep_newest: Int = 0) -> Rule {
+  Rule { name: "trim", after_days, op: :delete, old: true, keep_newest }
+}
+
 pub fn transition(after_days: Int, class: Str) -> Rule {
   Rule { name: "to {class}", after_days, op: :move, class }
 }
@@ -88,6 +94,21 @@ pub fn plain(take events: List<Event>) -> Object { Object { key: "a", events } }
 
 pub fn versioned(take events: List<Event>) -> Object {
   Object { key: "a", keeps_versions: true, events }
+}
+
+// Returns the number of the object's first impossible event, and what's wrong with it.
+pub fn refusal(object: Object, lifecycle: [Rule] = []) -> Text {
+  {
+    if lifecycle.is_empty() {
+      _ = timeline.replay(object, sample_table())
+    } else {
+      _ = writer.write_out(object, lifecycle, sample_table())
+    }
+  } catch e {
+    return "{e.number}: {e.mistake}"
+  }
+
+  "accepted"
 }
 
 // In a month of these, "moved" is named for two classes, "small" for one, and "busy" reaches the

@@ -1,14 +1,9 @@
 import ./history { History, Read }
-import ./samples { cool, day, delete, get, move, plain, put, sample_table, versioned }
+import ./samples { cool, day, delete, get, move, plain, put, refusal, sample_table, versioned }
 
 // Returns when each version became old, and when it was deleted.
 fn endings(object: Object) -> List<(Moment?, Moment?)> {
   replay(object, sample_table()).versions.map(version => (version.retired(), version.deleted()))
-}
-
-fn refusal(object: Object) -> Text {
-  _ = replay(object, sample_table()) catch e { return "{e.number}: {e.mistake}" }
-  "accepted"
 }
 
 test "without versioning, an overwrite or a delete removes the version" {

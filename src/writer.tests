@@ -1,17 +1,10 @@
-import ./samples { delete, expire, get, move, plain, put, sample_table, transition, versioned }
+import ./samples {
+  delete, expire, get, move, plain, put, refusal, sample_table, transition, trim, versioned,
+}
 
 // Returns the written-out events that come after the first few.
 fn written(object: Object, lifecycle: [Rule], after: Size) -> List<Event> {
   copy write_out(object, lifecycle, sample_table()).object.events[after..]
-}
-
-fn refusal(object: Object, lifecycle: [Rule]) -> Text {
-  _ = write_out(object, lifecycle, sample_table()) catch e { return "{e.number}: {e.mistake}" }
-  "accepted"
-}
-
-fn trim(after_days: Int, keep_newest: Int = 0) -> Rule {
-  Rule { name: "trim", after_days, op: :delete, old: true, keep_newest }
 }
 
 test "all of a moment's own events come before its actions" {
@@ -56,7 +49,7 @@ test "deletes of a version that a rule has removed are accepted" {
     == [delete(1), delete(2, version: 1)] + late
 }
 
-test "a version that no rule removed can be deleted again too" {
+test "a delete by number can be repeated under rules" {
   events = [put(0, 5, "hot"), delete(5, version: 1), delete(6, version: 1)]
   expect refusal(versioned(events), [expire(1)]) == "accepted"
   expect refusal(plain(events), [expire(5)]) == "accepted"
