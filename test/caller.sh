@@ -1,14 +1,11 @@
 #!/bin/sh
 # Adds the library to a project of its own, as a user would, and prices a bill from there.
-set -eu
-library=$(cd "$(dirname "$0")/.." && pwd)
-work=$(mktemp -d)
-trap 'rm -rf "$work"' EXIT
+. "$(dirname "$0")/support/common.sh"
 
-stet new "$work/caller" tool empty
-cd "$work/caller"
-stet add "$library" example/storage_bill
-sed 's|^import storage_bill|import example/storage_bill|' "$library/examples/demo.stet" > src/main.stet
+stet new caller tool empty
+cd caller
+stet add "$project" example/storage_bill
+sed 's|^import storage_bill|import example/storage_bill|' "$project/examples/demo.stet" > src/main.stet
 stet run > out
 diff - out <<END
 storage: 1.97
@@ -30,12 +27,10 @@ fn main() {
 }
 END
   stet check > out 2>&1 || true
-  grep -q "error: $2" out || { echo "a caller can ask $1"; cat out; code=1; }
+  grep -q "error: $2" out || { cat out; fail "a caller can ask $1"; }
 }
 
-code=0
 expect_refused 'a.numerator == b.numerator' private
 expect_refused 'a.denominator == b.denominator' private
 expect_refused 'Set.of([a, b]).size == 1' unmet-trait
 expect_refused '"{a}" == "{b}"' not-printable
-exit $code

@@ -1,52 +1,54 @@
 #!/bin/sh
 # Bills many objects, one object with many versions, and one with many rollbacks. The first argument
 # sets how many.
-set -eu
-. "$(dirname "$0")/support/build.sh"
-prices=$examples/prices.json
+. "$(dirname "$0")/support/bills.sh"
 count=${1:-146000}
+seconds=$((60 + count / 5000))
 
+# cents QUANTITY PRICE PER: prints one line's amount, at a price in thousandths of a dollar for PER
+# of the quantity. A bill rounds each line by itself, and half a cent goes up.
+cents() {
+  echo $((($1 * $2 + 5 * $3) / (10 * $3)))
+}
+
+# Prints the amount for keeping that many GB in archive for November's 720 hours.
+archived() {
+  cents $(($1 * 720)) 4 730
+}
+
+# Takes the total in cents.
 expect_total() {
-  ./storage-bill "$prices" history.json --month 2026-11 > bill
-  total=$(awk '$1 == "Total" { print $2 }' bill)
-  expected=$(awk "BEGIN { printf \"%.2f\", $1 }")
-  [ "$total" = "$expected" ] || { echo "expected a total of $expected, but got $total"; exit 1; }
+  bill_within "$seconds"
+  expect "the total" "$(printf '%d.%02d' $(($1 / 100)) $(($1 % 100)))" "$(cells '^Total ' 2)"
 }
 
 # Each object is 1 GB, and is read three times inside the provider's network.
-awk -v count="$count" 'BEGIN {
-  print "{\"objects\": ["
-  for (i = 0; i < count; i++) {
-    printf "%s{\"key\": \"object-%d\", \"events\": [", i ? "," : "", i
-    print "{\"op\": \"put\", \"at\": \"2026-01-01T00:00:00Z\", \"bytes\": 1073741824, \"class\": \"standard\"},"
-    print "{\"op\": \"move\", \"at\": \"2026-02-01T00:00:00Z\", \"class\": \"archive\"},"
-    print "{\"op\": \"read\", \"at\": \"2026-11-05T00:00:00Z\", \"count\": 3, \"internal\": true}]}"
-  }
-  print "]}"
-}' > history.json
-expect_total "$count * (0.004 * 720 / 730 + 3 * 0.03 + 3 * 0.01 / 1000)"
-named=$(grep -c '^object-' bill)
-[ "$named" = "$count" ] || { echo "expected $count objects to be named, but got $named"; exit 1; }
+write_history '
+  events = put(moment("2026-01-01"), gb, "standard") "," move(moment("2026-02-01"), "archive")
+  events = events "," internal_reads(moment("2026-11-05"), 3)
+  for (i = 0; i < count; i++) { add_object("object-" i); add(events) }
+' -v count="$count"
+reads=$(cents $((3 * count)) 10 1000)
+retrieval=$(cents $((3 * count)) 30 1)
+expect_total $(($(archived "$count") + reads + retrieval))
+expect "the number of named objects" "$count" "$(grep -c '^object-' bill)"
 
-awk -v count="$count" 'BEGIN {
-  print "{\"objects\": [{\"key\": \"one\", \"keeps_versions\": true, \"events\": ["
-  for (i = 0; i < count; i++) {
-    printf "%s{\"op\": \"put\", \"at\": \"2026-01-01T00:00:00Z\", ", i ? "," : ""
-    print "\"bytes\": 1073741824, \"class\": \"archive\"}"
-  }
-  print "]}]}"
-}' > history.json
-expect_total "$count * 0.004 * 720 / 730"
+write_history '
+  add_object("one", "keeps versions")
+  for (i = 0; i < count; i++) add(put(moment("2026-01-01"), gb, "archive"))
+' -v count="$count"
+expect_total "$(archived "$count")"
 
 # Version 1 comes back past more and more deleted versions, and moves each time.
-awk -v count="$count" 'BEGIN {
-  at = "\"at\": \"2026-01-01T00:00:00Z\""
-  put = "{\"op\": \"put\", " at ", \"bytes\": 783831531520, \"class\": \"archive\"}"
-  print "{\"objects\": [{\"key\": \"one\", \"keeps_versions\": true, \"events\": [" put
+write_history '
+  at = moment("2026-01-01")
+  upload = put(at, 730 * gb, "archive")
+  add_object("one", "keeps versions")
+  add(upload)
   for (i = 1; i <= count; i++) {
-    printf ",%s,{\"op\": \"delete\", %s, \"version\": %d}", put, at, i + 1
-    printf ",{\"op\": \"move\", %s, \"class\": \"%s\"}\n", at, (count - i) % 2 ? "standard" : "archive"
+    add(upload)
+    add(delete_version(at, i + 1))
+    add(move(at, (count - i) % 2 ? "standard" : "archive"))
   }
-  print "]}]}"
-}' > history.json
-expect_total "730 * 0.004 * 720 / 730"
+' -v count="$count"
+expect_total "$(archived 730)"

@@ -1,8 +1,8 @@
 #!/bin/sh
 # Runs the built command on the README's example.
-set -eu
-. "$(dirname "$0")/support/build.sh"
+. "$(dirname "$0")/support/common.sh"
 
+build src/storage-bill/main.stet storage-bill
 ./storage-bill "$examples/prices.json" "$examples/history.json" --month 2026-11 > out
 diff "$examples/bill.txt" out
 
@@ -10,5 +10,5 @@ diff "$examples/bill.txt" out
 if [ -w /dev/full ]; then
   code=0
   ./storage-bill "$examples/prices.json" "$examples/history.json" --month 2026-11 > /dev/full || code=$?
-  [ "$code" = 3 ] || { echo "expected exit code 3, but got $code"; exit 1; }
+  expect "the exit code" 3 "$code"
 fi
