@@ -33,11 +33,12 @@ retrieval=$(cents $((3 * count)) 30 1)
 expect_total $(($(archived "$count") + reads + retrieval))
 expect "the number of named objects" "$count" "$(grep -c '^object-' bill)"
 
+# The current version is on one line of the bill, and the old ones are on another.
 write_history '
   add_object("one", "keeps versions")
   for (i = 0; i < count; i++) add(put(moment("2026-01-01"), gb, "archive"))
 ' -v count="$count"
-expect_total "$(archived "$count")"
+expect_total $(($(archived 1) + $(archived $((count - 1)))))
 
 # Version 1 comes back past more and more deleted versions, and moves each time.
 write_history '
