@@ -6,8 +6,8 @@ import ./actions
 import ./bounds { Bounds }
 import ./lifecycle { Rule }
 import ./prices { ClassId, Count, PriceTable }
-import ./storage
 import ./tally { Tally }
+import ./time_units { micros_per_day }
 import ./versions { Status }
 
 // What stays the same throughout an object's history.
@@ -243,6 +243,6 @@ fn Agenda.plan(self, index: Size, position: Size, scope: Scope) -> Action? {
 
 // Returns none if that's after the last moment that there is.
 fn days_after(start: Moment, days: Int) -> Moment? {
-  micros = i128(days) * 24 * storage.micros_per_hour + start.micros()
+  micros = i128(days) * micros_per_day + start.micros()
   Moment.checked_from_micros(try Int.of(micros))
 }

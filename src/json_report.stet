@@ -6,7 +6,7 @@ import ./activity { Activity }
 import ./bill { Bill, Line }
 import ./costlier { Costlier }
 import ./exact { Fraction }
-import ./storage
+import ./time_units { micros_per_hour }
 
 data BillJson is Json {
   month: time.YearMonth,
@@ -62,7 +62,7 @@ pub fn render(bill: Bill) -> Text {
 
 fn line_json(line: Line) -> LineJson {
   (unit, unit_size) = match line.item.unit() {
-    :byte_microseconds => ("byte_hours", storage.micros_per_hour)
+    :byte_microseconds => ("byte_hours", micros_per_hour)
     :bytes => ("bytes", 1)
     :requests => ("requests", 1)
   }

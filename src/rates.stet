@@ -3,7 +3,7 @@ import big { Nat }
 import ./exact { Fraction }
 import ./invoice
 import ./prices { Price, PriceTable, StorageClass }
-import ./storage
+import ./time_units { micros_per_hour }
 import ./usage { Charge, Unit }
 
 // A Price is a whole number of these parts of the currency.
@@ -18,8 +18,8 @@ pub fn units_per_price(unit: Unit, table: PriceTable) -> Nat {
   }
 
   match unit {
-    :byte_microseconds => exact.product(table.bytes_per_gb, table.hours_per_month)
-      .mul(exact.whole(storage.micros_per_hour))
+    :byte_microseconds =>
+      exact.product(table.bytes_per_gb, table.hours_per_month).mul(exact.whole(micros_per_hour))
     :bytes => exact.whole(table.bytes_per_gb)
     :requests => exact.whole(1_000)
   }

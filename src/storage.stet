@@ -3,9 +3,8 @@
 import big { Nat }
 import ./exact
 import ./prices { Count, StorageClass }
+import ./time_units { micros_per_day }
 import ./versions { Period, Stay, Version, overlap }
-
-pub const micros_per_hour = 3_600_000_000
 
 pub data StayUsage {
   current: Nat,   // The version's own bytes, while it was current.
@@ -51,7 +50,7 @@ fn unserved_micros(stay: Stay, minimum_days: Count, period: Period) -> i128 {
 // Returns what's left at `end` of a minimum stay that began at `start`.
 pub fn micros_left(minimum_days: Count, start: Moment, end: Moment) -> i128 {
   served = end.micros() - start.micros()
-  max(i128(minimum_days) * 24 * micros_per_hour - served, 0)
+  max(i128(minimum_days) * micros_per_day - served, 0)
 }
 
 pub spec fn minimum_micros(class: StorageClass) -> Int { class.minimum_days * 86_400 * 1_000_000 }

@@ -1,7 +1,5 @@
 import ./samples { archive, cool, day, hot, sample_table }
 
-const micros_per_day = 24 * micros_per_hour
-
 // Returns what a version's only stay is billed for in June, in byte-days.
 fn byte_days(version: Version) -> List<Text> {
   class = sample_table().classes[version.latest.class]

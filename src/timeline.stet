@@ -5,7 +5,6 @@ import ./history { Event, Object, VersionNumber }
 import ./meters { Meter }
 import ./prices { ClassId, Count, Positive, PriceTable }
 import ./rules { Held }
-import ./storage
 import ./versions { Period, Status, Stay, Version, overlap }
 
 pub type Request =

@@ -2,9 +2,8 @@ import ./history { Object, Read }
 import ./samples {
   archive, cool, day, delete, get, hot, move, plain, put, sample_table, unordered_table, versioned,
 }
+import ./time_units { micros_per_day }
 import ./timeline { replay }
-
-const micros_per_day = 24 * storage.micros_per_hour
 
 fn june_usage(object: Object) -> Usage {
   Usage.of(replay(object, sample_table()), sample_table(), Period { from: day(0), until: day(30) })
