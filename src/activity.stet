@@ -90,10 +90,7 @@ fn Activity.add(edit self, deed: Deed, table: PriceTable) {
   if deed.outcome is :made_old { return }
 
   class = table.classes[deed.version.class]
-  unserved = exact.product(
-    max(deed.version.size, class.minimum_bytes),
-    storage.micros_left(class.minimum_days, deed.version.since, deed.at),
-  )
+  unserved = storage.early_removal(deed.version.size, class, deed.version.since, deed.at)
   cost = rates.cost_for(class, :early_removal, unserved, table)
   @early_removal = @early_removal.add(cost)
   proof exact.grown_by(

@@ -32,26 +32,26 @@ pub fn measure(version: Version, stay: Stay, class: StorageClass, period: Period
 
   present_micros = stay.micros_in(period)
   old_micros = stay.old_micros_in(period)
-  padded_size = max(version.size, class.minimum_bytes)
   StayUsage {
     current: exact.product(version.size, present_micros - old_micros),
     retained: exact.product(version.size, old_micros),
-    padding: exact.product(padded_size - version.size, present_micros),
-    unserved: exact.product(padded_size, unserved_micros(stay, class.minimum_days, period)),
+    padding: exact.product(padded(version.size, class) - version.size, present_micros),
+    unserved: if stay.until is some(end) and period.has(end) {
+      early_removal(version.size, class, stay.from, end)
+    } else {
+      Nat.zero()
+    },
   }
 }
 
-fn unserved_micros(stay: Stay, minimum_days: Count, period: Period) -> i128 {
-  end = stay.until else return 0
-  if not period.has(end) { return 0 }
-  micros_left(minimum_days, stay.from, end)
+// Returns what a version is billed for leaving a class at `end`, having come there at `start`.
+pub fn early_removal(size: Count, class: StorageClass, start: Moment, end: Moment) -> Nat {
+  served = end.micros() - start.micros()
+  unserved = max(i128(class.minimum_days) * micros_per_day - served, 0)
+  exact.product(padded(size, class), unserved)
 }
 
-// Returns what's left at `end` of a minimum stay that began at `start`.
-pub fn micros_left(minimum_days: Count, start: Moment, end: Moment) -> i128 {
-  served = end.micros() - start.micros()
-  max(i128(minimum_days) * micros_per_day - served, 0)
-}
+fn padded(size: Count, class: StorageClass) -> Count { max(size, class.minimum_bytes) }
 
 pub spec fn minimum_micros(class: StorageClass) -> Int { class.minimum_days * 86_400 * 1_000_000 }
 
