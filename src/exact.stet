@@ -26,7 +26,7 @@ Fraction is Equal {
   fn equals(self, other: Self) -> Bool {
     claim result == (@over(other) == other.over(self))
 
-    @numerator.mul(other.denominator).compare(other.numerator.mul(@denominator)) == 0
+    @compare(other) == 0
   }
 }
 
@@ -115,7 +115,12 @@ fn without_factor(number: Nat, factor: Nat) -> Nat {
 pub fn Fraction.is_less(self, other: Fraction) -> Bool {
   claim result == (@over(other) < other.over(self))
 
-  @numerator.mul(other.denominator).compare(other.numerator.mul(@denominator)) < 0
+  @compare(other) < 0
+}
+
+// The result has the sign of `self` minus `other`.
+fn Fraction.compare(self, other: Fraction) -> Int {
+  @numerator.mul(other.denominator).compare(other.numerator.mul(@denominator))
 }
 
 // Returns the nearest number of steps, where `steps` of them make 1. A tie goes up.

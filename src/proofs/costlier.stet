@@ -172,5 +172,5 @@ proof fn all_is_right(
   claim comparison.is_right(found, object, table, period)
 
   below_as_due(used, object, better.class, table, period)
-  exact.cross(found.cost, better.cost, cost, unit)
+  exact.difference_in_parts(found.cost, better.cost, found.extra, cost, better_cost, unit)
 }

@@ -4,19 +4,36 @@ part of exact
 // Fractions that are whole numbers of the same parts add up as those numbers do.
 pub proof fn sum_in_parts(a: Fraction, b: Fraction, sum: Fraction, x: Int, y: Int, unit: Int) {
   require a.is_worth(x, unit), b.is_worth(y, unit)
-  require sum.is_worth(a.over(b) + b.over(a), a.denominator.value() * b.denominator.value())
+  require sum.is_worth(a.over(b) + b.over(a), a.under(b))
   claim sum.is_worth(x + y, unit)
 
-  bottom = a.denominator.value() * b.denominator.value()
-  rescale(sum, a.over(b) + b.over(a), bottom, x + y, unit)
+  rescale(sum, a.over(b) + b.over(a), a.under(b), x + y, unit)
 }
 
-pub proof fn cross(a: Fraction, b: Fraction, x: Int, unit: Int) {
+// They subtract as those numbers do, too.
+pub proof fn difference_in_parts(
+  a: Fraction,
+  b: Fraction,
+  difference: Fraction,
+  x: Int,
+  y: Int,
+  unit: Int,
+) {
+  require a.is_worth(x, unit), b.is_worth(y, unit)
+  require difference.is_worth(a.over(b) - b.over(a), a.under(b))
+  claim difference.is_worth(x - y, unit)
+
+  cross(a, b, x, unit)
+  cross(b, a, y, unit)
+  rescale(difference, a.over(b) - b.over(a), a.under(b), x - y, unit)
+}
+
+proof fn cross(a: Fraction, b: Fraction, x: Int, unit: Int) {
   require a.is_worth(x, unit)
-  claim a.over(b) * unit == x * (a.denominator.value() * b.denominator.value())
+  claim a.over(b) * unit == x * a.under(b)
 }
 
-pub proof fn rescale(a: Fraction, top: Int, bottom: Int, parts: Int, unit: Int) {
+proof fn rescale(a: Fraction, top: Int, bottom: Int, parts: Int, unit: Int) {
   require a.is_worth(top, bottom), bottom > 0, top * unit == parts * bottom
   claim a.is_worth(parts, unit)
 }
@@ -59,7 +76,7 @@ internal spec fn Fraction.exceeds(self, other: Fraction, more: Int, unit: Int) -
 
 pub proof fn grown_by(a: Fraction, b: Fraction, sum: Fraction, more: Int, unit: Int) {
   require b.is_worth(more, unit)
-  require sum.is_worth(a.over(b) + b.over(a), a.denominator.value() * b.denominator.value())
+  require sum.is_worth(a.over(b) + b.over(a), a.under(b))
   claim sum.exceeds(a, more, unit)
 
   prove every parts: Parts {
