@@ -1,7 +1,7 @@
 // Replays an object's events, to find the versions that it had and the requests that it took.
 part proofs/timeline
 
-import ./history { Event, Object, VersionNumber }
+import ./history { Delete, Event, Move, Object, Put, Read, VersionNumber }
 import ./meters { Meter }
 import ./prices { ClassId, Count, Positive, PriceTable }
 import ./rules { Held }
@@ -104,92 +104,111 @@ pub fn replay(object: Object, table: PriceTable) -> Timeline {
 }
 
 pub fn Timeline.apply(edit self, event: Event, table: PriceTable) {
-  proved require @is_settled(event.at()), @is_stacked(), @knows_current()
+  proved require @is_settled(event.at()), @is_consistent()
 
-  // No version is forgotten or changes its size. If the object keeps versions, nothing ends one but
-  // the first delete that gives its number.
-  claim @versions.size >= (old @versions).size
-  claim every i, before in old @versions { @versions[i].size == before.size }
-  claim if succeeds and @keeps_versions {
-    every i, before in old @versions {
-      @versions[i].deleted()
-        == if event is :delete(delete) and delete.version == i + 1 {
-          some(before.deleted() else delete.at)
-        } else {
-          before.deleted()
-        }
-    }
-  }
-
-  // It accepts the event and changes the versions as the rules do.
-  claim @keeps_versions == old @keeps_versions
+  // It accepts the event and changes the versions as the billing rules do.
   claim succeeds == rules.can_happen(event, (old self).held(), table)
-  claim if succeeds {
-    @held() == rules.after(event, (old self).held(), old @hidden, @keeps_versions, table)
-  }
+  claim if succeeds { is_result_of(event, old self, self, table) }
 
-  // What `replay` needs, to show that the event is billed as the rules say.
-  claim if succeeds { @is_settled(event.at()) }
-  claim if succeeds { @is_stacked() and @knows_current() }
-  claim if succeeds {
-    @hidden == if rules.is_plain_delete(event) { @versions.size } else { old @hidden }
-  }
+  // It loses no version, and changes none that it has no reason to.
+  claim keeps_uploads(old self, self)
+  claim if succeeds { changes_only_subject(event, old self, self) }
+  claim if succeeds and @keeps_versions { deletes_only_by_number(event, old self, self) }
 
-  claim if succeeds { has_requests_of(event, old self, self, table) }
-  claim if succeeds { has_stays_of(event, old self, self) }
-
-  // It changes only the version that the event is about, and one that it makes current.
-  claim every i, before in old @versions { @versions[i].created == before.created }
-  claim if succeeds {
-    every i, before in old @versions {
-      @versions[i] == before or (old self).subject(event) == i or @current() == i
-    }
-  }
+  // It's ready for the next event.
+  claim if succeeds { @is_settled(event.at()) and @is_consistent() }
 
   proof current_is_subject(self, event)
   match event {
-    :put(put) => {
-      class = class_named(table, put.class)
-      if @current() is some(index) { @displace(index, put.at) }
-      @stack.push(@versions.size)
-      @versions.push(Version.new(put.bytes, class, put.at))
-      @requests.push((put.at, :write(class)))
-    }
-    :move(move) => {
-      to = class_named(table, move.class)
-      index = @find(move.version)
-      from = @versions[index].latest.class
-      if to == from { return }  // It mustn't restart the minimum stay.
-      @versions[index].move_to(to, move.at)
-      @requests.push((move.at, :move(from, to, @versions[index].size)))
-    }
-    :read(read) => {
-      version = @versions[@find(read.version)]
-      bytes = read.bytes else version.size
-      if bytes > version.size { fail Mistake.read_too_large(version.size) }
-      @requests.push((read.at, :read(version.latest.class, read.count, bytes, read.internal)))
-    }
-    :delete(delete) if delete.version is none => {
-      if @versions.is_empty() { fail Mistake.no_current_version }
-
-      // Clients retry deletes, so one that finds nothing current is free.
-      if @current() is some(index) {
-        @displace(index, delete.at)
-        @requests.push((delete.at, :delete(@versions[index].latest.class)))
-      }
-
-      @hidden = @versions.size
-    }
-    :delete(delete) => {
-      // If the version is gone, the delete is free, whatever removed it.
-      if delete.version is some(number) and @is_gone(number) { return }
-
-      index = @find(delete.version)
-      @versions[index].delete(delete.at)
-      @requests.push((delete.at, :delete(@versions[index].latest.class)))
-      if @current() == index { @roll_back(delete.at) }
-    }
+    :put(put) => @put(put, table)
+    :move(move) => @move(move, table)
+    :read(read) => @read(read)
+    :delete(Delete { at, version: none }) => @delete_current(at)
+    :delete(Delete { at, version: some(number) }) => @delete_by_number(number, at)
   }
+}
+
+// It holds and hides the versions that the billing rules do, and has the event's stays and
+// requests.
+pub spec fn is_result_of(event: Event, was: Timeline, now: Timeline, table: PriceTable) -> Bool {
+  now.held() == rules.after(event, was.held(), was.hidden, was.keeps_versions, table)
+    and now.hidden == (if rules.is_plain_delete(event) { now.versions.size } else { was.hidden })
+    and has_stays_of(event, was, now)
+    and has_requests_of(event, was, now, table)
+}
+
+// No version is forgotten, or changes its size or the time of its upload.
+pub spec fn keeps_uploads(was: Timeline, now: Timeline) -> Bool {
+  now.keeps_versions == was.keeps_versions
+    and now.versions.size >= was.versions.size
+    and every i, before in was.versions {
+      now.versions[i].size == before.size and now.versions[i].created == before.created
+    }
+}
+
+// Only the version that the event is about changes, and one that it makes current.
+pub spec fn changes_only_subject(event: Event, was: Timeline, now: Timeline) -> Bool {
+  now.versions.size >= was.versions.size and every i, before in was.versions {
+    now.versions[i] == before or was.subject(event) == i or now.current() == i
+  }
+}
+
+// Nothing ends a version but the first delete that gives its number.
+pub spec fn deletes_only_by_number(event: Event, was: Timeline, now: Timeline) -> Bool {
+  now.versions.size >= was.versions.size and every i, before in was.versions {
+    now.versions[i].deleted()
+      == if event is :delete(delete) and delete.version == i + 1 {
+        some(before.deleted() else delete.at)
+      } else {
+        before.deleted()
+      }
+  }
+}
+
+fn Timeline.put(edit self, put: Put, table: PriceTable) {
+  class = class_named(table, put.class)
+  if @current() is some(index) { @displace(index, put.at) }
+  @stack.push(@versions.size)
+  @versions.push(Version.new(put.bytes, class, put.at))
+  @requests.push((put.at, :write(class)))
+}
+
+fn Timeline.move(edit self, move: Move, table: PriceTable) {
+  to = class_named(table, move.class)
+  index = @find_stored(move.version)
+  from = @versions[index].latest.class
+  if to == from { return }  // It mustn't restart the minimum stay.
+  @versions[index].move_to(to, move.at)
+  @requests.push((move.at, :move(from, to, @versions[index].size)))
+}
+
+fn Timeline.read(edit self, read: Read) {
+  version = @versions[@find_stored(read.version)]
+  bytes = read.bytes else version.size
+  if bytes > version.size { fail Mistake.read_too_large(version.size) }
+  @requests.push((read.at, :read(version.latest.class, read.count, bytes, read.internal)))
+}
+
+// Clients retry deletes, so one that finds nothing current is free.
+fn Timeline.delete_current(edit self, at: Moment) {
+  if @versions.is_empty() { fail Mistake.no_current_version }
+  if @current() is some(index) {
+    @displace(index, at)
+    @requests.push((at, :delete(@versions[index].latest.class)))
+  }
+
+  @hidden = @versions.size
+}
+
+// If the version is gone, the delete is free, whatever removed it.
+fn Timeline.delete_by_number(edit self, number: VersionNumber, at: Moment) {
+  proved require @is_consistent()
+
+  index = @find_uploaded(number)
+  if @versions[index].is_deleted() { return }
+  @versions[index].delete(at)
+  @requests.push((at, :delete(@versions[index].latest.class)))
+  if @current() == index { @roll_back(at) }
 }
 
 fn class_named(table: PriceTable, name: Str) -> ClassId {
@@ -211,11 +230,11 @@ fn Timeline.roll_back(edit self, at: Moment) {
   proved require @is_stacked(),
     every version in @versions { as_held(version).status is not :current }
   claim @held() == rules.rolled_back((old self).held(), @hidden)
-  claim @is_stacked() and @knows_current()
+  claim @is_consistent()
   claim @versions.size == (old @versions).size
   claim every i, was in old @versions { @versions[i] == was or is_comeback(was, @versions[i], at) }
 
-  while @stack.last() is some(index) and @versions[index].deleted() is not none {
+  while @stack.last() is some(index) and @versions[index].is_deleted() {
     invariant @is_stacked()
 
     _ = @stack.pop()
@@ -224,17 +243,18 @@ fn Timeline.roll_back(edit self, at: Moment) {
   if @current() is some(index) { @versions[index].bring_back(at) }
 }
 
-// Whether the version was uploaded, and is no longer stored.
-fn Timeline.is_gone(self, number: VersionNumber) -> Bool {
-  @versions.get(number - 1) is some(version) and version.deleted() is not none
+// Returns the position of the version with that number, even if it has been deleted.
+fn Timeline.find_uploaded(self, number: VersionNumber) -> Size {
+  if number > @versions.size { fail Mistake.no_such_version(number) }
+  number - 1
 }
 
-// Returns the position of the version that an event is about, which has to exist still.
-fn Timeline.find(self, version: VersionNumber?) -> Size {
+// Returns the position of the version that a read or a move is about, which has to exist still.
+fn Timeline.find_stored(self, version: VersionNumber?) -> Size {
   number = version else return @current() else fail Mistake.no_current_version
-  found = @versions.get(number - 1) else fail Mistake.no_such_version(number)
-  if found.deleted() is not none { fail Mistake.deleted_version(number) }
-  number - 1
+  index = @find_uploaded(number)
+  if @versions[index].is_deleted() { fail Mistake.deleted_version(number) }
+  index
 }
 
 // Does to the current version what an overwrite or a plain delete does.

@@ -108,11 +108,13 @@ pub fn Version.new(size: Count, class: ClassId, at: Moment) -> Version {
 
 pub fn Version.deleted(self) -> Moment? { @latest.until }
 
+pub fn Version.is_deleted(self) -> Bool { @deleted() is not none }
+
 // Returns when it last became an old version, unless it has come back since.
 pub fn Version.retired(self) -> Moment? { @latest.retired }
 
 pub fn Version.status(self) -> Status {
-  if @deleted() is not none { :deleted } else if @retired() is none { :current } else { :retained }
+  if @is_deleted() { :deleted } else if @retired() is none { :current } else { :retained }
 }
 
 pub fn Version.stays(self) -> List<Stay> {

@@ -41,14 +41,16 @@ spec fn Timeline.knows_current(self) -> Bool {
   }
 }
 
+// Its stack leads to the current version, and to any that could come back.
+pub spec fn Timeline.is_consistent(self) -> Bool { @is_stacked() and @knows_current() }
+
 // It has the versions that these events leave, and is ready for another.
 pub spec fn Timeline.follows(self, events: [Event], table: PriceTable) -> Bool {
   rules.is_possible(events, @keeps_versions, table)
     and @held() == rules.held(events, @keeps_versions, table)
     and @versions.size == events.count(each => each is :put(_))
     and @hidden == rules.hidden_by(events)
-    and @is_stacked()
-    and @knows_current()
+    and @is_consistent()
 }
 
 proof fn current_is_subject(timeline: Timeline, event: Event) {
@@ -388,8 +390,7 @@ proof fn one_more_event(was: Timeline, now: Timeline, events: [Event], table: Pr
   require was.is_settled(event.at()), is_billed_as(was, earlier, table)
   require was.hidden == rules.hidden_by(earlier)
   require was.held() == rules.held(earlier, was.keeps_versions, table)
-  require now.held() == rules.after(event, was.held(), was.hidden, was.keeps_versions, table)
-  require has_stays_of(event, was, now), has_requests_of(event, was, now, table)
+  require is_result_of(event, was, now, table)
 
   claim is_billed_as(now, events, table)
 
