@@ -74,33 +74,29 @@ pub fn replay(object: Object, table: PriceTable) -> Timeline {
   claim if succeeds { result.is_of(object, table) }
 
   var timeline = Timeline(object.keeps_versions)
-  for index, event in object.events {
-    // The timeline so far is billed as the rules bill the events so far.
-    invariant is_billed_as(timeline, object.events[..index], table)
+  for index in 0..object.events.size {
+    // The timeline has kept up with the events so far, and is billed as they are.
+    invariant timeline.follows(object.events[..index], table)
     invariant index == 0 or timeline.is_settled(object.events[index - 1].at())
-
-    // It holds the versions that the rules do.
-    invariant timeline.held() == rules.held(object.events[..index], object.keeps_versions, table)
-    invariant timeline.versions.size == object.events[..index].count(each => each is :put(_))
-
-    // It hides the same ones from a rollback.
-    invariant timeline.hidden == rules.hidden_by(object.events[..index])
-
-    // Its stack leads to the current version, and to any that could come back.
-    invariant timeline.is_stacked() and timeline.knows_current()
+    invariant is_billed_as(timeline, object.events[..index], table)
 
     spec before = timeline
-    {
-      if index > 0 and event.at() < object.events[index - 1].at() { fail Mistake.out_of_order }
-      timeline.apply(event, table)
-    } catch mistake {
-      fail BadEvent { key: object.key, number: index + 1, mistake }
-    }
-
+    with_event(object, index, event => timeline.apply(event, table))
     proof one_more_event(before, timeline, object.events[..index + 1], table)
   }
 
   timeline
+}
+
+// Gives one of the object's events to `apply`, if it's in order. A failure says which event it was.
+pub fn with_event(object: Object, index: Size, apply: fn(Event) fails Mistake) fails BadEvent {
+  event = object.events[index]
+  {
+    if index > 0 and event.at() < object.events[index - 1].at() { fail Mistake.out_of_order }
+    apply(event)
+  } catch mistake {
+    fail BadEvent { key: object.key, number: index + 1, mistake }
+  }
 }
 
 pub fn Timeline.apply(edit self, event: Event, table: PriceTable) {

@@ -8,7 +8,7 @@ import ./history { Delete, Event, Move, Object }
 import ./lifecycle { Rule, are_valid }
 import ./prices { PriceTable }
 import ./rules
-import ./timeline { BadEvent, Mistake, Timeline }
+import ./timeline { Timeline }
 import ./versions { Version }
 
 pub type Outcome = moved | made_old | removed
@@ -44,7 +44,7 @@ pub fn write_out(object: Object, lifecycle: [Rule], table: PriceTable) -> Writte
     agenda: Agenda(Bounds.of(object.events, table), scope),
   }
 
-  for index, event in object.events {
+  for index in 0..object.events.size {
     // The timeline and the agenda have kept up with the events so far.
     invariant writer.is_sound(scope)
     invariant writer.progress() == expansion.through(object.events[..index], scope)
@@ -56,13 +56,10 @@ pub fn write_out(object: Object, lifecycle: [Rule], table: PriceTable) -> Writte
 
     invariant expansion.is_possible(object.events[..index], scope)
 
-    {
-      if index > 0 and event.at() < object.events[index - 1].at() { fail Mistake.out_of_order }
+    timeline.with_event(object, index, event => {
       writer.act_until(event.at(), scope)
       writer.write(event, scope)
-    } catch mistake {
-      fail BadEvent { key: object.key, number: index + 1, mistake }
-    }
+    })
   }
 
   writer.act_until(none, scope)
