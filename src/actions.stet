@@ -1,10 +1,12 @@
 // What the lifecycle rules do to an object, and when. Only claims use this module.
 //
 // The code keeps a queue, and looks only at the versions that change. Here, every rule is tried on
-// every version before each action.
-import ./agenda { Action, Scope, Tracked }
+// every version before each action. The code tells a move from a delete by its `op`, and the claims
+// by whether it has a `class`. Those agree for any rule that `lifecycle.check` accepts.
+import ./agenda { Action }
 import ./lifecycle { Rule }
 import ./rules
+import ./scope { Scope, Tracked }
 
 // Whether all of a rule's conditions hold for a version at a moment.
 pub spec fn applies(rule: Rule, index: Int, versions: [Tracked], at: Moment, scope: Scope) -> Bool {

@@ -4,39 +4,19 @@ part proofs/agenda
 
 import ./actions
 import ./bounds { Bounds }
-import ./lifecycle { Rule }
-import ./prices { ClassId, Count, PriceTable }
+import ./scope { Scope, Tracked }
 import ./tally { Tally }
 import ./time_units { micros_per_day }
 import ./versions { Status }
-
-// What stays the same throughout an object's history.
-pub data Scope { key: Str, keeps_versions: Bool, lifecycle: [Rule], table: read PriceTable }
-
-pub spec fn Scope.is_valid(self) -> Bool { lifecycle.are_valid(@lifecycle, @table) }
-
-// What the rules need to know of a version.
-pub data Tracked {
-  size: Count,
-  class: ClassId,
-  since: Moment,  // When it came to that class.
-  status: Status,
-  uploaded: Moment,
-  became_old: Moment? = none,  // It's none while the version is current.
-  raised: Moment? = none,      // When it last moved to a higher storage price.
-}
 
 // What a rule will do to a version, unless something changes first. Both are given by position.
 pub data Action {
   at: Moment,
   is_on_old: Bool,
   version: Size,
-  price: Int,  // The storage price that a move goes to, in a Price's units, or `delete_price`.
+  price: Int,  // From `Scope.lowered_price`.
   rule: Size,
 }
-
-// It's below every real price, so a delete comes before any move.
-const delete_price = -1
 
 fn comes_before(a: Action, b: Action) -> Bool {
   claim result == actions.precedes(a, b)
@@ -65,26 +45,10 @@ pub fn Agenda.new(bounds: Bounds, scope: Scope) -> Agenda {
 
   var candidates = List<Size>()
   for position, rule in scope.lifecycle {
-    if may_select(rule, bounds, scope) { candidates.push(position) }
+    if bounds.may_select(rule, scope) { candidates.push(position) }
   }
 
   Agenda { bounds, candidates, old_ones: Tally(bounds.most_versions) }
-}
-
-// It's false only if the rule is for none of the versions that the object can have.
-fn may_select(rule: Rule, bounds: Bounds, scope: Scope) -> Bool {
-  if not scope.key.starts_with(rule.prefix) { return false }
-  if rule.min_bytes > bounds.most_bytes or (rule.old and not scope.keeps_versions) { return false }
-  name = rule.class else return true
-  scope.table.find_class(name) is some(to)
-    and scope.table.classes[to].per_gb_month.units < bounds.highest_price
-}
-
-fn Tracked.is_within(self, bounds: Bounds, scope: Scope) -> Bool {
-  @size <= bounds.most_bytes
-    and (scope.keeps_versions or @status is not :retained)
-    and scope.table.classes.get(@class) is some(class)
-    and class.per_gb_month.units <= bounds.highest_price
 }
 
 // Goes on to the next action, if there's one before `limit`, and otherwise to `limit`. An action
@@ -136,7 +100,7 @@ fn Agenda.first_planned(edit self, scope: Scope) -> Action? {
 
 // Records that a version has just changed, or been uploaded.
 pub fn Agenda.update(edit self, index: Size, version: Tracked, scope: Scope) {
-  require index < @old_ones.size, index <= @versions.size, version.is_within(@bounds, scope)
+  require index < @old_ones.size, index <= @versions.size, @bounds.contains(version, scope)
   proved require @is_up_to_date(scope)
   claim @versions == with_version(old @versions, index, version)
   claim @now == old @now and @is_up_to_date(scope)
@@ -225,17 +189,12 @@ fn Agenda.plan(self, index: Size, position: Size, scope: Scope) -> Action? {
   proof tally_counts_newer(self, index)
   rule = scope.lifecycle[position]
   if version.status != (if rule.old { Status.retained } else { Status.current }) { return none }
-  if version.size < rule.min_bytes or not scope.key.starts_with(rule.prefix) { return none }
   if rule.keep_newest > 0 and @old_ones.total_after(index) < rule.keep_newest { return none }
+  price_now = scope.table.classes[version.class].per_gb_month.units
+  price = try scope.lowered_price(rule, version.size, price_now)
 
-  var start = version.became_old else version.uploaded, price = delete_price
-  if rule.class is some(name) {
-    to = scope.table.find_class(name) else panic("the rules have been checked")
-    if not scope.table.is_cheaper(to, than: version.class) { return none }
-    start = max(start, version.raised else start)
-    price = scope.table.classes[to].per_gb_month.units
-  }
-
+  var start = version.became_old else version.uploaded
+  if rule.op is :move { start = max(start, version.raised else start) }
   at = max(try days_after(start, rule.after_days), max(@now, rule.from else @now))
   if rule.has_ended(at) { return none }
   Action { at, is_on_old: rule.old, version: index, price, rule: position }

@@ -1,3 +1,5 @@
+import ./lifecycle { Rule }
+import ./prices { ClassId, PriceTable }
 import ./samples {
   archive, cool, day, expire, hot, sample_table, transition, trim, unordered_table,
 }

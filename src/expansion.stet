@@ -1,11 +1,12 @@
 // What an object's history is with the lifecycle rules' actions written out. Only claims use this
 // module.
 import ./actions
-import ./agenda { Action, Scope, Tracked }
+import ./agenda { Action }
 import ./history { Delete, Event, History, Move, Object }
 import ./lifecycle { Rule }
 import ./prices { PriceTable }
 import ./rules { Held }
+import ./scope { Scope, Tracked }
 import ./writer { Deed, Outcome }
 
 // What has been written out up to `now`.

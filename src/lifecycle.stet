@@ -17,6 +17,11 @@ pub data Rule {
   until: Moment? = none,
 }
 
+// Returns the name of the class that a move goes to.
+internal fn Rule.destination(self) -> Str {
+  @class else panic("`check` refuses a move without one")
+}
+
 internal fn Rule.has_ended(self, at: Moment) -> Bool { @until is some(until) and until <= at }
 
 // Why a rule is refused.

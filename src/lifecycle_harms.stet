@@ -3,12 +3,13 @@
 part proofs/lifecycle_harms, proofs/retries
 
 import ./actions
-import ./agenda { Action, Scope, Tracked }
+import ./agenda { Action }
 import ./expansion { Progress, acted, complete, run, through, tracked }
 import ./harms
 import ./history { Event }
 import ./meters { Meter }
 import ./rules
+import ./scope { Scope, Tracked }
 import ./versions { Period }
 
 // Each event that I'm billed for is my own, or the action of a rule whose conditions held just

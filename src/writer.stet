@@ -1,13 +1,14 @@
 // Writes out the lifecycle rules' actions on an object, as ordinary events among its own.
 part proofs/writer
 
-import ./agenda { Action, Agenda, Scope, Tracked }
+import ./agenda { Action, Agenda }
 import ./bounds { Bounds }
 import ./expansion { Progress }
 import ./history { Delete, Event, Move, Object }
 import ./lifecycle { Rule, are_valid }
 import ./prices { PriceTable }
 import ./rules
+import ./scope { Scope, Tracked }
 import ./timeline { Timeline }
 import ./versions { Version }
 
@@ -87,18 +88,17 @@ fn Writer.act(edit self, action: Action, scope: Scope) {
   claim @progress() == expansion.acted((old self).progress(), action, scope)
 
   rule = scope.lifecycle[action.rule]
+  at = action.at
   number = action.version + 1
-  (event, outcome): (Event, Outcome) = if rule.class is some(class) {
-    (:move(Move { at: action.at, class, version: number }), :moved)
-  } else if rule.old {
-    (:delete(Delete { at: action.at, version: number }), :removed)
-  } else {
-    (:delete(Delete { at: action.at }), if scope.keeps_versions { :made_old } else { :removed })
+  (event, outcome): (Event, Outcome) = match rule.op {
+    :move => (:move(Move { at, class: rule.destination(), version: number }), :moved)
+    :delete if rule.old => (:delete(Delete { at, version: number }), :removed)
+    :delete => (:delete(Delete { at }), if scope.keeps_versions { :made_old } else { :removed })
   }
 
   version = @agenda.versions[action.version]
   @write(event, scope) catch _ { panic("a rule acts only on a version that's there") }
-  @deeds.push(Deed { rule: action.rule, at: action.at, version, outcome })
+  @deeds.push(Deed { rule: action.rule, at, version, outcome })
 }
 
 fn Writer.write(edit self, event: Event, scope: Scope) {

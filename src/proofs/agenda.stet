@@ -23,10 +23,10 @@ spec fn Agenda.is_ordered(self) -> Bool { is_heap(@queue.items(), comes_before) 
 
 // A rule that isn't a candidate is for none of the versions, or has ended.
 spec fn Agenda.has_candidates(self, scope: Scope) -> Bool {
-  (every version in @versions { version.is_within(@bounds, scope) })
+  (every version in @versions { @bounds.contains(version, scope) })
     and every position, rule in scope.lifecycle {
       @candidates.has(position)
-        or not may_select(rule, @bounds, scope)
+        or not @bounds.may_select(rule, scope)
         or (@versions.size > 0 and rule.has_ended(@now))
     }
 }

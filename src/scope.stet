@@ -1,0 +1,38 @@
+// What the lifecycle rules go by, and which versions each is for.
+import ./lifecycle { Rule }
+import ./prices { ClassId, Count, PriceTable }
+import ./versions { Status }
+
+// What the rules need to know of a version.
+pub data Tracked {
+  size: Count,
+  class: ClassId,
+  since: Moment,  // When it came to that class.
+  status: Status,
+  uploaded: Moment,
+  became_old: Moment? = none,  // It's none while the version is current.
+  raised: Moment? = none,      // When it last moved to a higher storage price.
+}
+
+// What stays the same throughout an object's history.
+pub data Scope { key: Str, keeps_versions: Bool, lifecycle: [Rule], table: read PriceTable }
+
+pub spec fn Scope.is_valid(self) -> Bool { lifecycle.are_valid(@lifecycle, @table) }
+
+// It's below every real price, so a delete comes before any move.
+const delete_price = -1
+
+// Returns the storage price to which a rule would take a version of this size and storage price, or
+// none if it isn't for such a version of this object. Prices are in a Price's units.
+pub fn Scope.lowered_price(self, rule: Rule, size: Count, price: Int) -> Int? {
+  if size < rule.min_bytes or not @key.starts_with(rule.prefix) { return none }
+  lowered = match rule.op {
+    :delete => delete_price
+    :move => {
+      to = @table.find_class(rule.destination()) else panic("the rules have been checked")
+      @table.classes[to].per_gb_month.units
+    }
+  }
+
+  if lowered < price { lowered } else { none }
+}
