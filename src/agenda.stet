@@ -98,7 +98,7 @@ fn Agenda.first_planned(edit self, scope: Scope) -> Action? {
   none
 }
 
-// Records that a version has just changed, or been uploaded.
+// Takes in a version that has just changed, or been uploaded, and plans what follows from that.
 pub fn Agenda.update(edit self, index: Size, version: Tracked, scope: Scope) {
   require index < @old_ones.size, index <= @versions.size, @bounds.contains(version, scope)
   proved require @is_up_to_date(scope)
@@ -106,6 +106,13 @@ pub fn Agenda.update(edit self, index: Size, version: Tracked, scope: Scope) {
   claim @now == old @now and @is_up_to_date(scope)
 
   spec before = @versions
+  is_newly_old = @record(index, version)
+  @drop_ended_rules(scope)
+  @plan_after_change(index, is_newly_old, scope, proof_only(before))
+}
+
+// Returns whether the version has just become old.
+fn Agenda.record(edit self, index: Size, version: Tracked) -> Bool {
   was_old = @versions.get(index) is some(was) and was.status is :retained
   is_old = version.status is :retained
   if index == @versions.size { @versions.push(version) } else { @versions[index] = version }
@@ -113,10 +120,33 @@ pub fn Agenda.update(edit self, index: Size, version: Tracked, scope: Scope) {
     @old_ones.add(index, if is_old { 1 } else { -1 })
   }
 
+  is_old and not was_old
+}
+
+// Time only goes forward from the first upload, so a rule that has ended can't act again. To keep
+// it would take time for every later version.
+fn Agenda.drop_ended_rules(edit self, scope: Scope) {
   @candidates.retain(position => not scope.lifecycle[position].has_ended(@now))
+}
+
+// Brings the queue up to date. It was so for `before`, which differs only in the version at
+// `index`.
+fn Agenda.plan_after_change(
+  edit self,
+  index: Size,
+  is_newly_old: Bool,
+  scope: Scope,
+  before: ProofOnly<List<Tracked>>,
+) {
+  proved require index <= before.size,
+    index < @versions.size,
+    @versions == with_version(before, index, @versions[index])
+  proved require is_newly_old == (is_old_at(index, @versions) and not is_old_at(index, before))
+  proved require @can_plan(scope), has_all(@queue.items(), before, @now, scope)
+  claim @is_up_to_date(scope)
+
   for count in 0..@candidates.size {
     // The queue has what was planned before the change, and what the rules so far plan after it.
-    invariant @versions == with_version(before, index, version)
     invariant has_all(@queue.items(), before, @now, scope)
     invariant every i: Size {
       every done in @candidates[..count] {
@@ -129,15 +159,13 @@ pub fn Agenda.update(edit self, index: Size, version: Tracked, scope: Scope) {
 
     // With one more old version, just one other can come to have enough newer ones.
     kept = scope.lifecycle[position].keep_newest
-    if is_old and not was_old and kept > 0 {
-      @enqueue(@first_with_at_most(kept, index), position, scope)
-    }
+    if is_newly_old and kept > 0 { @enqueue(@first_with_at_most(kept, index), position, scope) }
 
     prove every i: Size {
       is_in(@queue.items(), actions.planned(i, position, @versions, @now, scope))
     } by {
       if i != index {
-        other_plans(before, index, version, i, position, @now, scope)
+        other_plans(before, index, @versions[index], i, position, @now, scope)
       }
     }
   }

@@ -2,11 +2,12 @@
 part of agenda
 
 pub spec fn Agenda.is_up_to_date(self, scope: Scope) -> Bool {
-  scope.is_valid()
-    and @is_counted()
-    and @is_ordered()
-    and @has_candidates(scope)
-    and has_all(@queue.items(), @versions, @now, scope)
+  @can_plan(scope) and has_all(@queue.items(), @versions, @now, scope)
+}
+
+// It's up to date, except that the queue may lack some actions.
+spec fn Agenda.can_plan(self, scope: Scope) -> Bool {
+  scope.is_valid() and @is_counted() and @is_ordered() and @has_candidates(scope)
 }
 
 spec fn Agenda.is_counted(self) -> Bool {
