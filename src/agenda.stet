@@ -14,7 +14,7 @@ pub data Action {
   at: Moment,
   is_on_old: Bool,
   version: Size,
-  price: Int,  // From `Scope.lowered_price`.
+  price: Int,  // From `Scope.target_price`.
   rule: Size,
 }
 
@@ -217,9 +217,10 @@ fn Agenda.plan(self, index: Size, position: Size, scope: Scope) -> Action? {
   proof tally_counts_newer(self, index)
   rule = scope.lifecycle[position]
   if version.status != (if rule.old { Status.retained } else { Status.current }) { return none }
+  if not scope.matches(rule, version.size) { return none }
   if rule.keep_newest > 0 and @old_ones.total_after(index) < rule.keep_newest { return none }
-  price_now = scope.table.classes[version.class].per_gb_month.units
-  price = try scope.lowered_price(rule, version.size, price_now)
+  price = scope.target_price(rule)
+  if price >= scope.table.classes[version.class].per_gb_month.units { return none }
 
   var start = version.became_old else version.uploaded
   if rule.op is :move { start = max(start, version.raised else start) }

@@ -45,6 +45,7 @@ pub fn Bounds.contains(self, version: Tracked, scope: Scope) -> Bool {
 // It's false only if the rule is for none of those versions. A rule that's for any of them is also
 // for the largest size at the highest price.
 pub fn Bounds.may_select(self, rule: Rule, scope: Scope) -> Bool {
-  (scope.keeps_versions or not rule.old)
-    and scope.lowered_price(rule, @most_bytes, @highest_price) is not none
+  scope.matches(rule, @most_bytes)
+    and (scope.keeps_versions or not rule.old)
+    and scope.target_price(rule) < @highest_price
 }

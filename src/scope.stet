@@ -19,20 +19,22 @@ pub data Scope { key: Str, keeps_versions: Bool, lifecycle: [Rule], table: read 
 
 pub spec fn Scope.is_valid(self) -> Bool { lifecycle.are_valid(@lifecycle, @table) }
 
+// Whether the rule is for this object's key, and for a version of that size.
+pub fn Scope.matches(self, rule: Rule, size: Count) -> Bool {
+  size >= rule.min_bytes and @key.starts_with(rule.prefix)
+}
+
 // It's below every real price, so a delete comes before any move.
 const delete_price = -1
 
-// Returns the storage price to which a rule would take a version of this size and storage price, or
-// none if it isn't for such a version of this object. Prices are in a Price's units.
-pub fn Scope.lowered_price(self, rule: Rule, size: Count, price: Int) -> Int? {
-  if size < rule.min_bytes or not @key.starts_with(rule.prefix) { return none }
-  lowered = match rule.op {
+// Returns the storage price that the rule takes a version to, in a Price's units. It acts only on
+// one whose price is higher.
+pub fn Scope.target_price(self, rule: Rule) -> Int {
+  match rule.op {
     :delete => delete_price
     :move => {
       to = @table.find_class(rule.destination()) else panic("the rules have been checked")
       @table.classes[to].per_gb_month.units
     }
   }
-
-  if lowered < price { lowered } else { none }
 }
