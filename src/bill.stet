@@ -154,6 +154,8 @@ pub fn Bill.new(table: PriceTable, history: History, month: YearMonth) -> Bill
       == comparison.costlier_keys(objects[..done], table, period)
     invariant comparison.are_right(named, objects, table, period)
 
+    // This is only for speed. With no rules, writing an object out would give the same events,
+    // after replaying and copying them all.
     if history.lifecycle.is_empty() {
       proof expansion.no_rules_change_nothing(object, history, table)
       prove object == objects[done]
