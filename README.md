@@ -167,9 +167,9 @@ already in the lines. A caller gets these exactly, as an `Activity`. In JSON the
 list `lifecycle`, and in text a table after the total. With no rules, neither report has them.
 
 ## What's proved, and what's tested
-The billing rules are written out a second time, in a form that only claims use. src/rules.stet says
-what an object's events use, src/invoice.stet what the lines are, and src/comparison.stet which
-objects are named. src/actions.stet says when a lifecycle rule acts, and src/expansion.stet what a
+The billing rules are written out a second time, in a form that only claims use. src/spec/billing.stet says
+what an object's events use, src/spec/invoice.stet what the lines are, and src/spec/comparison.stet which
+objects are named. src/spec/schedule.stet says when a lifecycle rule acts, and src/spec/expansion.stet what a
 history is with those actions written out. `Bill.new` is proved to follow them.
 
 **Proved of a bill,** for every price table, history and month:
@@ -204,7 +204,7 @@ history is with those actions written out. `Bill.new` is proved to follow them.
 - A version is in exactly one class at each moment from its upload to its deletion, and in none at
   other times.
 
-**Proved of the billing rules themselves,** in src/harms.stet, in case one of them is wrong. These are
+**Proved of the billing rules themselves,** in src/spec/harms.stet, in case one of them is wrong. These are
 about a history whose actions are already written out, or that has no lifecycle rules:
 - Over all the classes, an object's storage and old versions come to each version's size times its
   time from upload to deletion, in any period. A retained version is deleted only by its number.
@@ -221,7 +221,7 @@ about a history whose actions are already written out, or that has no lifecycle 
   storage, old versions, padding and early removal, taken together. With lifecycle rules it can cost
   more, since they may then act sooner.
 
-**Proved with any lifecycle rules,** in src/lifecycle_harms.stet:
+**Proved with any lifecycle rules,** in src/spec/lifecycle_harms.stet:
 - Each event that's billed was supplied, or is the action of a rule whose conditions all held then.
 - Once a moment's events and actions are over, no rule applies to any version.
 - An event after the end of a month changes none of that month's quantities.

@@ -3,11 +3,11 @@ part proofs/activity
 
 import big { Nat }
 import ./exact { Fraction }
-import ./expansion
-import ./invoice
 import ./prices { Count, PriceTable }
 import ./rates
-import ./rules
+import ./spec/billing
+import ./spec/expansion
+import ./spec/invoice
 import ./storage
 import ./versions { Period }
 import ./writer { Deed }
@@ -36,13 +36,13 @@ spec fn Activity.is_of(
     )
 }
 
-// In the parts that invoice.stet counts.
+// In the parts that spec/invoice.stet counts.
 pub spec fn removal_cost(deed: Deed, table: PriceTable) -> Int {
   opaque
   was = expansion.as_held(deed.version)
   terms = table.classes.get(was.class) else return 0
   if deed.outcome is :made_old { return 0 }
-  rules.unserved(:class(was.class, :early_removal), was, deed.at, table)
+  billing.unserved(:class(was.class, :early_removal), was, deed.at, table)
     * invoice.unit_cost(:early_removal, terms, table)
 }
 

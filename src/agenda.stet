@@ -2,9 +2,9 @@
 // rules that can't act on it.
 part proofs/agenda
 
-import ./actions
 import ./bounds { Bounds }
 import ./scope { Scope, Tracked }
+import ./spec/schedule
 import ./tally { Tally }
 import ./time_units { micros_per_day }
 import ./versions { Status }
@@ -19,7 +19,7 @@ pub data Action {
 }
 
 fn comes_before(a: Action, b: Action) -> Bool {
-  claim result == actions.precedes(a, b)
+  claim result == schedule.precedes(a, b)
 
   (a.at, a.is_on_old, a.version, a.price, a.rule) < (b.at, b.is_on_old, b.version, b.price, b.rule)
 }
@@ -55,7 +55,7 @@ pub fn Agenda.new(bounds: Bounds, scope: Scope) -> Agenda {
 // stays the next one until `update` is told what it did.
 pub fn Agenda.next(edit self, limit: Moment?, scope: Scope) -> Action? {
   proved require @is_up_to_date(scope), @versions.is_empty() or @now <= (limit else @now)
-  claim result == actions.next(@versions, old @now, limit, scope)
+  claim result == schedule.next(@versions, old @now, limit, scope)
   claim @now == (result?.at else limit else old @now)
   claim @versions == old @versions and @is_up_to_date(scope)
 
@@ -66,8 +66,8 @@ pub fn Agenda.next(edit self, limit: Moment?, scope: Scope) -> Action? {
   // A plan stays the same until its time.
   prove every index: Size {
     every position: Size {
-      actions.planned(index, position, @versions, later, scope)
-        == actions.planned(index, position, @versions, @now, scope)
+      schedule.planned(index, position, @versions, later, scope)
+        == schedule.planned(index, position, @versions, @now, scope)
     }
   }
 
@@ -77,18 +77,18 @@ pub fn Agenda.next(edit self, limit: Moment?, scope: Scope) -> Action? {
 
 fn Agenda.first_planned(edit self, scope: Scope) -> Action? {
   proved require @is_up_to_date(scope)
-  claim result == actions.first_planned(@versions, @now, scope)
+  claim result == schedule.first_planned(@versions, @now, scope)
   claim @versions == old @versions and @now == old @now and @is_up_to_date(scope)
 
   while @queue.peek() is some(top) {
     invariant @is_up_to_date(scope)
 
     if @plan(top.version, top.rule, scope) == top {
-      prove every i, other in @queue.items() { not actions.precedes(other, top) } by {
+      prove every i, other in @queue.items() { not schedule.precedes(other, top) } by {
         top_is_first(@queue.items(), i)
       }
 
-      prove actions.is_first(top, @versions, @now, scope)
+      prove schedule.is_first(top, @versions, @now, scope)
       return top
     }
 
@@ -150,7 +150,7 @@ fn Agenda.plan_after_change(
     invariant has_all(@queue.items(), before, @now, scope)
     invariant every i: Size {
       every done in @candidates[..count] {
-        is_in(@queue.items(), actions.planned(i, done, @versions, @now, scope))
+        is_in(@queue.items(), schedule.planned(i, done, @versions, @now, scope))
       }
     }
 
@@ -162,7 +162,7 @@ fn Agenda.plan_after_change(
     if is_newly_old and kept > 0 { @enqueue(@first_with_at_most(kept, index), position, scope) }
 
     prove every i: Size {
-      is_in(@queue.items(), actions.planned(i, position, @versions, @now, scope))
+      is_in(@queue.items(), schedule.planned(i, position, @versions, @now, scope))
     } by {
       if i != index {
         other_plans(before, index, @versions[index], i, position, @now, scope)
@@ -181,14 +181,14 @@ pub spec fn with_version(versions: [Tracked], index: Size, version: Tracked) -> 
 fn Agenda.first_with_at_most(self, newer: Int, last: Size) -> Size {
   proved require @is_counted(), last < @versions.size
   claim every i in 0..last {
-    if is_old_at(i, @versions) and actions.newer_old(i, @versions) == newer { result == i }
+    if is_old_at(i, @versions) and schedule.newer_old(i, @versions) == newer { result == i }
   }
 
   var low: Size = 0, high = last
   while low < high {
     invariant low <= high <= last
     invariant every i in 0..last {
-      if is_old_at(i, @versions) and actions.newer_old(i, @versions) == newer { low <= i <= high }
+      if is_old_at(i, @versions) and schedule.newer_old(i, @versions) == newer { low <= i <= high }
     }
 
     middle = (low + high) / 2
@@ -203,7 +203,7 @@ fn Agenda.first_with_at_most(self, newer: Int, last: Size) -> Size {
 fn Agenda.enqueue(edit self, index: Size, position: Size, scope: Scope) {
   proved require scope.is_valid(), @is_counted(), @is_ordered()
   claim @is_ordered() and every action in (old @queue).items() { @queue.items().has(action) }
-  claim is_in(@queue.items(), actions.planned(index, position, @versions, @now, scope))
+  claim is_in(@queue.items(), schedule.planned(index, position, @versions, @now, scope))
 
   if @plan(index, position, scope) is some(action) { @queue.push(action, comes_before) }
 }
@@ -211,7 +211,7 @@ fn Agenda.enqueue(edit self, index: Size, position: Size, scope: Scope) {
 // Returns what the rule at `position` will do to the version at `index`, if nothing changes.
 fn Agenda.plan(self, index: Size, position: Size, scope: Scope) -> Action? {
   proved require scope.is_valid(), @is_counted()
-  claim result == actions.planned(index, position, @versions, @now, scope)
+  claim result == schedule.planned(index, position, @versions, @now, scope)
 
   version = @versions[index]
   proof tally_counts_newer(self, index)

@@ -4,18 +4,18 @@ part proofs/bill
 import big { Nat }
 import time { Date, YearMonth }
 import ./activity { Activity }
-import ./comparison
 import ./costlier { Costlier }
 import ./cycle { BadBillingDay, Cycle }
 import ./exact { Money }
-import ./expansion
 import ./history { History, Object, RepeatedKey }
-import ./invoice { Entry }
 import ./lifecycle { BadRule }
-import ./meters { Meter }
 import ./prices { Count, Price, PriceTable }
 import ./rates
-import ./rules
+import ./spec/billing
+import ./spec/comparison
+import ./spec/expansion
+import ./spec/invoice { Entry }
+import ./spec/meters { Meter }
 import ./timeline { BadEvent }
 import ./transfer
 import ./usage { Charge, Unit, Usage }
@@ -88,7 +88,7 @@ pub fn Bill.new(table: PriceTable, history: History, month: YearMonth) -> Bill
       and every object in history.objects { expansion.is_accepted(object, history, table) })
   claim if succeeds {
     every object in objects {
-      rules.is_possible(object.events, object.keeps_versions, table)
+      billing.is_possible(object.events, object.keeps_versions, table)
     }
   }
 
@@ -99,7 +99,7 @@ pub fn Bill.new(table: PriceTable, history: History, month: YearMonth) -> Bill
 
   claim if succeeds { result.is_calendar_month() == (history.billing_day == 1) }
 
-  // It has a line for each thing that's due by the rules, at the table's price, and no other line.
+  // It has a line for each thing that's due, at the table's price, and no other line.
   claim if succeeds {
     entries(result.lines) == invoice.entries(objects, table, result.shown_period())
   }
@@ -146,7 +146,7 @@ pub fn Bill.new(table: PriceTable, history: History, month: YearMonth) -> Bill
       period,
     )
     invariant every each in objects[..done] {
-      rules.is_possible(each.events, each.keeps_versions, table)
+      billing.is_possible(each.events, each.keeps_versions, table)
     }
 
     invariant is_due(used, objects[..done], table, period)
@@ -193,10 +193,10 @@ fn add_object(
   table: PriceTable,
   period: Period,
 ) {
-  claim succeeds == rules.is_possible(object.events, object.keeps_versions, table)
+  claim succeeds == billing.is_possible(object.events, object.keeps_versions, table)
   claim if succeeds {
     every meter: Meter {
-      used.on(meter) == (old used).on(meter) + rules.due(meter, object, table, period)
+      used.on(meter) == (old used).on(meter) + billing.due(meter, object, table, period)
     }
   }
 

@@ -3,14 +3,14 @@
 part proofs/costlier
 
 import big { Nat }
-import ./comparison
 import ./exact { Fraction }
 import ./history { Object }
-import ./invoice
-import ./meters { Meter }
 import ./prices { ClassId, PriceTable }
 import ./rates
-import ./rules
+import ./spec/billing
+import ./spec/comparison
+import ./spec/invoice
+import ./spec/meters { Meter }
 import ./timeline { Timeline }
 import ./usage { Charge, Usage }
 import ./versions { Period }

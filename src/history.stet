@@ -42,7 +42,7 @@ pub fn History.from_json(source: [u8]) -> History fails json.Error {
 }
 
 pub fn Event.at(self) -> Moment {
-  // The rules call this too, so a slip here would be in both.
+  // The claims call this too, so a slip here would be in both.
   claim match self {
     :put(put) => result == put.at
     :move(move) => result == move.at

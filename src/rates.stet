@@ -1,8 +1,8 @@
 // Puts a price on a quantity, exactly.
 import big { Nat }
 import ./exact { Fraction }
-import ./invoice
 import ./prices { Price, PriceTable, StorageClass }
+import ./spec/invoice
 import ./time_units { micros_per_hour }
 import ./usage { Charge, Unit }
 

@@ -2,9 +2,9 @@
 part proofs/timeline
 
 import ./history { Delete, Event, Move, Object, Put, Read, VersionNumber }
-import ./meters { Meter }
 import ./prices { ClassId, Count, Positive, PriceTable }
-import ./rules { Held }
+import ./spec/billing { Held }
+import ./spec/meters { Meter }
 import ./versions { Period, Status, Stay, Version, overlap }
 
 pub type Request =
@@ -58,19 +58,19 @@ pub BadEvent is Shown {
   fn text(self) -> Text { "object \"{@key}\", event {@number}: {@mistake}" }
 }
 
-// Whether, in any period, its stays and requests add up to what the rules say is due for the
-// object.
+// Whether, in any period, its stays and requests add up to what the billing rules say is due for
+// the object.
 pub spec fn Timeline.is_of(self, object: Object, table: PriceTable) -> Bool {
   every period: Period {
     every meter: Meter {
-      meter.of_timeline(self, table, period) == rules.due(meter, object, table, period)
+      meter.of_timeline(self, table, period) == billing.due(meter, object, table, period)
     }
   }
 }
 
 pub fn replay(object: Object, table: PriceTable) -> Timeline {
   // It accepts just what could have happened.
-  claim succeeds == rules.is_possible(object.events, object.keeps_versions, table)
+  claim succeeds == billing.is_possible(object.events, object.keeps_versions, table)
   claim if succeeds { result.is_of(object, table) }
 
   var timeline = Timeline(object.keeps_versions)
@@ -103,7 +103,7 @@ pub fn Timeline.apply(edit self, event: Event, table: PriceTable) {
   proved require @is_settled(event.at()), @is_consistent()
 
   // It accepts the event and changes the versions as the billing rules do.
-  claim succeeds == rules.can_happen(event, (old self).held(), table)
+  claim succeeds == billing.can_happen(event, (old self).held(), table)
   claim if succeeds { is_result_of(event, old self, self, table) }
 
   // It loses no version, and changes none that it has no reason to.
@@ -127,8 +127,8 @@ pub fn Timeline.apply(edit self, event: Event, table: PriceTable) {
 // It holds and hides the versions that the billing rules do, and has the event's stays and
 // requests.
 pub spec fn is_result_of(event: Event, was: Timeline, now: Timeline, table: PriceTable) -> Bool {
-  now.held() == rules.after(event, was.held(), was.hidden, was.keeps_versions, table)
-    and now.hidden == (if rules.is_plain_delete(event) { now.versions.size } else { was.hidden })
+  now.held() == billing.after(event, was.held(), was.hidden, was.keeps_versions, table)
+    and now.hidden == (if billing.is_plain_delete(event) { now.versions.size } else { was.hidden })
     and has_stays_of(event, was, now)
     and has_requests_of(event, was, now, table)
 }
@@ -225,7 +225,7 @@ pub fn Timeline.subject(self, event: Event) -> Size? {
 fn Timeline.roll_back(edit self, at: Moment) {
   proved require @is_stacked(),
     every version in @versions { as_held(version).status is not :current }
-  claim @held() == rules.rolled_back((old self).held(), @hidden)
+  claim @held() == billing.rolled_back((old self).held(), @hidden)
   claim @is_consistent()
   claim @versions.size == (old @versions).size
   claim every i, was in old @versions { @versions[i] == was or is_comeback(was, @versions[i], at) }

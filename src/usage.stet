@@ -2,9 +2,9 @@
 import big { Nat }
 import ./exact
 import ./history { Object }
-import ./meters { Meter }
 import ./prices { ClassId, Price, PriceTable, StorageClass }
-import ./rules
+import ./spec/billing
+import ./spec/meters { Meter }
 import ./storage
 import ./timeline { Request, Timeline }
 import ./versions { Period, Version }
@@ -49,9 +49,9 @@ pub spec fn Usage.on(self, meter: Meter) -> Int {
   }
 }
 
-// Whether it's what the rules say that the object used in the period.
+// Whether it's what the billing rules say that the object used in the period.
 pub spec fn Usage.is_of(self, object: Object, table: PriceTable, period: Period) -> Bool {
-  every meter: Meter { @on(meter) == rules.due(meter, object, table, period) }
+  every meter: Meter { @on(meter) == billing.due(meter, object, table, period) }
 }
 
 pub fn Usage.empty() -> Usage { Usage {} }

@@ -3,12 +3,12 @@ part proofs/writer
 
 import ./agenda { Action, Agenda }
 import ./bounds { Bounds }
-import ./expansion { Progress }
 import ./history { Delete, Event, Move, Object }
 import ./lifecycle { Rule, are_valid }
 import ./prices { PriceTable }
-import ./rules
 import ./scope { Scope, Tracked }
+import ./spec/billing
+import ./spec/expansion { Progress }
 import ./timeline { Timeline }
 import ./versions { Version }
 
@@ -36,7 +36,7 @@ pub fn write_out(object: Object, lifecycle: [Rule], table: PriceTable) -> Writte
   }
 
   claim if succeeds {
-    rules.is_possible(whole.events, object.keeps_versions, table)
+    billing.is_possible(whole.events, object.keeps_versions, table)
   }
 
   scope = Scope { key: object.key, keeps_versions: object.keeps_versions, lifecycle, table }
@@ -103,7 +103,7 @@ fn Writer.act(edit self, action: Action, scope: Scope) {
 
 fn Writer.write(edit self, event: Event, scope: Scope) {
   proved require @is_sound(scope), @agenda.now == event.at()
-  claim succeeds == rules.can_happen(event, expansion.held(old @events, scope), scope.table)
+  claim succeeds == billing.can_happen(event, expansion.held(old @events, scope), scope.table)
   claim if succeeds { @is_sound(scope) }
   claim if succeeds {
     @events == old @events + [event] and @agenda.now == event.at()

@@ -37,7 +37,7 @@ proof fn only_candidates_plan(agenda: Agenda, scope: Scope) {
   claim every index: Size {
     every position: Size {
       agenda.candidates.has(position)
-        or actions.planned(index, position, agenda.versions, agenda.now, scope) is none
+        or schedule.planned(index, position, agenda.versions, agenda.now, scope) is none
     }
   }
 }
@@ -45,7 +45,7 @@ proof fn only_candidates_plan(agenda: Agenda, scope: Scope) {
 spec fn has_all(queue: [Action], versions: [Tracked], now: Moment, scope: Scope) -> Bool {
   every index: Size {
     every position: Size {
-      is_in(queue, actions.planned(index, position, versions, now, scope))
+      is_in(queue, schedule.planned(index, position, versions, now, scope))
     }
   }
 }
@@ -57,7 +57,7 @@ spec fn is_in(queue: [Action], planned: Action?) -> Bool {
 
 proof fn tally_counts_newer(agenda: Agenda, index: Size) {
   require agenda.is_counted(), index < agenda.old_ones.size
-  claim agenda.old_ones.counts()[index + 1..].sum() == actions.newer_old(index, agenda.versions)
+  claim agenda.old_ones.counts()[index + 1..].sum() == schedule.newer_old(index, agenda.versions)
   decreases agenda.old_ones.size - index
 
   if index + 1 < agenda.old_ones.size { tally_counts_newer(agenda, index + 1) }
@@ -65,7 +65,7 @@ proof fn tally_counts_newer(agenda: Agenda, index: Size) {
 
 proof fn top_is_first(queue: [Action], index: Size) {
   require is_heap(queue, comes_before), index < queue.size
-  claim not actions.precedes(queue[index], queue[0])
+  claim not schedule.precedes(queue[index], queue[0])
 
   if index > 0 { top_is_first(queue, (index - 1) / 2) }
 }
@@ -85,13 +85,13 @@ proof fn other_plans(
 
   spec after = with_version(was, changed, version)
   spec kept = scope.lifecycle[position].keep_newest
-  claim actions.planned(index, position, after, now, scope) is none
-    or actions.planned(index, position, after, now, scope)
-      == actions.planned(index, position, was, now, scope)
+  claim schedule.planned(index, position, after, now, scope) is none
+    or schedule.planned(index, position, after, now, scope)
+      == schedule.planned(index, position, was, now, scope)
     or (version.status is :retained
       and not is_old_at(changed, was)
       and kept > 0
       and index < changed
       and is_old_at(index, after)
-      and actions.newer_old(index, after) == kept)
+      and schedule.newer_old(index, after) == kept)
 }

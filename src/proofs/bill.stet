@@ -1,5 +1,5 @@
-// Shows that the lines that are made from a Usage are those that the rules call for, and that the
-// named objects can be sorted.
+// Shows that the lines that are made from a Usage are those that the billing rules call for, and
+// that the named objects can be sorted.
 part of bill
 
 spec fn is_due(used: Usage, objects: [Object], table: PriceTable, period: Period) -> Bool {

@@ -1,7 +1,7 @@
 // Shows that the fractions that are compared are the costs that the rules give.
 part of costlier
 
-// What a usage costs, in the parts that invoice.stet counts.
+// What a usage costs, in the parts that spec/invoice.stet counts.
 spec fn priced(used: Usage, only: Charge?, table: PriceTable) -> Int {
   range_list(0, table.classes.size).sum(id => Charge.all.sum(charge => {
     used.on(:class(id, charge)) * invoice.counted(id, charge, only, table)

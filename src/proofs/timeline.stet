@@ -1,4 +1,4 @@
-// Shows that a timeline's stays and requests add up to what the rules say of its events.
+// Shows that a timeline's stays and requests add up to what the billing rules say of its events.
 part of timeline
 
 pub spec fn Timeline.held(self) -> [Held] { @versions.map(version => as_held(version)) }
@@ -46,17 +46,17 @@ pub spec fn Timeline.is_consistent(self) -> Bool { @is_stacked() and @knows_curr
 
 // It has the versions that these events leave, and is ready for another.
 pub spec fn Timeline.follows(self, events: [Event], table: PriceTable) -> Bool {
-  rules.is_possible(events, @keeps_versions, table)
-    and @held() == rules.held(events, @keeps_versions, table)
+  billing.is_possible(events, @keeps_versions, table)
+    and @held() == billing.held(events, @keeps_versions, table)
     and @versions.size == events.count(each => each is :put(_))
-    and @hidden == rules.hidden_by(events)
+    and @hidden == billing.hidden_by(events)
     and @is_consistent()
 }
 
 proof fn current_is_subject(timeline: Timeline, event: Event) {
   require timeline.is_stacked(), timeline.knows_current()
-  claim if rules.number_in(event) is none {
-    rules.position(event, timeline.held())
+  claim if billing.number_in(event) is none {
+    billing.position(event, timeline.held())
       == if timeline.current() is some(index) { Int(index) } else { -1 }
   }
 
@@ -67,7 +67,7 @@ proof fn current_is_subject(timeline: Timeline, event: Event) {
 spec fn has_requests_of(event: Event, was: Timeline, now: Timeline, table: PriceTable) -> Bool {
   every period: Period {
     every meter: Meter {
-      fees = rules.request_fees(meter, event, was.held(), table)
+      fees = billing.request_fees(meter, event, was.held(), table)
       meter.of_requests(now.requests, table, period)
         == meter.of_requests(was.requests, table, period)
           + if period.from <= event.at() < period.until { fees } else { 0 }
@@ -153,7 +153,7 @@ proof fn new_version(
 ) {
   require is_new(version, at)
   claim meter.of_version(version, table, period)
-    == rules.bytes_of(meter, as_held(version), table) * overlap(at, none, period)
+    == billing.bytes_of(meter, as_held(version), table) * overlap(at, none, period)
 }
 
 // A change leaves the past as it was billed.
@@ -168,9 +168,9 @@ proof fn changed_version(
   require is_change(was, now, at), was.latest.from <= at, (was.latest.retired else at) <= at
 
   spec more =
-    rules.bytes_of(meter, as_held(now), table) - rules.bytes_of(meter, as_held(was), table)
-  spec fee = if rules.leaves(as_held(was), as_held(now)) {
-    rules.unserved(meter, as_held(was), at, table)
+    billing.bytes_of(meter, as_held(now), table) - billing.bytes_of(meter, as_held(was), table)
+  spec fee = if billing.leaves(as_held(was), as_held(now)) {
+    billing.unserved(meter, as_held(was), at, table)
   } else {
     0
   }
@@ -199,7 +199,7 @@ proof fn fresh_stay(meter: Meter, version: Version, table: PriceTable, period: P
   require begins(version.latest, at), (version.latest.retired else at) <= at
 
   claim meter.of_stay(version.latest, version.size, table, period)
-    == rules.bytes_of(meter, as_held(version), table) * overlap(at, none, period)
+    == billing.bytes_of(meter, as_held(version), table) * overlap(at, none, period)
 }
 
 // To end a stay takes away the time after that, and may add an early removal.
@@ -215,9 +215,9 @@ proof fn ended_stay(
   require is_ended(version.latest, ended, at)
   claim meter.of_stay(ended, version.size, table, period)
     == meter.of_stay(version.latest, version.size, table, period)
-      - rules.bytes_of(meter, as_held(version), table) * overlap(at, none, period)
+      - billing.bytes_of(meter, as_held(version), table) * overlap(at, none, period)
       + if period.from <= at < period.until {
-        rules.unserved(meter, as_held(version), at, table)
+        billing.unserved(meter, as_held(version), at, table)
       } else {
         0
       }
@@ -233,7 +233,7 @@ proof fn ended_stay(
   spec saved = meter.of_stay(version.latest, version.size, table, period)
     - meter.of_stay(ended, version.size, table, period)
   prove charge is :early_removal
-      or saved == rules.bytes_of(meter, as_held(version), table) * rest by {
+      or saved == billing.bytes_of(meter, as_held(version), table) * rest by {
     cases charge
   }
 }
@@ -250,7 +250,7 @@ proof fn retired_stay(
   require was.latest.from <= at, was.latest.until is none
 
   spec more =
-    rules.bytes_of(meter, as_held(now), table) - rules.bytes_of(meter, as_held(was), table)
+    billing.bytes_of(meter, as_held(now), table) - billing.bytes_of(meter, as_held(was), table)
   claim meter.of_stay(now.latest, now.size, table, period)
     == meter.of_stay(was.latest, was.size, table, period) + more * overlap(at, none, period)
 }
@@ -267,7 +267,7 @@ proof fn resumed_stay(
   require is_comeback(was, now, at)
 
   spec more =
-    rules.bytes_of(meter, as_held(now), table) - rules.bytes_of(meter, as_held(was), table)
+    billing.bytes_of(meter, as_held(now), table) - billing.bytes_of(meter, as_held(was), table)
   claim meter.of_stay(now.latest, now.size, table, period)
     == meter.of_stay(was.latest, was.size, table, period) + more * overlap(at, none, period)
 
@@ -290,8 +290,8 @@ proof fn changes_add_up(
     fee_in(meter, was[i], now[i], time, table, period) == if i == payer { fee } else { 0 }
   }
 
-  spec more = rules.bytes_billed(meter, now.map(version => as_held(version)), table)
-    - rules.bytes_billed(meter, was.map(version => as_held(version)), table)
+  spec more = billing.bytes_billed(meter, now.map(version => as_held(version)), table)
+    - billing.bytes_billed(meter, was.map(version => as_held(version)), table)
   claim meter.of_versions(now, table, period)
     == meter.of_versions(was, table, period)
       + more * time
@@ -313,9 +313,9 @@ proof fn last_version(meter: Meter, all: [Version], table: PriceTable, period: P
   spec last = all.size - 1
   claim meter.of_versions(all, table, period)
     == meter.of_versions(all[..last], table, period) + meter.of_version(all[last], table, period)
-  claim rules.bytes_billed(meter, all.map(version => as_held(version)), table)
-    == rules.bytes_billed(meter, all[..last].map(version => as_held(version)), table)
-      + rules.bytes_of(meter, as_held(all[last]), table)
+  claim billing.bytes_billed(meter, all.map(version => as_held(version)), table)
+    == billing.bytes_billed(meter, all[..last].map(version => as_held(version)), table)
+      + billing.bytes_of(meter, as_held(all[last]), table)
 }
 
 // What a change adds to a meter, apart from the bytes that it adds for the time that's left.
@@ -328,7 +328,7 @@ spec fn fee_in(
   period: Period,
 ) -> Int {
   opaque
-  more = rules.bytes_of(meter, as_held(now), table) - rules.bytes_of(meter, as_held(was), table)
+  more = billing.bytes_of(meter, as_held(now), table) - billing.bytes_of(meter, as_held(was), table)
   meter.of_version(now, table, period) - meter.of_version(was, table, period) - more * time
 }
 
@@ -341,18 +341,18 @@ proof fn changed_versions(
   period: Period,
 ) {
   require was.is_settled(event.at()), has_stays_of(event, was, now)
-  require now.held() == rules.after(event, was.held(), was.hidden, was.keeps_versions, table)
+  require now.held() == billing.after(event, was.held(), was.hidden, was.keeps_versions, table)
 
   spec more =
-    rules.bytes_billed(meter, now.held(), table) - rules.bytes_billed(meter, was.held(), table)
-  spec fee = rules.removal_fee(meter, event, was.held(), was.keeps_versions, table)
+    billing.bytes_billed(meter, now.held(), table) - billing.bytes_billed(meter, was.held(), table)
+  spec fee = billing.removal_fee(meter, event, was.held(), was.keeps_versions, table)
   claim meter.of_versions(now.versions, table, period)
     == meter.of_versions(was.versions, table, period)
       + more * overlap(event.at(), none, period)
       + if period.from <= event.at() < period.until { fee } else { 0 }
 
   count = was.versions.size
-  index = rules.position(event, was.held())
+  index = billing.position(event, was.held())
   if event is :put(_) {
     new_version(meter, now.versions[count], event.at(), table, period)
     last_version(meter, now.versions, table, period)
@@ -376,7 +376,7 @@ spec fn is_billed_as(timeline: Timeline, events: [Event], table: PriceTable) -> 
   every period: Period {
     every meter: Meter {
       meter.of_timeline(timeline, table, period)
-        == rules.due_until(meter, events, none, timeline.keeps_versions, table, period)
+        == billing.due_until(meter, events, none, timeline.keeps_versions, table, period)
     }
   }
 }
@@ -388,8 +388,8 @@ proof fn one_more_event(was: Timeline, now: Timeline, events: [Event], table: Pr
   spec earlier = events[..events.size - 1]
 
   require was.is_settled(event.at()), is_billed_as(was, earlier, table)
-  require was.hidden == rules.hidden_by(earlier)
-  require was.held() == rules.held(earlier, was.keeps_versions, table)
+  require was.hidden == billing.hidden_by(earlier)
+  require was.held() == billing.held(earlier, was.keeps_versions, table)
   require is_result_of(event, was, now, table)
 
   claim is_billed_as(now, events, table)
@@ -397,10 +397,10 @@ proof fn one_more_event(was: Timeline, now: Timeline, events: [Event], table: Pr
   prove every period: Period {
     every meter: Meter {
       meter.of_timeline(now, table, period)
-        == rules.due_until(meter, events, none, now.keeps_versions, table, period)
+        == billing.due_until(meter, events, none, now.keeps_versions, table, period)
     }
   } by {
     changed_versions(meter, event, was, now, table, period)
-    rules.cut_short(meter, earlier, event.at(), was.keeps_versions, table, period)
+    billing.cut_short(meter, earlier, event.at(), was.keeps_versions, table, period)
   }
 }

@@ -54,7 +54,7 @@ proof fn aged_alike(
 ) {
   require are_alike(before, was.versions), timeline.has_stays_of(event, was, now)
   require every i, version in was.versions { now.versions[i].created == version.created }
-  require now.held() == rules.after(event, was.held(), was.hidden, was.keeps_versions, table)
+  require now.held() == billing.after(event, was.held(), was.hidden, was.keeps_versions, table)
   require after.size == now.versions.size
   require every i, version in now.versions {
     after[i] == retracked(before, i, version, event.at(), table)

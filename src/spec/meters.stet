@@ -1,9 +1,9 @@
 // What the stays and requests of a timeline add up to. Only claims use this module.
-import ./prices { ClassId, PriceTable }
-import ./storage
-import ./timeline { Request, Timeline }
-import ./usage { Charge }
-import ./versions { Period, Stay, Version, overlap }
+import ../prices { ClassId, PriceTable }
+import ../storage
+import ../timeline { Request, Timeline }
+import ../usage { Charge }
+import ../versions { Period, Stay, Version, overlap }
 
 // One of the quantities that a bill counts.
 pub type Meter = class(id: ClassId, charge: Charge) | transfer

@@ -7,7 +7,7 @@ spec fn written_by(retry: Event, earlier: [Event], scope: Scope) -> [Event] {
 }
 
 proof fn retry_after_run(progress: Progress, limit: Moment?, retry: Event, scope: Scope) {
-  require not rules.is_plain_delete(retry),
+  require not billing.is_plain_delete(retry),
     harms.is_retry(retry, progress.events, scope.keeps_versions)
   claim harms.is_retry(retry, run(progress, limit, scope).events, scope.keeps_versions)
   decreases room(progress, scope)
@@ -53,13 +53,14 @@ proof fn run_can_pause(progress: Progress, pause: Moment, limit: Moment?, scope:
 }
 
 proof fn same_first_until(versions: [Tracked], now: Moment, later: Moment, scope: Scope) {
-  require now <= later, actions.next(versions, now, later, scope) is none
-  claim actions.first_planned(versions, later, scope) == actions.first_planned(versions, now, scope)
+  require now <= later, schedule.next(versions, now, later, scope) is none
+  claim schedule.first_planned(versions, later, scope)
+    == schedule.first_planned(versions, now, scope)
 
   prove every index: Size {
     every position: Size {
-      actions.planned(index, position, versions, later, scope)
-        == actions.planned(index, position, versions, now, scope)
+      schedule.planned(index, position, versions, later, scope)
+        == schedule.planned(index, position, versions, now, scope)
     }
   }
 }
@@ -131,7 +132,7 @@ proof fn retried_is_possible(earlier: [Event], retry: Event, later: [Event], sco
   require harms.is_retry(retry, before, scope.keeps_versions)
   require expansion.is_possible(earlier + later, scope),
     earlier.size > 0,
-    not rules.is_plain_delete(retry)
+    not billing.is_plain_delete(retry)
   require earlier[earlier.size - 1].at() <= retry.at() <= (later.first() else retry).at()
 
   claim expansion.is_possible(earlier + [retry] + later, scope)

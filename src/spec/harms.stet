@@ -1,16 +1,16 @@
-// What must never happen to a customer. A bill is proved to follow `rules.due`, and these lemmas
-// check those rules in turn, against statements that were written from the customer's side.
+// What must never happen to a customer. A bill is proved to follow `billing.due`, and these lemmas
+// check that in turn, against statements that were written from the customer's side.
 part proofs/harms
 
+import ../history { Delete, Event, Object, VersionNumber }
+import ../prices { ClassId, PriceTable }
+import ../storage
+import ../usage { Charge }
+import ../versions { Period, overlap }
+import ./billing { Held }
 import ./comparison
-import ./history { Delete, Event, Object, VersionNumber }
 import ./invoice
 import ./meters { Meter }
-import ./prices { ClassId, PriceTable }
-import ./rules { Held }
-import ./storage
-import ./usage { Charge }
-import ./versions { Period, overlap }
 
 // The time from a version's upload to its deletion, whatever classes it was in.
 spec data Life { size: Int, from: Moment, until: Moment? }
@@ -43,7 +43,7 @@ pub proof fn each_byte_is_billed_once(
   table: PriceTable,
   period: Period,
 ) {
-  require rules.is_possible(events, keeps, table)
+  require billing.is_possible(events, keeps, table)
   claim range_list(0, table.classes.size).sum(id => stored(id, events, none, keeps, table, period))
     == lives(events, keeps).sum(life => life.size * overlap(life.from, life.until, period))
 
@@ -59,17 +59,17 @@ spec fn stored(
   period: Period,
 ) -> Int {
   if not 0 <= id < table.classes.size { return 0 }
-  rules.due_until(:class(id, :storage), events, until, keeps, table, period)
-    + rules.due_until(:class(id, :old_versions), events, until, keeps, table, period)
+  billing.due_until(:class(id, :storage), events, until, keeps, table, period)
+    + billing.due_until(:class(id, :old_versions), events, until, keeps, table, period)
 }
 
 // At most one of my versions is current. It's the newest that's stored, and I haven't deleted the
 // object since its upload.
 pub proof fn only_the_newest_is_current(events: [Event], keeps: Bool, table: PriceTable) {
-  spec held = rules.held(events, keeps, table)
+  spec held = billing.held(events, keeps, table)
   claim held.size == events.count(event => event is :put(_))
-  claim rules.hidden_by(events) <= held.size
-  claim has_only_newest_current(held, rules.hidden_by(events))
+  claim billing.hidden_by(events) <= held.size
+  claim has_only_newest_current(held, billing.hidden_by(events))
 
   if events.last() is some(last) {
     earlier = events[..events.size - 1]
@@ -97,8 +97,8 @@ pub proof fn a_retry_is_free(
   period: Period,
 ) {
   require is_retry(retry, earlier, keeps)
-  claim rules.due_until(meter, earlier + [retry] + later, until, keeps, table, period)
-    == rules.due_until(meter, earlier + later, until, keeps, table, period)
+  claim billing.due_until(meter, earlier + [retry] + later, until, keeps, table, period)
+    == billing.due_until(meter, earlier + later, until, keeps, table, period)
 
   if later.last() is some(last) {
     rest = later[..later.size - 1]
@@ -118,10 +118,10 @@ pub proof fn a_retry_is_accepted(
   keeps: Bool,
   table: PriceTable,
 ) {
-  require is_retry(retry, earlier, keeps), rules.is_possible(earlier + later, keeps, table)
+  require is_retry(retry, earlier, keeps), billing.is_possible(earlier + later, keeps, table)
   require earlier[earlier.size - 1].at() <= retry.at(),
     later.is_empty() or retry.at() <= later[0].at()
-  claim rules.is_possible(earlier + [retry] + later, keeps, table)
+  claim billing.is_possible(earlier + [retry] + later, keeps, table)
 
   if later.last() is some(last) {
     rest = later[..later.size - 1]
@@ -141,7 +141,7 @@ pub spec fn is_retry(retry: Event, earlier: [Event], keeps: Bool) -> Bool {
   }
 
   any i, event in earlier {
-    rules.is_plain_delete(event) and every j in i..earlier.size { earlier[j] is not :put(_) }
+    billing.is_plain_delete(event) and every j in i..earlier.size { earlier[j] is not :put(_) }
   }
 }
 
@@ -156,9 +156,12 @@ pub proof fn nothing_is_billed_twice(
   b: Period,
 ) {
   require a.until == b.from
-  claim rules.due_until(meter, events, until, keeps, table, a)
-      + rules.due_until(meter, events, until, keeps, table, b)
-    == rules.due_until(meter, events, until, keeps, table, Period { from: a.from, until: b.until })
+  claim billing.due_until(meter, events, until, keeps, table, a)
+      + billing.due_until(meter, events, until, keeps, table, b)
+    == billing.due_until(meter, events, until, keeps, table, Period {
+      from: a.from,
+      until: b.until,
+    })
 
   if events.last() is some(last) {
     nothing_is_billed_twice(meter, events[..events.size - 1], last.at(), keeps, table, a, b)
@@ -170,7 +173,7 @@ pub proof fn nothing_is_billed_twice(
 // My costs to date are the sums of what the two histories cost in each month, from any that starts
 // by my first event up to the billed one.
 pub proof fn costs_to_date_add_up(object: Object, class: Int, months: [Period], table: PriceTable) {
-  require rules.is_possible(object.events, object.keeps_versions, table), object.events.size > 0
+  require billing.is_possible(object.events, object.keeps_versions, table), object.events.size > 0
   require are_in_a_row(months), months[0].from <= object.events[0].at()
 
   spec to_date = comparison.to_date(object, months[months.size - 1])
@@ -197,8 +200,8 @@ pub proof fn the_past_is_fixed(
   period: Period,
 ) {
   require period.until <= later.at()
-  claim rules.due_until(meter, events + [later], none, keeps, table, period)
-    == rules.due_until(meter, events, none, keeps, table, period)
+  claim billing.due_until(meter, events + [later], none, keeps, table, period)
+    == billing.due_until(meter, events, none, keeps, table, period)
 }
 
 // With its early removal charge, deleting a version never costs me more than deleting it later.
@@ -217,7 +220,7 @@ pub proof fn leaving_early_costs_no_more(
 
   with_delete(early, id, events, keeps, table, period)
   with_delete(late, id, events, keeps, table, period)
-  before = rules.held(events, keeps, table)
+  before = billing.held(events, keeps, table)
   prove saved_by(early, id, before, keeps, table, period)
     >= saved_by(late, id, before, keeps, table, period)
 }
@@ -229,8 +232,8 @@ spec fn at_storage_price(
   table: PriceTable,
   period: Period,
 ) -> Int {
-  rules.due_until(:class(id, :storage), events, none, keeps, table, period)
-    + rules.due_until(:class(id, :old_versions), events, none, keeps, table, period)
-    + rules.due_until(:class(id, :padding), events, none, keeps, table, period)
-    + rules.due_until(:class(id, :early_removal), events, none, keeps, table, period)
+  billing.due_until(:class(id, :storage), events, none, keeps, table, period)
+    + billing.due_until(:class(id, :old_versions), events, none, keeps, table, period)
+    + billing.due_until(:class(id, :padding), events, none, keeps, table, period)
+    + billing.due_until(:class(id, :early_removal), events, none, keeps, table, period)
 }

@@ -1,11 +1,11 @@
-// The lines that a bill should have, given what's due by the rules. Only claims use this module.
-import ./bill { Item }
-import ./history { Object }
+// The lines that a bill should have, given what `billing.due` counts. Only claims use this module.
+import ../bill { Item }
+import ../history { Object }
+import ../prices { PriceTable, StorageClass }
+import ../usage { Charge }
+import ../versions { Period }
+import ./billing
 import ./meters { Meter }
-import ./prices { PriceTable, StorageClass }
-import ./rules
-import ./usage { Charge }
-import ./versions { Period }
 
 // A line, apart from its amount. The price is in a Price's units, for `per` of the quantity.
 pub spec data Entry { item: Item, quantity: Int, price: Int, per: Int }
@@ -17,7 +17,7 @@ pub spec fn entries(objects: [Object], table: PriceTable, period: Period) -> [En
 }
 
 pub spec fn due(meter: Meter, objects: [Object], table: PriceTable, period: Period) -> Int {
-  objects.sum(object => rules.due(meter, object, table, period))
+  objects.sum(object => billing.due(meter, object, table, period))
 }
 
 pub spec fn for_class(id: Int, objects: [Object], table: PriceTable, period: Period) -> [Entry] {
@@ -87,7 +87,7 @@ pub spec fn unit_cost(charge: Charge, class: StorageClass, table: PriceTable) ->
 // What an object costs, apart from transfer. With `only`, that's for just the one charge.
 pub spec fn cost(object: Object, only: Charge?, table: PriceTable, period: Period) -> Int {
   range_list(0, table.classes.size).sum(id => Charge.all.sum(charge => {
-    rules.due(:class(id, charge), object, table, period) * counted(id, charge, only, table)
+    billing.due(:class(id, charge), object, table, period) * counted(id, charge, only, table)
   }))
 }
 

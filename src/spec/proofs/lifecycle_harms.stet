@@ -2,7 +2,7 @@
 part of lifecycle_harms
 
 spec fn next(progress: Progress, limit: Moment?, scope: Scope) -> Action? {
-  actions.next(tracked(progress.events, scope), progress.now, limit, scope)
+  schedule.next(tracked(progress.events, scope), progress.now, limit, scope)
 }
 
 spec fn room(progress: Progress, scope: Scope) -> Int {
@@ -62,10 +62,10 @@ proof fn none_missed_in_run(occasion: Occasion, progress: Progress, limit: Momen
 proof fn planned_in_time(occasion: Occasion, versions: [Tracked], now: Moment, scope: Scope) {
   claim if now <= occasion.at
       and scope.lifecycle.get(occasion.rule) is some(rule)
-      and actions.applies(rule, occasion.version, versions, occasion.at, scope) {
-    actions.first_planned(versions, now, scope) is some(action) and action.at <= occasion.at
+      and schedule.applies(rule, occasion.version, versions, occasion.at, scope) {
+    schedule.first_planned(versions, now, scope) is some(action) and action.at <= occasion.at
   } by {
-    prove actions.planned(occasion.version, occasion.rule, versions, now, scope) is some(plan)
+    prove schedule.planned(occasion.version, occasion.rule, versions, now, scope) is some(plan)
       and plan.at <= occasion.at
   }
 }
@@ -128,8 +128,8 @@ proof fn same_plan(
 ) {
   require adds_late_rule(more, fewer, position, end), rule < fewer.lifecycle.size
   claim is_same_action(
-    actions.planned(index, shifted(rule, position), versions, now, more),
-    actions.planned(index, rule, versions, now, fewer),
+    schedule.planned(index, shifted(rule, position), versions, now, more),
+    schedule.planned(index, rule, versions, now, fewer),
     position,
   )
 }
@@ -144,8 +144,8 @@ proof fn same_next(
 ) {
   require adds_late_rule(more, fewer, position, end)
 
-  spec in_more = actions.next(versions, now, end, more)
-  spec in_fewer = actions.next(versions, now, end, fewer)
+  spec in_more = schedule.next(versions, now, end, more)
+  spec in_fewer = schedule.next(versions, now, end, fewer)
   claim is_same_action(in_more, in_fewer, position)
 
   if in_fewer is some(b) {

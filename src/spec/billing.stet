@@ -2,11 +2,11 @@
 //
 // The code works out each version's stays, and measures those. These rules know nothing of stays:
 // they go from one event to the next, and bill whatever was held in between.
-import ./history { Event, Object, VersionNumber }
+import ../history { Event, Object, VersionNumber }
+import ../prices { ClassId, PriceTable }
+import ../storage
+import ../versions { Period, Status, overlap }
 import ./meters { Meter }
-import ./prices { ClassId, PriceTable }
-import ./storage
-import ./versions { Period, Status, overlap }
 
 // A version as it is between two events. It has been in its class `since` then.
 pub spec data Held { size: Int, class: ClassId, since: Moment, status: Status }

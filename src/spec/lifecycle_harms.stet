@@ -2,15 +2,15 @@
 // `expansion.complete`, and these lemmas check that in turn, over whole histories.
 part proofs/lifecycle_harms, proofs/retries
 
-import ./actions
-import ./agenda { Action }
+import ../agenda { Action }
+import ../history { Event }
+import ../scope { Scope, Tracked }
+import ../versions { Period }
+import ./billing
 import ./expansion { Progress, acted, complete, run, through, tracked }
 import ./harms
-import ./history { Event }
 import ./meters { Meter }
-import ./rules
-import ./scope { Scope, Tracked }
-import ./versions { Period }
+import ./schedule
 
 // Each event that I'm billed for is my own, or the action of a rule whose conditions held just
 // then.
@@ -30,7 +30,7 @@ spec fn are_justified(events: [Event], supplied: [Event], scope: Scope) -> Bool 
 spec fn justifies(action: Action, event: Event, earlier: [Event], scope: Scope) -> Bool {
   scope.lifecycle.get(action.rule) is some(rule)
     and event == expansion.event_for(action, rule)
-    and actions.applies(rule, action.version, tracked(earlier, scope), action.at, scope)
+    and schedule.applies(rule, action.version, tracked(earlier, scope), action.at, scope)
 }
 
 // A rule and a version, by their positions, at a moment.
@@ -50,7 +50,7 @@ spec fn is_missed(occasion: Occasion, events: [Event], until: Moment?, scope: Sc
     or (event.at() <= occasion.at
       and not (until is some(end) and end <= occasion.at)
       and scope.lifecycle.get(occasion.rule) is some(rule)
-      and actions.applies(rule, occasion.version, tracked(events, scope), occasion.at, scope))
+      and schedule.applies(rule, occasion.version, tracked(events, scope), occasion.at, scope))
 }
 
 // What I do after a period doesn't change my bill for it, whatever my rules are.
@@ -137,5 +137,5 @@ pub proof fn a_repeated_delete_is_free(
 }
 
 spec fn due(meter: Meter, written: Progress, scope: Scope, period: Period) -> Int {
-  rules.due_until(meter, written.events, none, scope.keeps_versions, scope.table, period)
+  billing.due_until(meter, written.events, none, scope.keeps_versions, scope.table, period)
 }

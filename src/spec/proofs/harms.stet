@@ -3,7 +3,7 @@ part of harms
 
 // The rules hold just the versions that are alive.
 proof fn held_is_alive(events: [Event], keeps: Bool, table: PriceTable) {
-  spec held = rules.held(events, keeps, table)
+  spec held = billing.held(events, keeps, table)
   spec all = lives(events, keeps)
   claim held.size == all.size
   claim every i, version in held {
@@ -19,11 +19,11 @@ proof fn held_is_alive(events: [Event], keeps: Bool, table: PriceTable) {
 }
 
 proof fn possible_before(events: [Event], keeps: Bool, table: PriceTable) {
-  require events.size > 0, rules.is_possible(events, keeps, table)
+  require events.size > 0, billing.is_possible(events, keeps, table)
 
   spec earlier = events[..events.size - 1]
-  claim rules.is_possible(earlier, keeps, table)
-  claim rules.can_happen(events[events.size - 1], rules.held(earlier, keeps, table), table)
+  claim billing.is_possible(earlier, keeps, table)
+  claim billing.can_happen(events[events.size - 1], billing.held(earlier, keeps, table), table)
 }
 
 spec fn live_bytes(versions: [Held]) -> Int {
@@ -32,8 +32,8 @@ spec fn live_bytes(versions: [Held]) -> Int {
 
 spec fn bytes_in(id: Int, versions: [Held], table: PriceTable) -> Int {
   if not 0 <= id < table.classes.size { return 0 }
-  rules.bytes_billed(:class(id, :storage), versions, table)
-    + rules.bytes_billed(:class(id, :old_versions), versions, table)
+  billing.bytes_billed(:class(id, :storage), versions, table)
+    + billing.bytes_billed(:class(id, :old_versions), versions, table)
 }
 
 proof fn each_in_one_class(versions: [Held], table: PriceTable) {
@@ -99,7 +99,7 @@ proof fn billed_once_until(
   table: PriceTable,
   period: Period,
 ) {
-  require rules.is_possible(events, keeps, table)
+  require billing.is_possible(events, keeps, table)
 
   spec ids = range_list(0, table.classes.size)
   claim ids.sum(id => stored(id, events, until, keeps, table, period))
@@ -107,7 +107,7 @@ proof fn billed_once_until(
 
   if events.last() is some(last) {
     earlier = events[..events.size - 1]
-    held = rules.held(events, keeps, table)
+    held = billing.held(events, keeps, table)
     time = overlap(last.at(), until, period)
     possible_before(events, keeps, table)
     billed_once_until(earlier, last.at(), keeps, table, period)
@@ -137,7 +137,7 @@ spec fn saved_by(
   table: PriceTable,
   period: Period,
 ) -> Int {
-  was = rules.subject(:delete(delete), before) else return 0
+  was = billing.subject(:delete(delete), before) else return 0
   terms = table.classes.get(was.class) else return 0
   if id != was.class or (keeps and delete.version is none) { return 0 }
   paid_until = max(was.since.micros() + storage.minimum_micros(terms), delete.at.micros())
@@ -154,7 +154,7 @@ proof fn with_delete(
 ) {
   require period.from <= delete.at < period.until
 
-  spec before = rules.held(events, keeps, table)
+  spec before = billing.held(events, keeps, table)
   claim at_storage_price(id, events + [:delete(delete)], keeps, table, period)
     == at_storage_price(id, events, keeps, table, period)
       - saved_by(delete, id, before, keeps, table, period)
@@ -177,10 +177,10 @@ spec fn added_back(
   period: Period,
 ) -> Int {
   opaque
-  before = rules.held(events, keeps, table)
-  direct = rules.direct_effect(:delete(delete), before, keeps, table)
-  after = rules.after(:delete(delete), before, rules.hidden_by(events), keeps, table)
-  more = rules.bytes_billed(meter, after, table) - rules.bytes_billed(meter, direct, table)
+  before = billing.held(events, keeps, table)
+  direct = billing.direct_effect(:delete(delete), before, keeps, table)
+  after = billing.after(:delete(delete), before, billing.hidden_by(events), keeps, table)
+  more = billing.bytes_billed(meter, after, table) - billing.bytes_billed(meter, direct, table)
   more * (period.until.micros() - delete.at.micros())
 }
 
@@ -197,20 +197,20 @@ proof fn rollback_is_free(
   claim added_back(:class(id, :padding), delete, events, keeps, table, period) == 0
   claim added_back(:class(id, :early_removal), delete, events, keeps, table, period) == 0
 
-  direct = rules.direct_effect(:delete(delete), rules.held(events, keeps, table), keeps, table)
-  same_bytes_rolled_back(id, direct, rules.hidden_by(events), table)
+  direct = billing.direct_effect(:delete(delete), billing.held(events, keeps, table), keeps, table)
+  same_bytes_rolled_back(id, direct, billing.hidden_by(events), table)
 }
 
 proof fn same_bytes_rolled_back(id: ClassId, was: [Held], hidden: Int, table: PriceTable) {
-  spec now = rules.rolled_back(was, hidden)
-  claim rules.bytes_billed(:class(id, :storage), now, table)
-      + rules.bytes_billed(:class(id, :old_versions), now, table)
-    == rules.bytes_billed(:class(id, :storage), was, table)
-      + rules.bytes_billed(:class(id, :old_versions), was, table)
-  claim rules.bytes_billed(:class(id, :padding), now, table)
-    == rules.bytes_billed(:class(id, :padding), was, table)
-  claim rules.bytes_billed(:class(id, :early_removal), now, table)
-    == rules.bytes_billed(:class(id, :early_removal), was, table)
+  spec now = billing.rolled_back(was, hidden)
+  claim billing.bytes_billed(:class(id, :storage), now, table)
+      + billing.bytes_billed(:class(id, :old_versions), now, table)
+    == billing.bytes_billed(:class(id, :storage), was, table)
+      + billing.bytes_billed(:class(id, :old_versions), was, table)
+  claim billing.bytes_billed(:class(id, :padding), now, table)
+    == billing.bytes_billed(:class(id, :padding), was, table)
+  claim billing.bytes_billed(:class(id, :early_removal), now, table)
+    == billing.bytes_billed(:class(id, :early_removal), was, table)
 }
 
 // What a delete adds to a meter, which is less than nothing for the time that it saves.
@@ -223,11 +223,11 @@ spec fn added(
   period: Period,
 ) -> Int {
   opaque
-  was = rules.subject(:delete(delete), before) else return 0
-  now = rules.changed_by(:delete(delete), was, keeps, table)
-  (rules.bytes_of(meter, now, table) - rules.bytes_of(meter, was, table)) * (
+  was = billing.subject(:delete(delete), before) else return 0
+  now = billing.changed_by(:delete(delete), was, keeps, table)
+  (billing.bytes_of(meter, now, table) - billing.bytes_of(meter, was, table)) * (
     period.until.micros() - delete.at.micros()
-  ) + rules.fees(meter, :delete(delete), before, keeps, table)
+  ) + billing.fees(meter, :delete(delete), before, keeps, table)
 }
 
 proof fn delete_on(
@@ -241,19 +241,19 @@ proof fn delete_on(
   require period.from <= delete.at < period.until
 
   spec event = Event.delete(delete)
-  spec before = rules.held(events, keeps, table)
-  claim rules.due_until(meter, events + [event], none, keeps, table, period)
-    == rules.due_until(meter, events, none, keeps, table, period)
+  spec before = billing.held(events, keeps, table)
+  claim billing.due_until(meter, events + [event], none, keeps, table, period)
+    == billing.due_until(meter, events, none, keeps, table, period)
       + added(meter, delete, before, keeps, table, period)
       + added_back(meter, delete, events, keeps, table, period)
 
-  rules.cut_short(meter, events, delete.at, keeps, table, period)
+  billing.cut_short(meter, events, delete.at, keeps, table, period)
   prove overlap(delete.at, none, period) == period.until.micros() - delete.at.micros()
-  was = rules.subject(event, before) else return
-  prove rules.bytes_billed(meter, rules.direct_effect(event, before, keeps, table), table)
-    == rules.bytes_billed(meter, before, table)
-      + rules.bytes_of(meter, rules.changed_by(event, was, keeps, table), table)
-      - rules.bytes_of(meter, was, table)
+  was = billing.subject(event, before) else return
+  prove billing.bytes_billed(meter, billing.direct_effect(event, before, keeps, table), table)
+    == billing.bytes_billed(meter, before, table)
+      + billing.bytes_of(meter, billing.changed_by(event, was, keeps, table), table)
+      - billing.bytes_of(meter, was, table)
 }
 
 proof fn all_added(
@@ -271,7 +271,7 @@ proof fn all_added(
   claim current + retained + padding + removal
     == -saved_by(delete, id, before, keeps, table, period)
 
-  was = rules.subject(:delete(delete), before) else return
+  was = billing.subject(:delete(delete), before) else return
   terms = table.classes.get(was.class) else return
   if id != was.class or (keeps and delete.version is none) { return }
   time = period.until.micros() - delete.at.micros()
@@ -291,7 +291,8 @@ pub proof fn a_repeat_is_a_retry(
 ) {
   require retry is :delete(delete) and delete.version is not none
   require is_retry(retry, events, keeps)
-    or (is_repeat(retry, next) and rules.can_happen(next, rules.held(events, keeps, table), table))
+    or (is_repeat(retry, next)
+      and billing.can_happen(next, billing.held(events, keeps, table), table))
   claim is_retry(retry, events + [next], keeps)
 
   held_is_alive(events, keeps, table)
@@ -303,26 +304,26 @@ pub spec fn is_repeat(retry: Event, first: Event) -> Bool {
 }
 
 proof fn all_are_hidden(earlier: [Event], retry: Event, keeps: Bool) {
-  require is_retry(retry, earlier, keeps), rules.is_plain_delete(retry)
-  claim rules.hidden_by(earlier) == earlier.count(event => event is :put(_))
+  require is_retry(retry, earlier, keeps), billing.is_plain_delete(retry)
+  claim billing.hidden_by(earlier) == earlier.count(event => event is :put(_))
 
-  if not rules.is_plain_delete(earlier[earlier.size - 1]) {
+  if not billing.is_plain_delete(earlier[earlier.size - 1]) {
     all_are_hidden(earlier[..earlier.size - 1], retry, keeps)
   }
 }
 
 pub proof fn a_retry_can_happen(earlier: [Event], retry: Event, keeps: Bool, table: PriceTable) {
-  require is_retry(retry, earlier, keeps), not rules.is_plain_delete(retry)
-  claim rules.can_happen(retry, rules.held(earlier, keeps, table), table)
+  require is_retry(retry, earlier, keeps), not billing.is_plain_delete(retry)
+  claim billing.can_happen(retry, billing.held(earlier, keeps, table), table)
 
   held_is_alive(earlier, keeps, table)
 }
 
 proof fn nothing_to_retry(earlier: [Event], retry: Event, keeps: Bool, table: PriceTable) {
   require is_retry(retry, earlier, keeps)
-  claim rules.subject(retry, rules.held(earlier, keeps, table)) is none
+  claim billing.subject(retry, billing.held(earlier, keeps, table)) is none
 
-  if rules.is_plain_delete(retry) {
+  if billing.is_plain_delete(retry) {
     only_the_newest_is_current(earlier, keeps, table)
   } else {
     held_is_alive(earlier, keeps, table)
@@ -345,14 +346,14 @@ pub proof fn a_retry_changes_nothing(
     a_retry_changes_nothing(earlier, retry, rest, keeps, table)
     same_state_with(earlier + [retry] + rest, earlier + rest, last, keeps, table)
   } else {
-    if rules.is_plain_delete(retry) { all_are_hidden(earlier, retry, keeps) }
+    if billing.is_plain_delete(retry) { all_are_hidden(earlier, retry, keeps) }
     nothing_to_retry(earlier, retry, keeps, table)
   }
 }
 
 spec fn is_same_state(a: [Event], b: [Event], keeps: Bool, table: PriceTable) -> Bool {
-  rules.held(a, keeps, table) == rules.held(b, keeps, table)
-    and rules.hidden_by(a) == rules.hidden_by(b)
+  billing.held(a, keeps, table) == billing.held(b, keeps, table)
+    and billing.hidden_by(a) == billing.hidden_by(b)
     and a.count(event => event is :put(_)) == b.count(event => event is :put(_))
 }
 
@@ -370,10 +371,10 @@ proof fn due_with(
   table: PriceTable,
   period: Period,
 ) {
-  spec once = rules.fees(meter, next, rules.held(events, keeps, table), keeps, table)
-  spec bytes = rules.bytes_billed(meter, rules.held(events + [next], keeps, table), table)
-  claim rules.due_until(meter, events + [next], until, keeps, table, period)
-    == rules.due_until(meter, events, next.at(), keeps, table, period)
+  spec once = billing.fees(meter, next, billing.held(events, keeps, table), keeps, table)
+  spec bytes = billing.bytes_billed(meter, billing.held(events + [next], keeps, table), table)
+  claim billing.due_until(meter, events + [next], until, keeps, table, period)
+    == billing.due_until(meter, events, next.at(), keeps, table, period)
       + (if period.has(next.at()) { once } else { 0 })
       + bytes * overlap(next.at(), until, period)
 }
@@ -388,9 +389,9 @@ proof fn idle_event(
   table: PriceTable,
   period: Period,
 ) {
-  require idle is not :put(_), rules.subject(idle, rules.held(events, keeps, table)) is none
-  claim rules.due_until(meter, events + [idle], until, keeps, table, period)
-    == rules.due_until(meter, events, until, keeps, table, period)
+  require idle is not :put(_), billing.subject(idle, billing.held(events, keeps, table)) is none
+  claim billing.due_until(meter, events + [idle], until, keeps, table, period)
+    == billing.due_until(meter, events, until, keeps, table, period)
 
   due_with(meter, events, idle, until, keeps, table, period)
 }
@@ -406,7 +407,7 @@ proof fn nothing_is_due_yet(
   require period.from == period.until
     or (period.until <= (until else period.until)
       and every event in events { period.until <= event.at() })
-  claim rules.due_until(meter, events, until, keeps, table, period) == 0
+  claim billing.due_until(meter, events, until, keeps, table, period) == 0
 
   last = events.last() else return
   nothing_is_due_yet(meter, events[..events.size - 1], last.at(), keeps, table, period)
@@ -416,7 +417,7 @@ proof fn costs_nothing_yet(object: Object, table: PriceTable, period: Period) {
   require period.from == period.until or every event in object.events { period.until <= event.at() }
   claim invoice.cost(object, none, table, period) == 0
 
-  prove every meter: Meter { rules.due(meter, object, table, period) == 0 } by {
+  prove every meter: Meter { billing.due(meter, object, table, period) == 0 } by {
     nothing_is_due_yet(meter, object.events, none, object.keeps_versions, table, period)
   }
 }
@@ -470,7 +471,7 @@ spec fn charge_cost(
   table: PriceTable,
   period: Period,
 ) -> Int {
-  rules.due(:class(id, charge), object, table, period) * invoice.counted(id, charge, none, table)
+  billing.due(:class(id, charge), object, table, period) * invoice.counted(id, charge, none, table)
 }
 
 spec fn since(start: Moment, until: Moment) -> Period { Period { from: min(start, until), until } }

@@ -1,11 +1,11 @@
 // Which objects a bill should name, and what it should say of them. Only claims use this module.
-import ./costlier { Costlier }
-import ./history { Event, Move, Object, Put }
+import ../costlier { Costlier }
+import ../history { Event, Move, Object, Put }
+import ../prices { PriceTable }
+import ../usage { Charge }
+import ../versions { Period }
+import ./billing
 import ./invoice
-import ./prices { PriceTable }
-import ./rules
-import ./usage { Charge }
-import ./versions { Period }
 
 // The same history, with `class` in place of every class that's cheaper than it.
 pub spec fn raised(object: Object, class: Int, table: PriceTable) -> Object {
@@ -15,9 +15,9 @@ pub spec fn raised(object: Object, class: Int, table: PriceTable) -> Object {
 pub spec fn raised_event(event: Event, class: Int, table: PriceTable) -> Event {
   terms = table.classes.get(class) else return event
   match event {
-    :put(put) if is_below(rules.class_of(put.class, table), class, table) =>
+    :put(put) if is_below(billing.class_of(put.class, table), class, table) =>
       :put(Put { ..put, class: terms.name })
-    :move(move) if is_below(rules.class_of(move.class, table), class, table) =>
+    :move(move) if is_below(billing.class_of(move.class, table), class, table) =>
       :move(Move { ..move, class: terms.name })
     else => event
   }
@@ -42,7 +42,7 @@ pub spec fn name_if_used(
   period: Period,
 ) -> [Text] {
   terms = table.classes.get(id) else return []
-  is_used = any charge in Charge.all { rules.due(:class(id, charge), object, table, period) > 0 }
+  is_used = any charge in Charge.all { billing.due(:class(id, charge), object, table, period) > 0 }
   if is_below(id, class, table) and is_used { [terms.name] } else { [] }
 }
 

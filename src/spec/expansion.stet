@@ -1,13 +1,13 @@
 // What an object's history is with the lifecycle rules' actions written out. Only claims use this
 // module.
-import ./actions
-import ./agenda { Action }
-import ./history { Delete, Event, History, Move, Object }
-import ./lifecycle { Rule }
-import ./prices { PriceTable }
-import ./rules { Held }
-import ./scope { Scope, Tracked }
-import ./writer { Deed, Outcome }
+import ../agenda { Action }
+import ../history { Delete, Event, History, Move, Object }
+import ../lifecycle { Rule }
+import ../prices { PriceTable }
+import ../scope { Scope, Tracked }
+import ../writer { Deed, Outcome }
+import ./billing { Held }
+import ./schedule
 
 // What has been written out up to `now`.
 pub spec data Progress { events: List<Event>, deeds: List<Deed>, now: Moment }
@@ -63,7 +63,7 @@ pub spec fn is_possible(supplied: [Event], scope: Scope) -> Bool {
 }
 
 pub spec fn can_follow(event: Event, ready: Progress, scope: Scope) -> Bool {
-  rules.can_happen(event, held(ready.events, scope), scope.table)
+  billing.can_happen(event, held(ready.events, scope), scope.table)
 }
 
 // Takes every action that comes before `limit`.
@@ -71,7 +71,7 @@ pub spec fn run(progress: Progress, limit: Moment?, scope: Scope) -> Progress {
   decreases room_to_act(held(progress.events, scope), scope.table)
   claim result.now == (limit else result.now)
 
-  action = actions.next(tracked(progress.events, scope), progress.now, limit, scope)
+  action = schedule.next(tracked(progress.events, scope), progress.now, limit, scope)
     else return Progress { ..progress, now: limit else progress.now }
   proof each_action_takes_room(progress, action, scope)
   run(acted(progress, action, scope), limit, scope)
@@ -103,7 +103,7 @@ pub spec fn event_for(action: Action, rule: Rule) -> Event {
 }
 
 pub spec fn held(events: [Event], scope: Scope) -> [Held] {
-  rules.held(events, scope.keeps_versions, scope.table)
+  billing.held(events, scope.keeps_versions, scope.table)
 }
 
 // The versions after these events, with the times that their ages count from.
@@ -119,7 +119,7 @@ pub spec fn aged(before: [Tracked], event: Event, after: [Held], table: PriceTab
   changed = range_list(0, min(before.size, after.size))
     .map(i => changed_to(before[i], after[i], event.at(), table))
   :put(put) = event else return changed
-  class = rules.class_of(put.class, table)
+  class = billing.class_of(put.class, table)
   changed + [Tracked { size: put.bytes, class, since: put.at, status: :current, uploaded: put.at }]
 }
 
@@ -155,7 +155,7 @@ pub spec fn room_to_act(versions: [Held], table: PriceTable) -> Int {
 }
 
 pub proof fn each_action_takes_room(progress: Progress, action: Action, scope: Scope) {
-  require actions.planned(
+  require schedule.planned(
     action.version,
     action.rule,
     tracked(progress.events, scope),
@@ -167,13 +167,13 @@ pub proof fn each_action_takes_room(progress: Progress, action: Action, scope: S
 
   event = event_for(action, scope.lifecycle[action.rule])
   before = held(progress.events, scope)
-  prove actions.selects(
+  prove schedule.selects(
     scope.lifecycle[action.rule],
     tracked(progress.events, scope)[action.version],
     scope,
   )
   prove held(progress.events + [event], scope)
-    == rules.direct_effect(event, before, scope.keeps_versions, scope.table)
+    == billing.direct_effect(event, before, scope.keeps_versions, scope.table)
 }
 
 // With no rules, an object is accepted and billed as it stands.
@@ -181,7 +181,7 @@ pub proof fn no_rules_change_nothing(object: Object, history: History, table: Pr
   require history.lifecycle.is_empty()
   claim written_out(object, history, table) == object
   claim is_accepted(object, history, table)
-    == rules.is_possible(object.events, object.keeps_versions, table)
+    == billing.is_possible(object.events, object.keeps_versions, table)
 
   scope = scope_of(object, history, table)
   nothing_is_added(object.events, none, scope)

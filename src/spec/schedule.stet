@@ -3,10 +3,10 @@
 // The code keeps a queue, and looks only at the versions that change. Here, every rule is tried on
 // every version before each action. The code tells a move from a delete by its `op`, and the claims
 // by whether it has a `class`. Those agree for any rule that `lifecycle.check` accepts.
-import ./agenda { Action }
-import ./lifecycle { Rule }
-import ./rules
-import ./scope { Scope, Tracked }
+import ../agenda { Action }
+import ../lifecycle { Rule }
+import ../scope { Scope, Tracked }
+import ./billing
 
 // Whether all of a rule's conditions hold for a version at a moment.
 pub spec fn applies(rule: Rule, index: Int, versions: [Tracked], at: Moment, scope: Scope) -> Bool {
@@ -28,7 +28,7 @@ pub spec fn selects(rule: Rule, version: Tracked, scope: Scope) -> Bool {
 // A delete counts as cheaper than any class.
 pub spec fn price_after(rule: Rule, scope: Scope) -> Int {
   name = rule.class else return -1
-  scope.table.storage_price(rules.class_of(name, scope.table))
+  scope.table.storage_price(billing.class_of(name, scope.table))
 }
 
 pub spec fn newer_old(index: Int, versions: [Tracked]) -> Int {
