@@ -13,10 +13,10 @@ import ./invoice
 import ./meters { Meter }
 
 // The time from a version's upload to its deletion, whatever classes it was in.
-spec data Life { size: Int, from: Moment, until: Moment? }
+internal spec data Life { size: Int, from: Moment, until: Moment? }
 
 // Each put begins a life, which lasts until the first event that ends it.
-spec fn lives(events: [Event], keeps: Bool) -> [Life] {
+internal spec fn lives(events: [Event], keeps: Bool) -> [Life] {
   event = events.last() else return []
   before = lives(events[..events.size - 1], keeps)
   now = range_list(0, before.size).map(i => {
@@ -82,66 +82,6 @@ spec fn has_only_newest_current(versions: [Held], hidden: Int) -> Bool {
     if version.status is :current {
       i >= hidden and every newer in i + 1..versions.size { versions[newer].status is :deleted }
     }
-  }
-}
-
-// If I retry a delete, I'm billed the same in every period, whatever I do afterward.
-pub proof fn a_retry_is_free(
-  meter: Meter,
-  earlier: [Event],
-  retry: Event,
-  later: [Event],
-  until: Moment?,
-  keeps: Bool,
-  table: PriceTable,
-  period: Period,
-) {
-  require is_retry(retry, earlier, keeps)
-  claim billing.due_until(meter, earlier + [retry] + later, until, keeps, table, period)
-    == billing.due_until(meter, earlier + later, until, keeps, table, period)
-
-  if later.last() is some(last) {
-    rest = later[..later.size - 1]
-    a_retry_is_free(meter, earlier, retry, rest, last.at(), keeps, table, period)
-    a_retry_changes_nothing(earlier, retry, rest, keeps, table)
-  } else {
-    nothing_to_retry(earlier, retry, keeps, table)
-    idle_event(meter, earlier, retry, until, keeps, table, period)
-  }
-}
-
-// Nor does the retry get my history refused, so long as it's in order.
-pub proof fn a_retry_is_accepted(
-  earlier: [Event],
-  retry: Event,
-  later: [Event],
-  keeps: Bool,
-  table: PriceTable,
-) {
-  require is_retry(retry, earlier, keeps), billing.is_possible(earlier + later, keeps, table)
-  require earlier[earlier.size - 1].at() <= retry.at(),
-    later.is_empty() or retry.at() <= later[0].at()
-  claim billing.is_possible(earlier + [retry] + later, keeps, table)
-
-  if later.last() is some(last) {
-    rest = later[..later.size - 1]
-    a_retry_is_accepted(earlier, retry, rest, keeps, table)
-    a_retry_changes_nothing(earlier, retry, rest, keeps, table)
-  } else {
-    held_is_alive(earlier, keeps, table)
-  }
-}
-
-// With a number, it's of a version that I uploaded and that's gone. With none, it repeats such a
-// delete, with no put in between.
-pub spec fn is_retry(retry: Event, earlier: [Event], keeps: Bool) -> Bool {
-  :delete(delete) = retry else return false
-  if delete.version is some(number) {
-    return lives(earlier, keeps).get(number - 1) is some(life) and life.until is not none
-  }
-
-  any i, event in earlier {
-    billing.is_plain_delete(event) and every j in i..earlier.size { earlier[j] is not :put(_) }
   }
 }
 

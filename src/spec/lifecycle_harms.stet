@@ -1,6 +1,6 @@
 // What lifecycle rules must never do to a customer. A bill is proved to follow
 // `expansion.complete`, and these lemmas check that in turn, over whole histories.
-part proofs/lifecycle_harms, proofs/retries
+part proofs/lifecycle_harms
 
 import ../agenda { Action }
 import ../history { Event }
@@ -106,36 +106,6 @@ spec fn adds_late_rule(more: Scope, fewer: Scope, position: Size, start: Moment)
     and fewer.table == more.table
 }
 
-// Whatever my rules are, I can repeat a delete by number at any later point, in order. My history
-// is still accepted, the rules take the same actions, and I'm billed the same in every period.
-pub proof fn a_repeated_delete_is_free(
-  meter: Meter,
-  earlier: [Event],
-  retry: Event,
-  later: [Event],
-  scope: Scope,
-  period: Period,
-) {
-  require expansion.is_possible(earlier + later, scope)
-  require any first in earlier { harms.is_repeat(retry, first) }
-  require earlier[earlier.size - 1].at() <= retry.at() <= (later.first() else retry).at()
-
-  spec once = complete(earlier + later, scope)
-  spec twice = complete(earlier + [retry] + later, scope)
-  claim expansion.is_possible(earlier + [retry] + later, scope)
-  claim twice.deeds == once.deeds
-  claim due(meter, twice, scope, period) == due(meter, once, scope, period)
-
-  before = written_by(retry, earlier, scope)
-  retry_through(earlier, retry.at(), retry, scope)
-  retried_through(earlier, retry, later, none, scope)
-  retried_is_possible(earlier, retry, later, scope)
-  after = once.events[before.size..]
-  harms.a_retry_is_free(
-    meter, before, retry, after, none, scope.keeps_versions, scope.table, period,
-  )
-}
-
-spec fn due(meter: Meter, written: Progress, scope: Scope, period: Period) -> Int {
+internal spec fn due(meter: Meter, written: Progress, scope: Scope, period: Period) -> Int {
   billing.due_until(meter, written.events, none, scope.keeps_versions, scope.table, period)
 }

@@ -2,7 +2,7 @@
 part of harms
 
 // The rules hold just the versions that are alive.
-proof fn held_is_alive(events: [Event], keeps: Bool, table: PriceTable) {
+internal proof fn held_is_alive(events: [Event], keeps: Bool, table: PriceTable) {
   spec held = billing.held(events, keeps, table)
   spec all = lives(events, keeps)
   claim held.size == all.size
@@ -279,121 +279,6 @@ proof fn all_added(
   prove current + retained == -was.size * time
   prove padding == -max(0, terms.minimum_bytes - was.size) * time
   prove removal == max(was.size, terms.minimum_bytes) * rest
-}
-
-// Once a delete by number has been accepted, any other with that number is a retry.
-pub proof fn a_repeat_is_a_retry(
-  events: [Event],
-  next: Event,
-  retry: Event,
-  keeps: Bool,
-  table: PriceTable,
-) {
-  require retry is :delete(delete) and delete.version is not none
-  require is_retry(retry, events, keeps)
-    or (is_repeat(retry, next)
-      and billing.can_happen(next, billing.held(events, keeps, table), table))
-  claim is_retry(retry, events + [next], keeps)
-
-  held_is_alive(events, keeps, table)
-}
-
-// Whether both are deletes that give the same number.
-pub spec fn is_repeat(retry: Event, first: Event) -> Bool {
-  retry is :delete(a) and first is :delete(b) and a.version is not none and a.version == b.version
-}
-
-proof fn all_are_hidden(earlier: [Event], retry: Event, keeps: Bool) {
-  require is_retry(retry, earlier, keeps), billing.is_plain_delete(retry)
-  claim billing.hidden_by(earlier) == earlier.count(event => event is :put(_))
-
-  if not billing.is_plain_delete(earlier[earlier.size - 1]) {
-    all_are_hidden(earlier[..earlier.size - 1], retry, keeps)
-  }
-}
-
-pub proof fn a_retry_can_happen(earlier: [Event], retry: Event, keeps: Bool, table: PriceTable) {
-  require is_retry(retry, earlier, keeps), not billing.is_plain_delete(retry)
-  claim billing.can_happen(retry, billing.held(earlier, keeps, table), table)
-
-  held_is_alive(earlier, keeps, table)
-}
-
-proof fn nothing_to_retry(earlier: [Event], retry: Event, keeps: Bool, table: PriceTable) {
-  require is_retry(retry, earlier, keeps)
-  claim billing.subject(retry, billing.held(earlier, keeps, table)) is none
-
-  if billing.is_plain_delete(retry) {
-    only_the_newest_is_current(earlier, keeps, table)
-  } else {
-    held_is_alive(earlier, keeps, table)
-  }
-}
-
-// With the retry or without it, the rules go on from the same state.
-pub proof fn a_retry_changes_nothing(
-  earlier: [Event],
-  retry: Event,
-  later: [Event],
-  keeps: Bool,
-  table: PriceTable,
-) {
-  require is_retry(retry, earlier, keeps)
-  claim is_same_state(earlier + [retry] + later, earlier + later, keeps, table)
-
-  if later.last() is some(last) {
-    rest = later[..later.size - 1]
-    a_retry_changes_nothing(earlier, retry, rest, keeps, table)
-    same_state_with(earlier + [retry] + rest, earlier + rest, last, keeps, table)
-  } else {
-    if billing.is_plain_delete(retry) { all_are_hidden(earlier, retry, keeps) }
-    nothing_to_retry(earlier, retry, keeps, table)
-  }
-}
-
-spec fn is_same_state(a: [Event], b: [Event], keeps: Bool, table: PriceTable) -> Bool {
-  billing.held(a, keeps, table) == billing.held(b, keeps, table)
-    and billing.hidden_by(a) == billing.hidden_by(b)
-    and a.count(event => event is :put(_)) == b.count(event => event is :put(_))
-}
-
-proof fn same_state_with(a: [Event], b: [Event], next: Event, keeps: Bool, table: PriceTable) {
-  require is_same_state(a, b, keeps, table)
-  claim is_same_state(a + [next], b + [next], keeps, table)
-}
-
-proof fn due_with(
-  meter: Meter,
-  events: [Event],
-  next: Event,
-  until: Moment?,
-  keeps: Bool,
-  table: PriceTable,
-  period: Period,
-) {
-  spec once = billing.fees(meter, next, billing.held(events, keeps, table), keeps, table)
-  spec bytes = billing.bytes_billed(meter, billing.held(events + [next], keeps, table), table)
-  claim billing.due_until(meter, events + [next], until, keeps, table, period)
-    == billing.due_until(meter, events, next.at(), keeps, table, period)
-      + (if period.has(next.at()) { once } else { 0 })
-      + bytes * overlap(next.at(), until, period)
-}
-
-// An event that's about no version adds nothing.
-proof fn idle_event(
-  meter: Meter,
-  events: [Event],
-  idle: Event,
-  until: Moment?,
-  keeps: Bool,
-  table: PriceTable,
-  period: Period,
-) {
-  require idle is not :put(_), billing.subject(idle, billing.held(events, keeps, table)) is none
-  claim billing.due_until(meter, events + [idle], until, keeps, table, period)
-    == billing.due_until(meter, events, until, keeps, table, period)
-
-  due_with(meter, events, idle, until, keeps, table, period)
 }
 
 proof fn nothing_is_due_yet(

@@ -1,16 +1,16 @@
 // The steps behind the lemmas in lifecycle_harms.stet.
 part of lifecycle_harms
 
-spec fn next(progress: Progress, limit: Moment?, scope: Scope) -> Action? {
+internal spec fn next(progress: Progress, limit: Moment?, scope: Scope) -> Action? {
   schedule.next(tracked(progress.events, scope), progress.now, limit, scope)
 }
 
-spec fn room(progress: Progress, scope: Scope) -> Int {
+internal spec fn room(progress: Progress, scope: Scope) -> Int {
   expansion.room_to_act(expansion.held(progress.events, scope), scope.table)
 }
 
 // What each induction over a run needs to know of its first step.
-proof fn first_step(progress: Progress, limit: Moment?, scope: Scope) {
+internal proof fn first_step(progress: Progress, limit: Moment?, scope: Scope) {
   claim if next(progress, limit, scope) is some(action) {
     after = acted(progress, action, scope)
     scope.lifecycle.get(action.rule) is some(rule)

@@ -1,5 +1,116 @@
-// Shows that a repeated delete adds just itself to the written-out history.
-part of lifecycle_harms
+// The steps behind the lemmas in retries.stet. The first ones show that a retry changes nothing in
+// a written-out history, and the rest that it adds just itself to one.
+part of retries
+
+// Once a delete by number has been accepted, any other with that number is a retry.
+proof fn a_repeat_is_a_retry(
+  events: [Event],
+  added: Event,
+  retry: Event,
+  keeps: Bool,
+  table: PriceTable,
+) {
+  require retry is :delete(delete) and delete.version is not none
+  require is_retry(retry, events, keeps)
+    or (is_repeat(retry, added)
+      and billing.can_happen(added, billing.held(events, keeps, table), table))
+  claim is_retry(retry, events + [added], keeps)
+
+  harms.held_is_alive(events, keeps, table)
+}
+
+proof fn all_are_hidden(earlier: [Event], retry: Event, keeps: Bool) {
+  require is_retry(retry, earlier, keeps), billing.is_plain_delete(retry)
+  claim billing.hidden_by(earlier) == earlier.count(event => event is :put(_))
+
+  if not billing.is_plain_delete(earlier[earlier.size - 1]) {
+    all_are_hidden(earlier[..earlier.size - 1], retry, keeps)
+  }
+}
+
+proof fn a_retry_can_happen(earlier: [Event], retry: Event, keeps: Bool, table: PriceTable) {
+  require is_retry(retry, earlier, keeps), not billing.is_plain_delete(retry)
+  claim billing.can_happen(retry, billing.held(earlier, keeps, table), table)
+
+  harms.held_is_alive(earlier, keeps, table)
+}
+
+proof fn nothing_to_retry(earlier: [Event], retry: Event, keeps: Bool, table: PriceTable) {
+  require is_retry(retry, earlier, keeps)
+  claim billing.subject(retry, billing.held(earlier, keeps, table)) is none
+
+  if billing.is_plain_delete(retry) {
+    harms.only_the_newest_is_current(earlier, keeps, table)
+  } else {
+    harms.held_is_alive(earlier, keeps, table)
+  }
+}
+
+// With the retry or without it, the rules go on from the same state.
+proof fn a_retry_changes_nothing(
+  earlier: [Event],
+  retry: Event,
+  later: [Event],
+  keeps: Bool,
+  table: PriceTable,
+) {
+  require is_retry(retry, earlier, keeps)
+  claim is_same_state(earlier + [retry] + later, earlier + later, keeps, table)
+
+  if later.last() is some(last) {
+    rest = later[..later.size - 1]
+    a_retry_changes_nothing(earlier, retry, rest, keeps, table)
+    same_state_with(earlier + [retry] + rest, earlier + rest, last, keeps, table)
+  } else {
+    if billing.is_plain_delete(retry) { all_are_hidden(earlier, retry, keeps) }
+    nothing_to_retry(earlier, retry, keeps, table)
+  }
+}
+
+spec fn is_same_state(a: [Event], b: [Event], keeps: Bool, table: PriceTable) -> Bool {
+  billing.held(a, keeps, table) == billing.held(b, keeps, table)
+    and billing.hidden_by(a) == billing.hidden_by(b)
+    and a.count(event => event is :put(_)) == b.count(event => event is :put(_))
+}
+
+proof fn same_state_with(a: [Event], b: [Event], added: Event, keeps: Bool, table: PriceTable) {
+  require is_same_state(a, b, keeps, table)
+  claim is_same_state(a + [added], b + [added], keeps, table)
+}
+
+proof fn due_with(
+  meter: Meter,
+  events: [Event],
+  added: Event,
+  until: Moment?,
+  keeps: Bool,
+  table: PriceTable,
+  period: Period,
+) {
+  spec once = billing.fees(meter, added, billing.held(events, keeps, table), keeps, table)
+  spec bytes = billing.bytes_billed(meter, billing.held(events + [added], keeps, table), table)
+  claim billing.due_until(meter, events + [added], until, keeps, table, period)
+    == billing.due_until(meter, events, added.at(), keeps, table, period)
+      + (if period.has(added.at()) { once } else { 0 })
+      + bytes * overlap(added.at(), until, period)
+}
+
+// An event that's about no version adds nothing.
+proof fn idle_event(
+  meter: Meter,
+  events: [Event],
+  idle: Event,
+  until: Moment?,
+  keeps: Bool,
+  table: PriceTable,
+  period: Period,
+) {
+  require idle is not :put(_), billing.subject(idle, billing.held(events, keeps, table)) is none
+  claim billing.due_until(meter, events + [idle], until, keeps, table, period)
+    == billing.due_until(meter, events, until, keeps, table, period)
+
+  due_with(meter, events, idle, until, keeps, table, period)
+}
 
 // What has been written out by the time that the retry comes.
 spec fn written_by(retry: Event, earlier: [Event], scope: Scope) -> [Event] {
@@ -7,9 +118,8 @@ spec fn written_by(retry: Event, earlier: [Event], scope: Scope) -> [Event] {
 }
 
 proof fn retry_after_run(progress: Progress, limit: Moment?, retry: Event, scope: Scope) {
-  require not billing.is_plain_delete(retry),
-    harms.is_retry(retry, progress.events, scope.keeps_versions)
-  claim harms.is_retry(retry, run(progress, limit, scope).events, scope.keeps_versions)
+  require not billing.is_plain_delete(retry), is_retry(retry, progress.events, scope.keeps_versions)
+  claim is_retry(retry, run(progress, limit, scope).events, scope.keeps_versions)
   decreases room(progress, scope)
 
   first_step(progress, limit, scope)
@@ -19,16 +129,16 @@ proof fn retry_after_run(progress: Progress, limit: Moment?, retry: Event, scope
 
 proof fn retry_through(supplied: [Event], limit: Moment?, retry: Event, scope: Scope) {
   require expansion.is_possible(supplied, scope)
-  require any first in supplied { harms.is_repeat(retry, first) }
+  require any first in supplied { is_repeat(retry, first) }
 
   spec written = run(through(supplied, scope), limit, scope)
-  claim harms.is_retry(retry, written.events, scope.keeps_versions)
+  claim is_retry(retry, written.events, scope.keeps_versions)
 
   last = supplied[supplied.size - 1]
   earlier = supplied[..supplied.size - 1]
-  if not harms.is_repeat(retry, last) { retry_through(earlier, last.at(), retry, scope) }
+  if not is_repeat(retry, last) { retry_through(earlier, last.at(), retry, scope) }
   before = written_by(last, earlier, scope)
-  harms.a_repeat_is_a_retry(before, last, retry, scope.keeps_versions, scope.table)
+  a_repeat_is_a_retry(before, last, retry, scope.keeps_versions, scope.table)
   retry_after_run(through(supplied, scope), limit, retry, scope)
 }
 
@@ -66,10 +176,10 @@ proof fn same_first_until(versions: [Tracked], now: Moment, later: Moment, scope
 }
 
 proof fn same_versions(before: [Event], retry: Event, after: [Event], scope: Scope) {
-  require harms.is_retry(retry, before, scope.keeps_versions)
+  require is_retry(retry, before, scope.keeps_versions)
   claim tracked(before + [retry] + after, scope) == tracked(before + after, scope)
 
-  harms.a_retry_changes_nothing(before, retry, after, scope.keeps_versions, scope.table)
+  a_retry_changes_nothing(before, retry, after, scope.keeps_versions, scope.table)
   if after.size > 0 { same_versions(before, retry, after[..after.size - 1], scope) }
 }
 
@@ -89,7 +199,7 @@ proof fn retried_run(
   limit: Moment?,
   scope: Scope,
 ) {
-  require harms.is_retry(retry, before, scope.keeps_versions)
+  require is_retry(retry, before, scope.keeps_versions)
   require is_retried(twice, once, before, retry), twice.now == once.now
   claim is_retried(run(twice, limit, scope), run(once, limit, scope), before, retry)
   decreases room(once, scope)
@@ -111,7 +221,7 @@ proof fn retried_through(
   spec once = through(earlier + later, scope)
   spec twice = through(earlier + [retry] + later, scope)
 
-  require harms.is_retry(retry, before, scope.keeps_versions)
+  require is_retry(retry, before, scope.keeps_versions)
   require through(earlier, scope).now <= retry.at()
   require retry.at() <= (later.first()?.at() else limit else retry.at())
 
@@ -129,7 +239,7 @@ proof fn retried_through(
 proof fn retried_is_possible(earlier: [Event], retry: Event, later: [Event], scope: Scope) {
   spec before = written_by(retry, earlier, scope)
 
-  require harms.is_retry(retry, before, scope.keeps_versions)
+  require is_retry(retry, before, scope.keeps_versions)
   require expansion.is_possible(earlier + later, scope),
     earlier.size > 0,
     not billing.is_plain_delete(retry)
@@ -144,9 +254,9 @@ proof fn retried_is_possible(earlier: [Event], retry: Event, later: [Event], sco
     retried_is_possible(earlier, retry, rest, scope)
     retried_through(earlier, retry, rest, last.at(), scope)
     after = written_by(last, earlier + rest, scope)[before.size..]
-    harms.a_retry_changes_nothing(before, retry, after, scope.keeps_versions, scope.table)
+    a_retry_changes_nothing(before, retry, after, scope.keeps_versions, scope.table)
   } else {
-    harms.a_retry_can_happen(before, retry, scope.keeps_versions, scope.table)
+    a_retry_can_happen(before, retry, scope.keeps_versions, scope.table)
   }
 }
 
