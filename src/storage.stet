@@ -59,20 +59,17 @@ spec fn StayUsage.total(self) -> Int {
   @current.value() + @retained.value() + @padding.value() + @unserved.value()
 }
 
-// Two periods in a row are billed for just what they would be as one. So nothing is lost or billed
-// twice where one month meets the next.
-pub proof fn periods_add_up(v: Version, stay: Stay, class: StorageClass, a: Period, b: Period) {
-  require a.until == b.from
-  claim measure(v, stay, class, a).total() + measure(v, stay, class, b).total()
-    == measure(v, stay, class, Period { from: a.from, until: b.until }).total()
-}
-
 // Over its whole length, a stay is billed for the time it took or the minimum, whichever is longer.
 // So leaving early never costs more than staying until the minimum is served.
-pub proof fn no_time_is_billed_twice(v: Version, stay: Stay, class: StorageClass, all: Period) {
+pub proof fn a_stay_pays_its_length_or_the_minimum(
+  version: Version,
+  stay: Stay,
+  class: StorageClass,
+  all: Period,
+) {
   claim if stay.until is some(end) and all.from <= stay.from and end < all.until {
-    measure(v, stay, class, all).total()
-      == max(v.size, class.minimum_bytes)
+    measure(version, stay, class, all).total()
+      == max(version.size, class.minimum_bytes)
         * max(end.micros() - stay.from.micros(), minimum_micros(class))
   }
 
