@@ -7,10 +7,8 @@ import ./exact { Fraction }
 import ./history { Object }
 import ./prices { ClassId, PriceTable }
 import ./rates
-import ./spec/billing
 import ./spec/comparison
 import ./spec/invoice
-import ./spec/meters { Meter }
 import ./timeline { Timeline }
 import ./usage { Charge, Usage }
 import ./versions { Period }

@@ -2,7 +2,7 @@
 // check that in turn, against statements that were written from the customer's side.
 part proofs/harms
 
-import ../history { Delete, Event, Object, VersionNumber }
+import ../history { Delete, Event, Object }
 import ../prices { ClassId, PriceTable }
 import ../storage
 import ../usage { Charge }
