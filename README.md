@@ -1,11 +1,72 @@
 # Object Storage Bill
 
-A library that prices a month of stored objects across storage classes, and a small command that
-drives it. From a price table and a customer's object histories, it works out storage, small-object
-padding, early removal, old versions, requests, retrieval and tiered transfer. It applies the
-customer's lifecycle rules, itemizes the bill, and names the objects that cost more in a cheaper class.
+Cheap storage classes come with conditions that make a cloud bill hard to predict. This library takes
+a storage division's price table and a customer's object histories, and prices one month. It works
+out storage, small-object padding, early removal, old versions, requests, retrieval and tiered
+transfer, and it applies the customer's lifecycle rules. It then itemizes the bill, and names the
+objects that cost more in a cheaper class. A small command does the same from two JSON files.
 
-## The command
+## Calling the library
+Make a project, and add the library to it. Write this folder's path in place of `THIS_FOLDER`. Any
+scope will do in place of `acme`.
+
+    stet new my-bills tool empty
+    cd my-bills
+    stet add THIS_FOLDER acme/storage_bill
+
+Then save this program as src/main.stet:
+
+```stet
+// Calls the library directly: 1,000 GB leave a 90-day class after 15 days.
+import acme/storage_bill { Bill, Delete, History, Object, PriceTable, Put, StorageClass, Tier }
+import time
+
+fn main() {
+  table = PriceTable {
+    currency: "USD",
+    classes: [StorageClass { name: "archive", per_gb_month: 0.004, minimum_days: 90 }],
+    transfer: [Tier { from_gb: 0, per_gb: 0.09 }],
+  }
+
+  month = time.YearMonth { year: 2026, month: 11 }
+  start = month.first_day().start_of_day()
+  backup = Object {
+    key: "backup.tar",
+    events: [
+      :put(Put { at: start, bytes: 1_000 << 30, class: "archive" }),
+      :delete(Delete { at: start + 24h * 15 }),
+    ],
+  }
+
+  bill = Bill(table, History { objects: [backup] }, month)
+  for line in bill.lines {
+    if line.item is :class(_, charge) { Console.print("{charge.label}: {line.amount}") }
+  }
+
+  Console.print("total: {bill.total}")
+}
+```
+
+`stet run` prints the bill. The early removal is for the 75 days that weren't served.
+
+```text
+storage: 1.97
+early removal: 9.86
+writes: 0.00
+deletes: 0.00
+total: 11.83
+```
+
+`Bill(table, history, month)` is the only call that you need. Its result has `first_day`, `last_day`,
+`lines` and `total`, the named objects in `costlier`, and the rules' totals in `lifecycle`. It refuses
+an invalid history by failing with a `BadBillingDay`, a `BadRule`, a `RepeatedKey` or a `BadEvent`.
+
+You can also read the inputs with `PriceTable.from_json` and `History.from_json`, and write a bill with
+`render_text` or `render_json`. [storage_bill.stet](storage_bill.stet) lists all that you can use.
+
+## Running the command
+In this folder, build the command, and give it a price table, a history and a month:
+
     stet build src/storage-bill/main.stet -o tmp/storage-bill
     tmp/storage-bill examples/prices.json examples/history.json --month 2026-11
 
@@ -37,51 +98,15 @@ logs/october.tar  archive     12.89400356  12.92627158  standard   8.51743562  8
 icons/logo.svg    infrequent   0.00000150   0.00002367  standard   0.00000004  0.00000539  small-object padding
 ```
 
-An object is named on the billed month alone. Each "To date" is the same cost from the object's first
-event to the end of that month, and shows whether the cheaper class has saved money over all.
+With `--json`, it prints the bill as JSON, with exact quantities, such as `"13 1/3"` byte-hours.
 
-A key or a rule's name is written as a JSON string, as in `"a "` or `"a\t"`, if it's empty, begins with
-a double quote, begins or ends with a space, or has a character that could upset a terminal, such as a
-control character. Those characters are always escaped. Letters that look alike, or are invisible, can
-still only be told apart in the JSON.
+The command exits with 1 for an invalid table or history, 2 for a wrong command line or a file that
+can't be read, and 3 if the bill couldn't be written.
 
-`--json` prints the bill as JSON, with exact quantities, such as `"13 1/3"` byte-hours. The command
-exits with 1 for an invalid table or history, 2 for a wrong command line or a file that can't be
-read, and 3 if the bill couldn't be written. It holds the history in memory: a million objects with
-three events each, all of them named, took about 14 seconds and 1.5 GB. With ten lifecycle rules,
-200,000 objects with four actions each took about 4 seconds, and one with 100,000 versions under 2.
-Only the rules that match an object's key, sizes and classes, and haven't ended, take time for each of its
-versions. With a rule for each of 1,000 prefixes, 5,000 objects with a year of nightly versions took
-under 3 seconds.
-
-## The library
-In your own project, run `stet add THIS_FOLDER acme/storage_bill`, with any scope in place of `acme`,
-and write `import acme/storage_bill`. [storage_bill.stet](storage_bill.stet) lists what you can use,
-and [examples/demo.stet](examples/demo.stet) is a whole program that calls it.
-
-The one call is `Bill(table, history, month)`. The result has `first_day`, `last_day`, `lines`,
-`total`, `costlier` and `lifecycle`. An invalid history fails with a `BadBillingDay`, a `BadRule`, a
-`RepeatedKey` or a `BadEvent`. Build the inputs as records, or read them with `PriceTable.from_json`
-and `History.from_json`. `render_text` and `render_json` write a bill out. Each object in `costlier`
-has an exact `cost` and `better_cost` for the month, and a `cost_to_date` and `better_cost_to_date`.
-The JSON has the same names.
-
-An exact cost is a `Fraction`. Compare two with `==`, which goes by value, however each was worked out:
-
-```stet
-var saving = Fraction.zero()
-for found in bill.costlier {
-  if found.better_cost.add(found.extra) != found.cost { Log.line("it doesn't add up") }
-  saving = saving.add(found.extra)
-}
-
-if saving == Fraction.zero() { Console.print("nothing could have been saved") }
-```
-
-There are also `checked_sub` and `is_less`. A step of a long sum takes no longer than the first few
-do. `to_fixed(places)` and `to_money()` round a cost, and `mixed()` writes it exactly. Build one with
-`Fraction(numerator, denominator)`, and take it apart with `lowest_terms()`. It can't be the key of a
-Map or a Set, but its `lowest_terms()` can.
+In the text, a key or a rule's name is written as a JSON string, as in `"a "` or `"a\t"`, if it's empty,
+begins with a double quote, begins or ends with a space, or has a character that could upset a
+terminal, such as a control character. Those characters are always escaped. Letters that look alike,
+or are invisible, can still only be told apart in the JSON.
 
 ## A price table
 See [examples/prices.json](examples/prices.json). Prices have up to 10 decimal places.
@@ -90,7 +115,7 @@ See [examples/prices.json](examples/prices.json). Prices have up to 10 decimal p
 |-|-|
 | `currency` | The name to print on the bill. |
 | `bytes_per_gb` | 1073741824 if it's left out. |
-| `hours_per_month` | The hours in a GB-month. 730 if it's left out. |
+| `hours_per_month` | The hours in a GB-month, however long the month is. 730 if it's left out. |
 | `classes` | Each has a `name` and a `per_gb_month`. These are 0 if they're left out: `minimum_bytes`, `minimum_days`, `per_gb_retrieved`, `per_1000_writes`, `per_1000_reads`, `per_1000_moves_in` and `per_1000_deletes`. |
 | `transfer` | Tiers, each with a `from_gb` and a `per_gb`, rising from 0. A tier's price applies to the bytes inside it. |
 
@@ -166,98 +191,116 @@ of the versions in those, and the cost of the `early_removal` that they were cha
 already in the lines. A caller gets these exactly, as an `Activity`. In JSON they're strings, in a
 list `lifecycle`, and in text a table after the total. With no rules, neither report has them.
 
-## What's proved, and what's tested
-The billing rules are written out a second time, in a form that only claims use. src/spec/billing.stet says
-what an object's events use, src/spec/invoice.stet what the lines are, and src/spec/comparison.stet which
-objects are named. src/spec/schedule.stet says when a lifecycle rule acts, and src/spec/expansion.stet what a
-history is with those actions written out. `Bill.new` is proved to follow them.
+## Objects that cost more in a cheaper class
+Each object's history is priced again with a more expensive class in place of every cheaper one, and
+the object is named if that would have cost less in the billed month. **A class is tried only if its
+storage price is above that of one that the object was billed for this month.** Of the classes that are
+tried, the better class is the one that would have cost least, and the first in the table if several
+tie. The largest extra cost is listed first.
 
-**Proved of a bill,** for every price table, history and month:
+Each object in `costlier` has a `cost`, a `better_cost` and their difference, `extra`, for the month.
+Its `cost_to_date` and `better_cost_to_date` run from its first event to the end of that month, and
+show whether the cheaper class has saved money over all. All of these leave out transfer, and the
+JSON has the same names.
+
+## Exact costs
+An exact cost is a `Fraction`. Compare two with `==`, which goes by value, however each was worked out:
+
+```stet
+var saving = Fraction.zero()
+for found in bill.costlier {
+  if found.better_cost.add(found.extra) != found.cost { Log.line("it doesn't add up") }
+  saving = saving.add(found.extra)
+}
+
+if saving == Fraction.zero() { Console.print("nothing could have been saved") }
+```
+
+There are also `checked_sub` and `is_less`. A step of a long sum takes no longer than the first few
+do. `to_fixed(places)` and `to_money()` round a cost, and `mixed()` writes it exactly. Build one with
+`Fraction(numerator, denominator)`, and take it apart with `lowest_terms()`. It can't be the key of a
+Map or a Set, but its `lowest_terms()` can.
+
+## Time and memory
+The whole history is held in memory. Only the rules that match an object's key, sizes and classes, and
+haven't ended, take time for each of its versions. The command took this long:
+
+| History | Time |
+|-|-|
+| A million objects with three events each, all of them named | about 14 seconds, in 1.5 GB |
+| 200,000 objects with four actions each, under ten rules | about 4 seconds |
+| One object with 100,000 versions, under ten rules | under 2 seconds |
+| 5,000 objects with a year of nightly versions, and a rule for each of 1,000 prefixes | under 3 seconds |
+
+## What's proved
+A customer can rely on the following, for every price table, history and month.
+
+**The bill follows the billing rules.**
+- It has one line for each class and charge that was used, even a free one, and for each tier that was
+  reached, and no other. Each has exactly the quantity that's due, at the table's price.
+- Each amount is rounded to the nearest cent, and half a cent goes up. The total is their sum.
+- An early removal is just the unserved part of the minimum stay, in the month when the stay ends.
+- Transfer is split at the tiers' boundaries, with no byte lost or counted twice.
+- The named objects are just those described above, each once, with exact costs, classes and causes.
+- Everything on the bill goes by its dates, which are those of the billing day.
 - A history is refused just when its billing day or a lifecycle rule is invalid, a key is listed
   twice, an event couldn't have happened after the events and actions before it, or the bill would
   end after 9999. Only the last of those depends on the month.
-- The bill's first and last days are those of the billing day. Its lines, named objects and rules'
-  totals all go by those days, from midnight UTC on the first to the end of the last.
-- The lines, total and named objects are those of the history with the rules' actions written out as
-  events. The rest of this list is about that written-out history. With no rules, it's the one that
-  was supplied.
-- Every lifecycle rule is listed, in order, with exactly its actions in the month, their bytes and the
-  cost of their early removals.
-- The bill has one line for each class and charge that was used, and for each tier that was reached,
-  and no other. Its quantity is exactly what the rules give for the events, and its price is the
-  table's. That covers storage, old versions, padding, early removal, requests and retrieval, and
-  which version a rollback brings back.
-- An early removal is just the unserved part of the minimum stay, in the month when the stay ends.
-- A month's transfer is split at the tiers' boundaries, with no byte lost or counted twice.
-- Each line's amount is its quantity at its price, to the nearest cent, and half a cent goes up. The
-  total is the sum of the lines.
-- An object is named, once, just when it would have cost less this month with a more expensive class
-  in place of every cheaper one in its history. A class is tried only if its storage price is above
-  that of one that the object was billed for this month.
-- Of the classes that are tried, the better class is the one that would have cost least this month,
-  and the first in the table if several tie. The largest extra cost is listed first.
-- A named object's costs, extra cost, classes and causes are exactly those of two histories: the real
-  one, and the one with the better class. So are its costs to date, from its first event to the end
-  of the month.
-- While the billing day stays the same, a month ends just where the next one starts. With day 1, it's
-  the calendar month. Changing the day can put some days on two bills, or on none.
-- A version is in exactly one class at each moment from its upload to its deletion, and in none at
-  other times.
 
-**Proved of the billing rules themselves,** in src/spec/harms.stet, in case one of them is wrong. These are
-about a history whose actions are already written out, or that has no lifecycle rules:
-- Over all the classes, an object's storage and old versions come to each version's size times its
-  time from upload to deletion, in any period. A retained version is deleted only by its number.
-- At most one version of an object is current. It's the newest that's stored, and no delete with no
-  number has come since its upload.
-- Repeating a delete with no number, with no put in between, changes none of an object's quantities
-  in any month. Nor does a delete by the number of a version that's gone. If either is in order, it
-  doesn't get the history refused.
-- An object's quantities for two months in a row add up to those for the whole time, so nothing is
-  billed in both.
+**Nothing is billed twice, or changed afterward.**
+- A version is in exactly one class from its upload to its deletion, and each of its bytes is billed
+  once for just that time. An old version is billed until it's deleted by its number, or by a rule.
+- At most one version is current. It's the newest that's stored, and no delete with no number has come
+  since its upload.
+- While the billing day stays the same, a month ends just where the next one starts, and nothing is
+  billed in both. **Changing the day can put some days on two bills, or on none.**
 - A cost to date is the sum of that history's costs in each month up to the billed one.
-- An event after the end of a month changes none of that month's quantities.
-- If an object's last event is a delete, making it earlier in the same month never adds to a class's
-  storage, old versions, padding and early removal, taken together. With lifecycle rules it can cost
-  more, since they may then act sooner.
+- An event after the end of a month changes none of that month's quantities, and nor does a rule whose
+  `from` is after it. Either can still get the whole history refused.
 
-**Proved with any lifecycle rules,** in src/spec/lifecycle_harms.stet:
-- Each event that's billed was supplied, or is the action of a rule whose conditions all held then.
-- Once a moment's events and actions are over, no rule applies to any version.
-- An event after the end of a month changes none of that month's quantities.
-- A rule changes none of an object's quantities in a month that ends by its `from`, wherever it's
-  listed. Like a later event, it can still get the whole history refused.
-- If an object's history is accepted, it still is with a delete by number repeated at any later point,
-  in order. The rules take the same actions, and its quantities are the same in every month.
+**Lifecycle rules do just what they say.**
+- A rule acts only when all its conditions hold. Once a moment's events and actions are over, no rule
+  applies to any version.
+- The lines, total and named objects are those of the history with the actions written out as events.
+- Every rule is listed, in order, with exactly its actions in the month, their bytes and the cost of
+  their early removals.
 
-**Proved of exact costs,** in src/exact.stet: two are `==` just when they're the same amount, and `add`,
-`checked_sub` and `is_less` are exact. That the common divisor that Stet finds for two denominators
-does divide them is checked on every call.
+**A delete is safe to repeat,** if the repeat is in order.
+- Under any lifecycle rules, repeating a delete by number at any later point changes no action and no
+  quantity in any month, and doesn't get the history refused.
+- With no lifecycle rules, the same goes for a delete by the number of any version that's gone, and for
+  repeating a delete with no number, with no put in between.
 
-**Where the proofs stop.** They start from a `PriceTable` and a `History`, and end at a `Bill`. They
-cover the calls that return, so they don't rule out a panic, or running out of memory. They assume
-the claims of Stet's big integers and calendar.
+**Leaving early costs no more than staying.** If an object's last event is a delete, making it earlier
+in the same month never adds to a class's storage, old versions, padding and early removal, taken
+together. With lifecycle rules it can cost more, since they may then act sooner.
 
-**Only tested:**
-- That the rules are the ones in NOTES.md. A separate model lives through each day of generated
-  histories, with generated tables and lifecycle rules, ten pairs of a month and a billing day, and
-  times down to a microsecond. The dates, each line's quantity and amount, every field of a named
-  object, and each rule's totals have to agree with it.
-- That named objects with the same extra cost keep the history's order, by the model and an example.
-- That a repeated delete leaves the named objects as they were too, and that one with no number changes
-  nothing under lifecycle rules, by comparing generated bills.
-- That a running total's denominator doesn't keep growing, and that `lowest_terms` and `mixed` go by
-  value, with generated fractions.
-- Which event, rule or field a refusal reports, and why, by examples.
-- Reading JSON, by examples and with damaged input.
-- The two reports, and the dates in them, by examples. Their amounts and totals are also compared
-  with the model's, and the text's layout is tried with generated names. Generated keys and rules'
-  names are read back from the text.
-- The command, its speed on large inputs, and calling the library from another project, by examples and
-  the scripts in test/.
+The proofs start from a `PriceTable` and a `History`, and end at a `Bill`. They cover the calls that
+return, so they don't rule out a panic, or running out of memory. They assume the claims of Stet's big
+integers and calendar. The billing rules that they go by are written out in [src/spec](src/spec).
 
-**Checked at run time:** the rules for a price table, such as that its classes have different names
-and its tiers rise from 0, and the ranges of an event's numbers, such as that no size is negative. The
-proofs rely on those. `from_json` refuses input that breaks one, but a caller who builds such a record
-gets a panic. It's also checked that no version is larger, or at a higher storage price, than its
-object's events allow, which is what some lifecycle rules are set aside by.
+## What's only tested
+- The billing rules are tested against this page and NOTES.md by a separate model, which lives through
+  each day of generated histories, with generated tables, lifecycle rules and billing days. The dates,
+  lines, named objects and rules' totals have to agree with it.
+- Generated bills show that named objects with the same extra cost keep the history's order, that a
+  repeated delete leaves the named objects as they were, and that one with no number changes nothing
+  under lifecycle rules.
+- Generated fractions show that a running total's denominator doesn't keep growing, and that
+  `lowest_terms` and `mixed` go by value.
+- The two reports are tested by examples, against the model's amounts, and with generated names.
+- Reading JSON is tested by examples and with damaged input. Examples also show which event, rule or
+  field a refusal reports, and why.
+- The scripts in test/ try the command, its speed on large inputs, and calling the library from
+  another project.
+
+## What's checked at run time
+The proofs rely on the rules for a price table, such as that its classes have different names and its
+tiers rise from 0, and on the ranges of an event's numbers, such as that no size is negative.
+`from_json` refuses input that breaks one, but **a caller who builds such a record gets a panic.**
+
+Two more things are checked on every call. No version may be larger, or at a higher storage price,
+than its object's events allow, since some lifecycle rules are set aside by those bounds. And the
+common divisor that Stet finds for two denominators has to divide them. Given that, it's proved that
+two exact costs are `==` just when they're the same amount, and that `add`, `checked_sub` and `is_less`
+are exact.

@@ -1,12 +1,20 @@
 #!/bin/sh
-# Adds the library to a project of its own, as a user would, and prices a bill from there.
+# Adds the library to a project of its own, as a user would, and runs README.md's program there.
 . "$(dirname "$0")/support/common.sh"
 
 stet new caller tool empty
 cd caller
-stet add "$project" example/storage_bill
-sed 's|^import storage_bill|import example/storage_bill|' "$project/examples/demo.stet" > src/main.stet
+stet add "$project" acme/storage_bill
+
+# Prints README.md's first block of that language.
+shown() {
+  awk -v start="\`\`\`$1" 'found && /^```/ { exit } found; $0 == start { found = 1 }' "$project/README.md"
+}
+
+shown stet > src/main.stet
+sed 's|^import storage_bill|import acme/storage_bill|' "$examples/demo.stet" | diff - src/main.stet
 stet run > out
+shown text | diff - out
 diff - out <<END
 storage: 1.97
 early removal: 9.86
@@ -18,7 +26,7 @@ END
 # Takes a question about the costs `a` and `b` that would go by how they're written, and its error.
 expect_refused() {
   cat > src/main.stet <<END
-import example/storage_bill { Fraction }
+import acme/storage_bill { Fraction }
 
 fn main() {
   (a, b) = (Fraction.zero(), Fraction.zero())
