@@ -75,9 +75,11 @@ pub fn replay(object: Object, table: PriceTable) -> Timeline {
 
   var timeline = Timeline(object.keeps_versions)
   for index in 0..object.events.size {
-    // The timeline has kept up with the events so far, and is billed as they are.
+    // The timeline has kept up with the events so far.
     invariant timeline.follows(object.events[..index], table)
     invariant index == 0 or timeline.is_settled(object.events[index - 1].at())
+
+    // Its stays and requests add up to what's due for them.
     invariant is_billed_as(timeline, object.events[..index], table)
 
     spec before = timeline

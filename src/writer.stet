@@ -49,13 +49,14 @@ pub fn write_out(object: Object, lifecycle: [Rule], table: PriceTable) -> Writte
     // The timeline and the agenda have kept up with the events so far.
     invariant writer.is_sound(scope)
     invariant writer.progress() == expansion.through(object.events[..index], scope)
+    invariant expansion.is_possible(object.events[..index], scope)
+
+    // The agenda has stopped at the latest event, so one that's in order isn't in its past.
     invariant if index == 0 {
       writer.events.is_empty()
     } else {
       writer.agenda.now == object.events[index - 1].at()
     }
-
-    invariant expansion.is_possible(object.events[..index], scope)
 
     timeline.with_event(object, index, event => {
       writer.act_until(event.at(), scope)

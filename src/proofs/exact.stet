@@ -23,8 +23,6 @@ pub proof fn difference_in_parts(
   require difference.is_worth(a.over(b) - b.over(a), a.under(b))
   claim difference.is_worth(x - y, unit)
 
-  cross(a, b, x, unit)
-  cross(b, a, y, unit)
   rescale(difference, a.over(b) - b.over(a), a.under(b), x - y, unit)
 }
 
