@@ -223,7 +223,8 @@ Map or a Set, but its `lowest_terms()` can.
 
 ## Time and memory
 The whole history is held in memory. Only the rules that match an object's key, sizes and classes, and
-haven't ended, take time for each of its versions. The command took this long:
+haven't ended, take time for each of its versions. So a thousand rules that all match an object with
+many versions are slow. The command took this long:
 
 | History | Time |
 |-|-|
@@ -242,7 +243,8 @@ A customer can rely on the following, for every price table, history and month.
 - An early removal is just the unserved part of the minimum stay, in the month when the stay ends.
 - Transfer is split at the tiers' boundaries, with no byte lost or counted twice.
 - The named objects are just those described above, each once, with exact costs, classes and causes.
-- Everything on the bill goes by its dates, which are those of the billing day.
+- Everything on the bill goes by its dates, which are those of the billing day. With day 1, they're
+  the calendar month.
 - A history is refused just when its billing day or a lifecycle rule is invalid, a key is listed
   twice, an event couldn't have happened after the events and actions before it, or the bill would
   end after 9999. Only the last of those depends on the month.
